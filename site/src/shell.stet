@@ -1,0 +1,250 @@
+// A shell is panels and the seams between them. This file says what may be sewn to what, and is the
+// only one that can change a shell. It knows nothing of where the panels are in space.
+import ./leather { Dye, Scrap, Shape, full_turn }
+
+part shell_lemmas
+
+// The size of the scrap bag. The largest ball whose corners are all alike takes 92.
+pub const max_panels = 120
+
+// A panel's edges are numbered in a run, counterclockwise as seen from outside the shell.
+pub data Panel { shape: Shape, dye: Dye, first_edge: Size }
+
+// An edge runs from one corner to another, and `angle` is the leather that its panel has at `from`.
+// A corner goes by the number of one of the edges that start there. An open edge has no mate.
+pub data Edge { panel: Size, next: Size, angle: Size, from: Size, to: Size, mate: Size? = none }
+
+pub data Seam { first: Size, second: Size }
+
+// The needle goes through an eyelet, and there's one at each tip of an edge.
+pub type Tip = start | finish
+pub data Eyelet { edge: Size, tip: Tip }
+
+pub type Refusal =
+  | not_open
+  | twist
+  | sewn_to_itself
+  | folded_flat
+  | overlap(degrees: Int)
+  | no_scraps
+
+pub type Shell {
+  pub readonly panels: List<Panel>,
+  pub readonly edges: List<Edge>,
+  pub readonly seams: List<Seam>,
+}
+  claim 1 <= @panels.size <= max_panels
+  claim every edge in @edges { edge.panel < @panels.size }
+  claim are_outlines(@edges)
+  // Every seam joins exactly two panel edges, and every edge is either open or in just one seam.
+  claim are_paired(@edges)
+  claim every seam in @seams {
+    seam.first < @edges.size and @edges[seam.first].mate == seam.second
+  }
+  claim @edges.count(edge => edge.mate is none) + 2 * @seams.size == @edges.size
+  // The surface has no twist.
+  claim are_untwisted(@edges)
+  // No corner has more leather than fits round a point.
+  claim lie_within_a_turn(@edges)
+  // Each panel but the first is sewn to an earlier one, which is why a shell is in one piece.
+  claim every index, panel in @panels { index == 0 or hangs_by(@edges, index, panel.first_edge) }
+
+// Each edge leads on to the next one of its panel.
+spec fn are_outlines(edges: [Edge]) -> Bool {
+  every edge in edges {
+    edge.from < edges.size
+      and edge.to < edges.size
+      and edge.from != edge.to
+      and edge.next < edges.size
+      and edges[edge.next].panel == edge.panel
+      and edges[edge.next].from == edge.to
+  }
+}
+
+spec fn are_paired(edges: [Edge]) -> Bool {
+  every index, edge in edges {
+    if edge.mate is some(mate) {
+      mate < edges.size and edges[mate].mate == index and edges[mate].panel != edge.panel
+    }
+  }
+}
+
+// Two panels have the same side out exactly when their edges run opposite ways along the seam.
+spec fn are_untwisted(edges: [Edge]) -> Bool {
+  every edge in edges {
+    if edge.mate is some(mate) {
+      mate < edges.size and edges[mate].from == edge.to and edges[mate].to == edge.from
+    }
+  }
+}
+
+spec fn lie_within_a_turn(edges: [Edge]) -> Bool {
+  every corner: Size { angle_sum(edges, corner) <= full_turn }
+}
+
+spec fn angle_sum(edges: [Edge], corner: Size) -> Int {
+  edges.sum(edge => if edge.from == corner { Int(edge.angle) } else { 0 })
+}
+
+spec fn hangs_by(edges: [Edge], panel: Int, edge: Size) -> Bool {
+  edge < edges.size
+    and edges[edge].panel == panel
+    and edges[edge].mate is some(mate)
+    and mate < edges.size
+    and edges[mate].panel < panel
+}
+
+pub fn Shell.new(scrap: Scrap) -> Shell {
+  Shell {
+    panels: [Panel { shape: scrap.shape, dye: scrap.dye, first_edge: 0 }],
+    edges: outline(scrap.shape, 0, 0),
+    seams: [],
+  }
+}
+
+pub fn Shell.is_open(self, edge: Size) -> Bool { edge < @edges.size and @edges[edge].mate is none }
+
+pub fn Shell.corner_at(self, eyelet: Eyelet) -> Size {
+  match eyelet.tip {
+    :start => @edges[eyelet.edge].from
+    :finish => @edges[eyelet.edge].to
+  }
+}
+
+// How many degrees a corner is short of lying flat.
+pub fn Shell.missing_at(self, corner: Size) -> Int {
+  claim 0 <= result <= full_turn
+
+  full_turn - leather_at(@edges, corner)
+}
+
+// Sews a new panel to an open edge, by the panel's first edge.
+pub fn Shell.attach(edit self, edge: Size, scrap: Scrap) {
+  claim if fails { identical(self, old self) }
+  claim if succeeds {
+    @panels
+        == old @panels + [Panel { shape: scrap.shape, dye: scrap.dye, first_edge: old @edges.size }]
+      and @seams == old @seams + [Seam { first: edge, second: old @edges.size }]
+  }
+
+  if not @is_open(edge) { fail Refusal.not_open }
+  if @panels.size == max_panels { fail Refusal.no_scraps }
+
+  first_edge = @edges.size
+  loose = outline(scrap.shape, @panels.size, first_edge)
+  prove every corner: Size { angle_sum(@edges + loose, corner) <= full_turn } by {
+    if corner < first_edge { has_no_leather(loose, corner) } else { has_no_leather(@edges, corner) }
+  }
+
+  @edges = joined(copy @edges + loose, edge, first_edge)
+  @panels.push(Panel { shape: scrap.shape, dye: scrap.dye, first_edge })
+  @seams.push(Seam { first: edge, second: first_edge })
+}
+
+// Sews two open edges together, so that the two eyelets meet.
+pub fn Shell.sew(edit self, first: Eyelet, second: Eyelet) {
+  claim if fails { identical(self, old self) }
+  claim if first.tip == second.tip { fails }
+  claim if succeeds {
+    @panels == old @panels
+      and @corner_at(first) == @corner_at(second)
+      and @seams == old @seams + [Seam { first: first.edge, second: second.edge }]
+  }
+
+  if not @is_open(first.edge) or not @is_open(second.edge) { fail Refusal.not_open }
+  if first.tip == second.tip { fail Refusal.twist }
+
+  @edges = joined(@edges, first.edge, second.edge)
+  @seams.push(Seam { first: first.edge, second: second.edge })
+}
+
+pub fn Shell.dye(edit self, panel: Size, dye: Dye) { @panels[panel].dye = dye }
+
+fn leather_at(edges: [Edge], corner: Size) -> Int {
+  edges.sum(edge => if edge.from == corner { Int(edge.angle) } else { 0 })
+}
+
+// The edges of a loose panel.
+fn outline(shape: Shape, panel: Size, first_edge: Size) -> List<Edge> {
+  claim lie_within_a_turn(result)
+  claim result.count(edge => edge.mate is none) == result.size
+
+  List.filled_by(shape.sides, side => {
+    next = if side + 1 == shape.sides { first_edge } else { first_edge + side + 1 }
+    Edge { panel, next, angle: shape.angle, from: first_edge + side, to: next }
+  })
+}
+
+// The edges once `a` and `b` are mates, with the start of each at the finish of the other.
+fn joined(edges: [Edge], a: Size, b: Size) -> List<Edge> {
+  proved require a < edges.size
+    and b < edges.size
+    and edges[a].mate is none
+    and edges[b].mate is none
+  proved require are_outlines(edges) and are_paired(edges) and are_untwisted(edges)
+  claim if succeeds {
+    are_outlines(result) and are_paired(result) and are_untwisted(result)
+  }
+
+  claim if succeeds and lie_within_a_turn(edges) { lie_within_a_turn(result) }
+  claim if succeeds {
+    result.count(edge => edge.mate is none) == edges.count(edge => edge.mate is none) - 2
+  }
+
+  claim if succeeds {
+    result.size == edges.size and result[a].mate == b and result[b].mate == a
+  }
+
+  claim if succeeds {
+    every index, edge in edges {
+      result[index].panel == edge.panel
+        and (index == a or index == b or result[index].mate == edge.mate)
+    }
+  }
+
+  if edges[a].panel == edges[b].panel { fail Refusal.sewn_to_itself }
+  if would_fold_flat(edges, a, b) or would_fold_flat(edges, b, a) { fail Refusal.folded_flat }
+
+  tacked = merged(edges, edges[a].from, edges[b].to)
+  var sewn = merged(tacked, tacked[a].to, tacked[b].from)
+  sewn[a].mate = b
+  sewn[b].mate = a
+  sewn
+}
+
+// Whether the seam would close the corner at the finish of `a` with only two panels round it.
+fn would_fold_flat(edges: [Edge], a: Size, b: Size) -> Bool {
+  edges[edges[a].next].mate is some(neighbor) and edges[neighbor].next == b
+}
+
+// The edges once the corner `lost` has become part of the corner `kept`.
+fn merged(edges: [Edge], kept: Size, lost: Size) -> List<Edge> {
+  claim if succeeds and lie_within_a_turn(edges) { lie_within_a_turn(result) }
+
+  if kept == lost { return edges }
+  if share_a_panel(edges, kept, lost) { fail Refusal.sewn_to_itself }
+
+  excess = leather_at(edges, kept) + leather_at(edges, lost) - full_turn
+  if excess > 0 { fail Refusal.overlap(excess) }
+
+  prove every corner: Size {
+    angle_sum(edges.map(edge => renamed(edge, kept, lost)), corner)
+      <= max(angle_sum(edges, corner), full_turn)
+  } by {
+    leather_is_pooled(edges, kept, lost, corner)
+  }
+
+  edges.map(edge => renamed(edge, kept, lost))
+}
+
+fn renamed(edge: Edge, kept: Size, lost: Size) -> Edge {
+  Edge {
+    ..edge,
+    from: if edge.from == lost { kept } else { edge.from },
+    to: if edge.to == lost { kept } else { edge.to },
+  }
+}
+
+fn share_a_panel(edges: [Edge], corner: Size, other: Size) -> Bool {
+  edges.any(a => a.from == corner and edges.any(b => b.from == other and b.panel == a.panel))
+}
