@@ -1,29 +1,14 @@
-fn start(edge: Size) -> Eyelet { Eyelet { edge, tip: :start } }
-fn finish(edge: Size) -> Eyelet { Eyelet { edge, tip: :finish } }
-
-// Panels round corner 0. The gap is between edge 0, which starts there, and the last panel.
-fn fan(shapes: [Shape]) -> Shell {
-  var shell = Shell(Scrap { shape: shapes[0] })
-  for shape in shapes[1..] { shell.attach(shell.edges.size - 1, Scrap { shape }) }
-  shell
-}
-
-// Squares in a row. Its two ends are edge 0 and the last edge but one.
-fn strip(length: Size) -> Shell {
-  var shell = Shell(Scrap { shape: :square })
-  for _ in 1..length { shell.attach(shell.edges.size - 2, Scrap { shape: :square }) }
-  shell
-}
+import ./samples { fan_of, finish, start, strip }
 
 test "a corner is missing whatever its panels leave of 360 degrees" {
-  expect fan([:triangle]).missing_at(0) == 300
-  expect fan([:square, :pentagon]).missing_at(0) == 162
-  expect fan([:pentagon, :hexagon, :hexagon]).missing_at(0) == 12
-  expect fan([:hexagon, :hexagon, :hexagon]).missing_at(0) == 0
+  expect fan_of([:triangle]).missing_at(0) == 300
+  expect fan_of([:square, :pentagon]).missing_at(0) == 162
+  expect fan_of([:pentagon, :hexagon, :hexagon]).missing_at(0) == 12
+  expect fan_of([:hexagon, :hexagon, :hexagon]).missing_at(0) == 0
 }
 
 test "sewing a corner shut brings the far ends of its two edges together" {
-  var shell = fan([:square, :square, :square])
+  var shell = fan_of([:square, :square, :square])
   shell.sew(start(0), finish(11))
   expect shell.edges[0].mate == 11 and shell.edges[11].mate == 0
   expect shell.missing_at(0) == 90
@@ -46,13 +31,13 @@ test "a strip can be sewn into a tube, but not into a Möbius band" {
 }
 
 test "a panel that's too wide for its corner is refused" {
-  var shell = fan([:square, :square, :square])
+  var shell = fan_of([:square, :square, :square])
   expect shell.attach(11, Scrap { shape: :pentagon }) fails Refusal.overlap(18)
   shell.attach(11, Scrap { shape: :square })
 }
 
 test "two panels can't close a corner, and a panel can't meet itself" {
-  var pair = fan([:square, :square])
+  var pair = fan_of([:square, :square])
   expect pair.sew(start(0), finish(7)) fails Refusal.folded_flat
   expect pair.sew(finish(7), start(0)) fails Refusal.folded_flat
   expect pair.sew(start(0), finish(2)) fails Refusal.sewn_to_itself

@@ -1,0 +1,48 @@
+// Shells for the tests, sewn a seam at a time.
+import ./leather { Scrap, Shape }
+import ./shell { Eyelet, Shell }
+
+pub fn start(edge: Size) -> Eyelet { Eyelet { edge, tip: :start } }
+pub fn finish(edge: Size) -> Eyelet { Eyelet { edge, tip: :finish } }
+
+// Panels round corner 0. The gap is between edge 0, which starts there, and the last edge.
+pub fn fan_of(shapes: [Shape]) -> Shell {
+  var shell = Shell(Scrap { shape: shapes[0] })
+  for shape in shapes[1..] { shell.attach(shell.edges.size - 1, Scrap { shape }) }
+  shell
+}
+
+// Squares in a row. Its two ends are edge 0 and the last edge but one.
+pub fn strip(length: Size) -> Shell {
+  var shell = Shell(Scrap { shape: :square })
+  for _ in 1..length { shell.attach(shell.edges.size - 2, Scrap { shape: :square }) }
+  shell
+}
+
+// One rim has edges 1, 5, 9 and so on, and the other has 3, 7, 11 and so on.
+pub fn tube(length: Size) -> Shell {
+  var shell = strip(length)
+  shell.sew(start(0), finish(shell.edges.size - 2))
+  shell
+}
+
+pub fn cube() -> Shell {
+  var shell = tube(4)
+  shell.attach(1, Scrap { shape: :square })
+  shell.attach(3, Scrap { shape: :square })
+  seams: List<(Size, Size)> = [(17, 13), (18, 9), (19, 5), (21, 7), (22, 11), (23, 15)]
+  for (a, b) in seams { shell.sew(start(a), finish(b)) }
+  shell
+}
+
+// Three rings of three squares, with the last ring sewn to the first.
+pub fn doughnut() -> Shell {
+  var shell = tube(3)
+  rims: List<Size> = [1, 5, 9, 14, 18, 22]
+  for edge in rims { shell.attach(edge, Scrap { shape: :square }) }
+  seams: List<(Size, Size)> = [
+    (15, 17), (19, 21), (23, 13), (27, 29), (31, 33), (35, 25), (26, 3), (30, 7), (34, 11),
+  ]
+  for (a, b) in seams { shell.sew(start(a), finish(b)) }
+  shell
+}
