@@ -88,7 +88,7 @@ pub fn marks(shell: Shell, finished: Shell) -> Map<Size, Mark>? {
   for start, _ in finished.edges {
     images = laid_over(shell, finished, start) else continue
     return Map.of(corners.open_edges(shell), edge => {
-      across = mate_in(finished, images[edge])
+      across = finished.mate_of(images[edge])
       shape = finished.panels[finished.edges[across].panel].shape
       (edge, if images.find(across) is some(other) { Mark.seam(other) } else { Mark.panel(shape) })
     })
@@ -116,7 +116,7 @@ fn laid_over(shell: Shell, finished: Shell, start: Size) -> List<Size>? {
     var image = if index == 0 {
       start
     } else {
-      mate_in(finished, images[mate_in(shell, panel.first_edge)])
+      finished.mate_of(images[shell.mate_of(panel.first_edge)])
     }
 
     if finished.panels[finished.edges[image].panel].shape != panel.shape or images.has(image) {
@@ -129,10 +129,6 @@ fn laid_over(shell: Shell, finished: Shell, start: Size) -> List<Size>? {
     }
   }
 
-  is_match = shell.seams.all(seam => mate_in(finished, images[seam.first]) == images[seam.second])
+  is_match = shell.seams.all(seam => finished.mate_of(images[seam.first]) == images[seam.second])
   if is_match { images } else { none }
-}
-
-fn mate_in(shell: Shell, edge: Size) -> Size {
-  shell.edges[edge].mate else panic("the edge should be sewn")
 }

@@ -104,6 +104,10 @@ pub fn Shell.new(scrap: Scrap) -> Shell {
 
 pub fn Shell.is_open(self, edge: Size) -> Bool { edge < @edges.size and @edges[edge].mate is none }
 
+pub fn Shell.mate_of(self, sewn_edge: Size) -> Size {
+  @edges[sewn_edge].mate else panic("the edge should be sewn")
+}
+
 pub fn Shell.corner_at(self, eyelet: Eyelet) -> Size {
   match eyelet.tip {
     :start => @edges[eyelet.edge].from

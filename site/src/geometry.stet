@@ -1,0 +1,40 @@
+// Points, turns and regular polygons. The unit of length is one panel edge.
+import math { pi, tau }
+import vectors { vec3 }
+import extra/space
+import ./leather { Shape }
+
+pub type V2 = vectors.Vec2<F64>
+pub type V3 = vectors.Vec3<F64>
+pub type Turn = space.Quat<F64>
+pub type Pose = space.Pose<F64>
+
+pub const origin: V3 = vec3(0.0, 0.0, 0.0)
+pub const forward: V3 = vec3(0.0, 0.0, 1.0)
+pub const no_turn: Turn = space.Quat.identity()
+
+// A panel lies flat round the origin with its outside facing forward, and its first edge below.
+pub fn flat_corner(shape: Shape, index: Size) -> V3 {
+  half_step = pi / F64(shape.sides)
+  angle = tau * F64(index) / F64(shape.sides) - half_step
+  vec3(angle.sin(), -angle.cos(), 0.0) * (0.5 / half_step.sin())
+}
+
+// The distance from a panel's center to the middle of an edge.
+pub fn apothem(shape: Shape) -> F64 { 0.5 / (pi / F64(shape.sides)).tan() }
+
+pub fn mean(points: [V3]) -> V3 {
+  var sum = origin
+  for point in points { sum += point }
+  sum / F64(max(points.size, 1))
+}
+
+pub fn shortened(vector: V3, limit: F64) -> V3 {
+  length = vector.length()
+  if length > limit { vector * (limit / length) } else { vector }
+}
+
+// Turns further, about the axis of `spin` and by its length in radians.
+pub fn spun(turn: Turn, spin: V3) -> Turn {
+  space.Quat.from_rotation_vector(spin).times(turn).normalize() else turn
+}
