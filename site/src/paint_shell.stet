@@ -1,0 +1,94 @@
+// Paints a shell that's being sewn.
+import browser
+import math { pi, tau }
+import vectors { vec2 }
+import ./canvas { Pen, shade }
+import ./leather { Dye, full_turn }
+import ./scene { Face, Line, Scene, Tag }
+import ./shell { Shell }
+
+pub const amber = "#ffc247"
+
+const stitches_per_seam = 5
+
+pub fn panels(pen: Pen, shell: Shell, scene: Scene) {
+  shadow(pen, scene)
+  for index in scene.back_to_front() {
+    (panel, face) = (shell.panels[index], scene.faces[index])
+    hide(pen, face, scene.scale)
+    pen.begin_path()
+    for edge in panel.first_edge..panel.first_edge + panel.shape.sides {
+      mate = shell.edges[edge].mate else continue
+      add_stitches(pen, face, scene.lines[edge], scene.lines[mate])
+    }
+
+    canvas.stroke(pen, thread_for(face.dye), max(scene.scale * 0.022, 0.8))
+  }
+}
+
+pub fn thread_for(dye: Dye) -> Str {
+  if dye == :cream { "#a9825a" } else { canvas.thread }
+}
+
+fn shadow(pen: Pen, scene: Scene) {
+  offset = vec2(0.1, 0.16) * scene.scale
+  pen.begin_path()
+  for face in scene.faces {
+    // Outlines that wound opposite ways would cancel where they overlap.
+    outline = face.outline.map(point => point + offset)
+    canvas.add_outline(pen, if face.shows_outside { outline } else { outline.reversed() })
+  }
+
+  pen.fill_style = "rgb(0 0 0 / 0.2)"
+  pen.fill()
+}
+
+// One piece of leather. Its inside is darker and duller than its outside.
+pub fn hide(pen: Pen, face: Face, scale: F64) {
+  brightness = if face.shows_outside { 0.42 + 0.6 * face.light } else { 0.25 + 0.32 * face.light }
+  (x, y) = (face.middle.x, face.middle.y)
+  radius = scale * 0.2 * F64(face.outline.size)
+  gloss = pen.create_radial_gradient(x - radius * 0.2, y - radius * 0.25, 0, x, y, radius)
+  gloss.add_color_stop(0, shade(face.dye, brightness * 1.06))
+  gloss.add_color_stop(1, shade(face.dye, brightness * 0.88))
+  pen.begin_path()
+  canvas.add_outline(pen, face.outline)
+  pen.fill_style = gloss
+  pen.fill()
+  canvas.stroke(pen, shade(face.dye, 0.35), max(scale * 0.022, 0.8))
+}
+
+// Each thread runs from a hole to the mate's edge, so it's seen to draw a gap shut.
+fn add_stitches(pen: Pen, face: Face, edge: Line, mate: Line) {
+  inset = 0.55 / F64(face.outline.size - 1)
+  for i in 0..stitches_per_seam {
+    along = F64(i + 1) / F64(stitches_per_seam + 1)
+    canvas.add_line(
+      pen,
+      edge.at(along) + (face.middle - edge.at(0.5)) * inset,
+      mate.at(1.0 - along),
+    )
+  }
+}
+
+pub fn tags(pen: Pen, scene: Scene) {
+  // The corners on the rim come first, and matter most, so they're painted last.
+  for tag in reverse scene.tags {
+    if tag.corner.gap is none { closed_tag(pen, tag) } else { open_tag(pen, tag) }
+  }
+}
+
+fn closed_tag(pen: Pen, tag: Tag) {
+  canvas.disc(pen, tag.at, tag.radius, "rgb(43 29 20 / 0.82)")
+  canvas.write(pen, "{tag.corner.missing}°", tag.at, tag.radius * 0.88, canvas.thread)
+}
+
+// The ring is the leather round the corner, so the break in it is the missing angle.
+fn open_tag(pen: Pen, tag: Tag) {
+  half_gap = pi * F64(tag.corner.missing) / F64(full_turn)
+  canvas.disc(pen, tag.at, tag.radius, if tag.corner.edges.size >= 3 { amber } else { "#fbf4e4" })
+  pen.begin_path()
+  pen.arc(tag.at.x, tag.at.y, tag.radius - 1.0, half_gap - pi / 2.0, tau - half_gap - pi / 2.0)
+  canvas.stroke(pen, "#a3481f", 3.0)
+  canvas.write(pen, "{tag.corner.missing}°", tag.at, tag.radius * 0.72, canvas.ink)
+}
