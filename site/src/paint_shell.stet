@@ -45,12 +45,12 @@ fn shadow(pen: Pen, scene: Scene) {
 
 // One piece of leather. Its inside is darker and duller than its outside.
 pub fn hide(pen: Pen, face: Face, scale: F64) {
-  brightness = if face.shows_outside { 0.42 + 0.6 * face.light } else { 0.25 + 0.32 * face.light }
+  brightness = if face.shows_outside { 0.52 + 0.46 * face.light } else { 0.25 + 0.32 * face.light }
   (x, y) = (face.middle.x, face.middle.y)
   radius = scale * 0.2 * F64(face.outline.size)
   gloss = pen.create_radial_gradient(x - radius * 0.2, y - radius * 0.25, 0, x, y, radius)
-  gloss.add_color_stop(0, shade(face.dye, brightness * 1.06))
-  gloss.add_color_stop(1, shade(face.dye, brightness * 0.88))
+  gloss.add_color_stop(0, shade(face.dye, brightness * 1.03))
+  gloss.add_color_stop(1, shade(face.dye, brightness * 0.9))
   pen.begin_path()
   canvas.add_outline(pen, face.outline)
   pen.fill_style = gloss
@@ -72,8 +72,7 @@ fn add_stitches(pen: Pen, face: Face, edge: Line, mate: Line) {
 }
 
 pub fn tags(pen: Pen, scene: Scene) {
-  // The corners on the rim come first, and matter most, so they're painted last.
-  for tag in reverse scene.tags {
+  for tag in scene.tags {
     if tag.corner.gap is none { closed_tag(pen, tag) } else { open_tag(pen, tag) }
   }
 }

@@ -21,7 +21,7 @@ pub data Face {
 pub data Line { from: V2, to: V2, is_visible: Bool }
 
 // The label that says what a corner is missing.
-pub data Tag { corner: Corner, at: V2, radius: F64 }
+pub data Tag { corner: Corner, at: V2, radius: F64, nearness: F64 }
 
 // There's a face for each panel and a line for each edge, but a tag only for a corner in view.
 pub data Scene { faces: List<Face>, lines: List<Line>, tags: List<Tag>, scale: F64 }
@@ -54,10 +54,24 @@ pub fn of(shell: Shell, drape: Drape, camera: Camera, size: V2) -> Scene {
     }
 
     radius = (scale * 0.19).clamp(12.0, 19.0) * if corner.gap is none { 0.75 } else { 1.0 }
-    tags.push(Tag { corner, at: camera.project(point, size).xy(), radius })
+    seen = camera.project(point, size)
+    tags.push(Tag { corner, at: seen.xy(), radius, nearness: seen.z })
   }
 
-  Scene { faces, lines, tags, scale }
+  Scene { faces, lines, tags: uncluttered(tags), scale }
+}
+
+// Where tags would cover each other, keeps the one on the rim, or else the nearer.
+fn uncluttered(take tags: List<Tag>) -> List<Tag> {
+  tags.sort_by(tag => (tag.corner.gap is none, (-tag.nearness).ordered_bits()))
+  var kept = List<Tag>()
+  for tag in take tags {
+    if kept.all(other => (other.at - tag.at).length() > 0.8 * (other.radius + tag.radius)) {
+      kept.push(tag)
+    }
+  }
+
+  kept
 }
 
 pub fn face(points: [V3], pose: Pose, dye: Dye, camera: Camera, size: V2) -> Face {
@@ -99,6 +113,12 @@ pub fn Face.covers(self, point: V2) -> Bool {
 }
 
 pub fn Line.at(self, fraction: F64) -> V2 { @from.mix(@to, fraction) }
+
+pub fn Line.distance_to(self, point: V2) -> F64 {
+  span = @to - @from
+  fraction = (point - @from).dot(span) / max(span.length_squared(), 0.001)
+  (point - @at(fraction.clamp(0.0, 1.0))).length()
+}
 
 // The panels in the order to paint them.
 pub fn Scene.back_to_front(self) -> List<Size> {
