@@ -2,4 +2,124 @@
 
 @palette { color: #a3481f; gray: warm }
 
-.mat { display: block; width: 100%; height: 100dvh; touch-action: none; background: #2f625c }
+:root {
+  --font-heading: Georgia, "Liberation Serif", serif;
+  --ink: #2b1d14;
+  --paper: #f7eeda;
+  --thread: #fff3d6;
+  --amber: #ffc247;
+  --rule: #d9c6a0;
+}
+
+/* The frame */
+
+.page {
+  display: grid;
+  grid-template: auto minmax(0, 1fr) / minmax(0, 1fr);
+  height: 100dvh;
+  color: var(--ink);
+  background: var(--paper);
+}
+
+.page > header {
+  display: flex;
+  align-items: center;
+  gap: 0.4rem;
+  padding: 0.8rem 1.2rem;
+  color: var(--thread);
+  background: #4a2b18;
+  outline: 1.5px dashed #c59a63;
+  outline-offset: -6px;
+}
+
+.page > header h1 { margin: 0 auto 0 0; font-size: 1.55rem }
+
+canvas { display: block; width: 100%; height: 100% }
+
+aside { padding: 1rem; overflow-y: auto }
+aside h2 { margin: 1.2rem 0 0.5rem; font: 700 1.2rem var(--font-heading) }
+aside > h2:first-child { margin-top: 0 }
+
+/* The workshop */
+
+.workshop {
+  display: grid;
+  grid-template: minmax(0, 1fr) / 13.5rem minmax(0, 1fr);
+}
+
+.stage {
+  display: grid;
+  grid-template: auto minmax(0, 1fr) auto / minmax(0, 1fr);
+  background:
+    radial-gradient(ellipse at 45% 42%, #ffffff14, #00000059),
+    linear-gradient(#ffffff12 1px, transparent 0) center / 40px 40px,
+    linear-gradient(90deg, #ffffff12 1px, transparent 0) center / 40px 40px,
+    #2f6b63;
+}
+
+.mat { cursor: crosshair; touch-action: none }
+
+.advice {
+  display: grid;
+  place-items: center;
+  height: 3.2rem;
+  margin: 0;
+  padding: 0 0.8rem;
+  line-height: 1.25;
+  text-align: center;
+  color: var(--thread);
+  background: #00000047;
+}
+
+.advice.refused { background: #8f2c1d }
+.advice.shaking { color: white; background: #c23a24 }
+
+@media (prefers-reduced-motion: no-preference) {
+  .shaking + .mat { animation: shake 0.13s 3 }
+}
+
+@keyframes shake {
+  25% { translate: -4px }
+  75% { translate: 4px }
+}
+
+.controls {
+  display: flex;
+  justify-content: space-between;
+  padding: 0.4rem 1rem 0.9rem;
+}
+
+.controls button { height: 2.7rem; min-width: 2.7rem }
+
+.act {
+  width: 7rem;
+  font-size: 1.05rem;
+  font-weight: 700;
+  color: var(--ink);
+  background: var(--amber);
+  border-color: transparent;
+}
+
+/* The toolbox */
+
+.scraps { display: grid; grid-template-columns: 1fr 1fr; gap: 0.5rem }
+
+.tile {
+  display: grid;
+  justify-items: center;
+  justify-content: stretch;
+  gap: 0;
+  padding: 0.5rem 0.2rem;
+  text-align: center;
+  background: #fffaf0;
+  border: 2px solid var(--rule);
+  border-radius: 0.7rem;
+}
+
+.tile:hover { border-color: var(--primary) }
+.tile[aria-pressed="true"] { background: #ffe3a3; border-color: var(--primary) }
+.scraps svg { width: 3.2rem; height: 3.2rem }
+
+.dyes { display: flex; flex-wrap: wrap; gap: 0.55rem }
+.dyes button { width: 2rem; height: 2rem; border: 1px solid #0006; border-radius: 50% }
+.dyes [aria-pressed="true"] { box-shadow: 0 0 0 2px var(--paper), 0 0 0 4px var(--primary) }

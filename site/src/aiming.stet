@@ -59,6 +59,6 @@ pub fn after_sewing(shell: Shell, first_new_seam: Size) -> Aim? {
     shell.edges[seam.first].from,
     shell.edges[seam.first].to,
   ])
-  corner = corners.on_rim(shell).min_by(it => (not touched.has(it.id), it.missing))
-  Aim.edge((try corner?.gap).arriving)
+  gap = try corners.on_rim(shell).min_by(it => (not touched.has(it.id), it.missing))?.gap
+  Aim.edge(gap.arriving)
 }

@@ -52,3 +52,20 @@ pub fn Camera.framing(self, points: [V3], margin: F64) -> Camera {
   for point in points { radius = max(radius, (point - focus).length()) }
   Camera { ..self, focus, reach: radius + margin }
 }
+
+pub fn Camera.toward(self, goal: Camera, fraction: F64) -> Camera {
+  Camera {
+    turn: @turn.slerp(goal.turn, fraction),
+    focus: @focus.mix(goal.focus, fraction),
+    reach: @reach + (goal.reach - @reach) * fraction,
+    zoom: goal.zoom,
+  }
+}
+
+pub fn Camera.is_close_to(self, goal: Camera) -> Bool {
+  @reach.is_near(goal.reach, 0.003)
+    and geometry.are_close(
+      space.Pose { turn: @turn, at: @focus },
+      space.Pose { turn: goal.turn, at: goal.focus },
+    )
+}

@@ -10,32 +10,35 @@ pub type Pen = CanvasRenderingContext2D
 pub const thread = "#fff3d6"
 pub const ink = "#2b1d14"
 
-// Calls `frame` with the canvas's size in CSS pixels, and the seconds since the last frame.
-pub fn animate(canvas: HTMLCanvasElement, frame: fn(Pen, V2, F64)) {
+// `size` is in CSS pixels, and `seconds` is the time since the last frame.
+pub data Frame { pen: Pen, size: V2, seconds: F64, was_wiped: Bool }
+
+pub fn animate(canvas: HTMLCanvasElement, show: fn(Frame)) {
   pen = canvas.get_context("2d") else return
   var last_frame = await Window.next_frame()
   loop {
     now = await Window.next_frame()
 
     // A hidden tab gets no frames, so a long gap counts as a short one.
-    frame(pen, fit(canvas, pen), min(now - last_frame, 100.0) / 1000.0)
+    show(fit(canvas, pen, min(now - last_frame, 100.0) / 1000.0))
     last_frame = now
   }
 }
 
-// Gives the canvas a pixel for each one of the screen's, and returns its size in CSS pixels.
-pub fn fit(canvas: HTMLCanvasElement, pen: Pen) -> V2 {
+// Gives the canvas a pixel for each one of the screen's.
+fn fit(canvas: HTMLCanvasElement, pen: Pen, seconds: F64) -> Frame {
   size = vec2(F64(max(canvas.client_width, 1)), F64(max(canvas.client_height, 1)))
   density = window.device_pixel_ratio
   width = (size.x * density).round().to_int_clamped(1, 16384)
   height = (size.y * density).round().to_int_clamped(1, 16384)
-  if canvas.width != width or canvas.height != height {
+  was_wiped = canvas.width != width or canvas.height != height
+  if was_wiped {
     canvas.width = width
     canvas.height = height
   }
 
   pen.set_transform(density, 0, 0, density, 0, 0)
-  size
+  Frame { pen, size, seconds, was_wiped }
 }
 
 // A dye at a brightness, where 1 leaves it as it is.

@@ -5,6 +5,7 @@ import vectors { vec3 }
 import extra/space
 import ./corners
 import ./geometry { Pose, V3, apothem, forward, mean, origin, shortened, spun }
+import ./leather { Shape }
 import ./shell { Seam, Shell }
 
 const steps_a_second = 300.0
@@ -56,17 +57,20 @@ fn resting_bends_of(shell: Shell) -> List<F64> {
   })
 }
 
-// Hangs any panels that `poses` doesn't cover yet, each folded to meet its seams as well as it can.
+// Hangs any panels that `poses` doesn't cover yet.
 pub fn grown(shell: Shell, take poses: List<Pose>) -> Drape {
   if poses.is_empty() { poses.push(space.Pose.identity()) }
-  while poses.size < shell.panels.size {
-    choices = List.filled_by(40, i => hinged(shell, poses, resting_bend + 0.05 * F64(i)))
-    best = choices.min_by(pose => strain(shell, poses, pose).ordered_bits())
-      else panic("there are choices")
-    poses.push(best)
-  }
-
+  while poses.size < shell.panels.size { poses.push(next_pose(shell, poses)) }
   Drape(shell, poses)
+}
+
+// Where the first panel that has no pose goes, folded to meet its seams as well as it can.
+pub fn next_pose(shell: Shell, poses: [Pose]) -> Pose {
+  panel = shell.panels[poses.size]
+  hinge = shell.mate_of(panel.first_edge)
+  choices =
+    List.filled_by(40, i => hinged(shell, poses, hinge, panel.shape, resting_bend + 0.05 * F64(i)))
+  choices.min_by(pose => strain(shell, poses, pose).ordered_bits()) else panic("there are choices")
 }
 
 // Hangs a whole round ball at once, by wrapping its panels round a sphere of the same area.
@@ -75,9 +79,10 @@ pub fn wrapped(shell: Shell) -> Drape {
   radius = (area / (4.0 * pi)).sqrt()
   var poses: List<Pose> = [space.Pose.identity()]
   for panel in shell.panels[1..] {
-    parent = shell.panels[shell.edges[shell.mate_of(panel.first_edge)].panel]
+    hinge = shell.mate_of(panel.first_edge)
+    parent = shell.panels[shell.edges[hinge].panel]
     bend = (apothem(panel.shape) / radius).atan() + (apothem(parent.shape) / radius).atan()
-    poses.push(hinged(shell, poses, bend))
+    poses.push(hinged(shell, poses, hinge, panel.shape, bend))
   }
 
   var drape = Drape(shell, poses)
@@ -85,15 +90,13 @@ pub fn wrapped(shell: Shell) -> Drape {
   drape
 }
 
-// The pose of the next panel, when it hangs by its first edge with that seam bent by `bend`.
-fn hinged(shell: Shell, poses: [Pose], bend: F64) -> Pose {
-  panel = shell.panels[poses.size]
-  hinge = shell.mate_of(panel.first_edge)
+// The pose of a panel whose first edge lies along `hinge`, with that seam bent by `bend`.
+pub fn hinged(shell: Shell, poses: [Pose], hinge: Size, shape: Shape, bend: F64) -> Pose {
   index = shell.edges[hinge].panel
   parent = shell.panels[index]
   to_hinge = space.Pose { turn: geometry.no_turn, at: vec3(0.0, -apothem(parent.shape), 0.0) }
   fold = spun(spun(geometry.no_turn, forward * pi), vec3(bend, 0.0, 0.0))
-  from_hinge = space.Pose { turn: fold, at: fold.rotate(vec3(0.0, apothem(panel.shape), 0.0)) }
+  from_hinge = space.Pose { turn: fold, at: fold.rotate(vec3(0.0, apothem(shape), 0.0)) }
   facing_edge(shell, poses[index], hinge).times(to_hinge).times(from_hinge)
 }
 
@@ -125,6 +128,11 @@ fn middle(shell: Shell, pose: Pose, edge: Size) -> V3 {
 pub fn Drape.is_still(self) -> Bool { @steps_left <= 0 }
 
 pub fn Drape.normal(self, panel: Size) -> V3 { @poses[panel].turn.rotate(forward) }
+
+// The direction from which to see both an edge's panel and one that's sewn to it.
+pub fn Drape.best_view_of(self, shell: Shell, edge: Size) -> V3 {
+  facing_edge(shell, @poses[shell.edges[edge].panel], edge).turn.rotate(vec3(0.0, -0.4, 1.0))
+}
 
 // Where each edge starts, as it's drawn.
 pub fn Drape.points(self, shell: Shell) -> List<V3> {

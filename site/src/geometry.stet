@@ -38,3 +38,12 @@ pub fn shortened(vector: V3, limit: F64) -> V3 {
 pub fn spun(turn: Turn, spin: V3) -> Turn {
   space.Quat.from_rotation_vector(spin).times(turn).normalize() else turn
 }
+
+// Whether the two are too close to tell apart on a screen.
+pub fn are_close(a: Pose, b: Pose) -> Bool {
+  (a.at - b.at).length() + a.turn.inverse().times(b.turn).to_rotation_vector().length() < 0.003
+}
+
+pub fn between(from: Pose, to: Pose, fraction: F64) -> Pose {
+  space.Pose { turn: from.turn.slerp(to.turn, fraction), at: from.at.mix(to.at, fraction) }
+}

@@ -53,8 +53,8 @@ fn as_lid(shell: Shell, opening: [Size]) -> Shell? {
 
 // A gap that's too narrow even for a triangle can only ever be sewn shut.
 fn close_cramped_corner(edit shell: Shell) -> Bool {
-  cramped = corners.on_rim(shell).first_where(corner => corner.missing < Shape.triangle.angle)
-  gap = cramped?.gap else return false
+  rim = corners.on_rim(shell)
+  gap = rim.first_where(corner => corner.missing < Shape.triangle.angle)?.gap else return false
   join(edit shell, gap.arriving, gap.leaving)
   true
 }

@@ -71,9 +71,14 @@ fn add_stitches(pen: Pen, face: Face, edge: Line, mate: Line) {
   }
 }
 
-pub fn tags(pen: Pen, scene: Scene) {
+// `pinchable` has the edges that finish at a corner that can be sewn shut.
+pub fn tags(pen: Pen, scene: Scene, pinchable: [Size]) {
   for tag in scene.tags {
-    if tag.corner.gap is none { closed_tag(pen, tag) } else { open_tag(pen, tag) }
+    if tag.corner.gap is some(gap) {
+      open_tag(pen, tag, pinchable.has(gap.arriving))
+    } else {
+      closed_tag(pen, tag)
+    }
   }
 }
 
@@ -83,9 +88,9 @@ fn closed_tag(pen: Pen, tag: Tag) {
 }
 
 // The ring is the leather round the corner, so the break in it is the missing angle.
-fn open_tag(pen: Pen, tag: Tag) {
+fn open_tag(pen: Pen, tag: Tag, can_pinch: Bool) {
   half_gap = pi * F64(tag.corner.missing) / F64(full_turn)
-  canvas.disc(pen, tag.at, tag.radius, if tag.corner.edges.size >= 3 { amber } else { "#fbf4e4" })
+  canvas.disc(pen, tag.at, tag.radius, if can_pinch { amber } else { "#fbf4e4" })
   pen.begin_path()
   pen.arc(tag.at.x, tag.at.y, tag.radius - 1.0, half_gap - pi / 2.0, tau - half_gap - pi / 2.0)
   canvas.stroke(pen, "#a3481f", 3.0)

@@ -114,6 +114,8 @@ pub fn Face.covers(self, point: V2) -> Bool {
 
 pub fn Line.at(self, fraction: F64) -> V2 { @from.mix(@to, fraction) }
 
+pub fn Line.reversed(self) -> Line { Line { ..self, from: @to, to: @from } }
+
 pub fn Line.distance_to(self, point: V2) -> F64 {
   span = @to - @from
   fraction = (point - @from).dot(span) / max(span.length_squared(), 0.001)

@@ -1,0 +1,111 @@
+// The state of the workbench: the shell, what's in the player's hand, and where it's aimed.
+import extra/undo
+import ./aiming { Aim }
+import ./corners
+import ./drape { Drape }
+import ./geometry { Pose }
+import ./leather { Dye, Scrap, Shape }
+import ./moves { Move }
+import ./patterns
+import ./shell { Refusal, Shell }
+
+// What Undo brings back.
+data Work { shell: Shell, poses: List<Pose> }
+
+pub type Outcome = allowed(Shell) | refused(Refusal)
+
+pub var shell = head_start()
+pub var hung = drape.grown(@shell, [])
+pub var history = undo.History<Work>.new(max_steps: 300)
+
+pub var shape = Shape.hexagon
+
+// Each shape keeps its own dye, so that a ball's pattern comes by itself.
+pub var dyes: List<Dye> = Shape.all.map(patterns.usual_dye)
+pub var aim: Aim? = Aim.edge(0)
+
+// The view turns to keep this edge in sight.
+pub var watched_edge: Size? = none
+
+pub live scrap = Scrap { shape: @shape, dye: @dyes[Int(@shape)] }
+
+pub live move: Move? = @aim.map(aim => match aim {
+  :edge(edge) => Move.add(edge, @scrap)
+  :corner(edge) => Move.pinch(edge)
+})
+
+pub live outcome: Outcome? = @move.map(
+  move => Outcome.allowed(moves.apply(@shell, move)) catch refusal { Outcome.refused(refusal) }
+)
+
+pub live pinchable = corners.open_edges(@shell).filter(edge => aiming.can_pinch(@shell, edge))
+
+// A first visit begins with a little of a football, which is already curling.
+fn head_start() -> Shell {
+  var begun = Shell(patterns.usual_scrap(:pentagon))
+  for edge in 1..5 {
+    begun = moves.try_apply(begun, :add(edge, patterns.usual_scrap(:hexagon)))
+      else panic("a football begins this way")
+  }
+
+  begun
+}
+
+pub fn pick_shape(picked: Shape) { @shape = picked }
+
+pub fn pick_dye(dye: Dye) { @dyes[Int(@shape)] = dye }
+
+pub fn aim_at(target: Aim) { @aim = target }
+
+pub fn step_aim(step: Int) { aim_and_watch(aiming.stepped(@shell, @aim, step)) }
+
+fn aim_and_watch(target: Aim?) {
+  @aim = target
+  @watched_edge = target?.nearby_edge()
+}
+
+pub fn stop_watching() { @watched_edge = none }
+
+pub fn settle(seconds: F64) {
+  if not @hung.is_still() { @hung.settle(@shell, seconds) }
+}
+
+// Does what the player is aiming at.
+pub fn use_tool() {
+  match @outcome {
+    some(:allowed(sewn)) => change_to(sewn, @hung.poses)
+    some(:refused(_)) => refuse()
+    none => {}
+  }
+}
+
+// While this runs, the page shakes its head.
+pub action refuse() {
+  restart if running
+
+  await sleep(400ms)
+}
+
+fn change_to(take next: Shell, take poses: List<Pose>) {
+  first_new_seam = min(@shell.seams.size, next.seams.size)
+  @history.record(current_work())
+  lay_out(Work { shell: next, poses }, first_new_seam)
+}
+
+fn lay_out(take work: Work, first_new_seam: Size = 0) {
+  @hung = drape.grown(work.shell, work.poses)
+  @shell = work.shell
+  aim_and_watch(aiming.after_sewing(@shell, first_new_seam))
+}
+
+fn current_work() -> Work { Work { shell: @shell, poses: @hung.poses } }
+
+pub fn step_back() {
+  var work = current_work()
+  if @history.undo(edit work) { lay_out(work) }
+}
+
+pub fn step_forward() {
+  var work = current_work()
+  if @history.redo(edit work) { lay_out(work) }
+}

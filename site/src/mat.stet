@@ -1,0 +1,132 @@
+// The cutting mat: the canvas on which the shell is turned, pointed at and sewn.
+import browser
+import vectors { vec2, vec3 }
+import extra/gestures
+import ./aiming { Aim }
+import ./bench
+import ./camera { Camera }
+import ./canvas { Pen }
+import ./drape
+import ./geometry { Pose, V2 }
+import ./paint_shell
+import ./paint_tools
+import ./scene
+
+var camera = Camera { turn: geometry.spun(geometry.no_turn, vec3(-0.25, -0.3, 0.0)) }
+var size: V2 = vec2(800.0, 600.0)
+var pointers = gestures.Pointers.new()
+
+// The panel in the player's hand, which is always on its way to `resting_place`.
+var held: Pose? = none
+var is_stale = true
+
+live seen = scene.of(bench.shell, bench.hung, @camera, @size)
+live points = bench.hung.points(bench.shell)
+live is_refused = bench.outcome is some(:refused(_))
+
+live resting_place: Pose? = match (bench.move, bench.outcome) {
+  (some(:add(_, _)), some(:allowed(sewn))) => drape.next_pose(sewn, bench.hung.poses)
+  (some(:add(edge, scrap)), _) =>
+    drape.hinged(bench.shell, bench.hung.poses, edge, scrap.shape, 0.0)
+  else => none
+}
+
+pub view Mat() {
+  <canvas
+    class="mat"
+    role="img"
+    aria-label="The shell"
+    on.mount={await canvas.animate(element, frame => show_frame(frame))}
+    on.pointerdown={if event.button == 0 { @pointers.press(event) }}
+    on.pointermove={follow_pointer(event)}
+    on.pointerup={if @pointers.lift(event) { tap(event) }}
+    on.pointercancel={@pointers.cancel(event)}
+    on.wheel.prevent={@camera.zoom_by(gestures.wheel(event, always_zooms: true).scale)}
+  ></canvas>
+}
+
+fn follow_pointer(event: PointerEvent) {
+  if @pointers.move(event) is some(motion) {
+    bench.stop_watching()
+    @camera.drag(motion.dx, motion.dy)
+    @camera.zoom_by(motion.scale)
+  } else if @pointers.count() == 0 and target_of(event) is some(target) {
+    bench.aim_at(target)
+  }
+}
+
+// Nothing is sewn that wasn't shown first. A finger can't hover, so its first tap only aims.
+fn tap(event: PointerEvent) {
+  target = target_of(event) else return
+  if bench.aim == target { use_tool_once() } else { bench.aim_at(target) }
+}
+
+// The second half of a double click would land on whatever the first had left under the pointer.
+action use_tool_once() {
+  skip if running
+
+  bench.use_tool()
+  await sleep(300ms)
+}
+
+fn target_of(event: PointerEvent) -> Aim? {
+  pointer = vec2(event.x, event.y)
+  if aiming.under_pointer(bench.shell, @seen, pointer) is some(target) { return target }
+  if held_face() is some(face) and face.covers(pointer) { bench.aim } else { none }
+}
+
+fn held_face() -> scene.Face? {
+  pose = try @held
+  corners = List.filled_by(
+    bench.shape.sides,
+    i => pose.transform_point(geometry.flat_corner(bench.shape, i)),
+  )
+  scene.face(corners, pose, bench.scrap.dye, @camera, @size)
+}
+
+fn show_frame(frame: canvas.Frame) {
+  @size = frame.size
+  bench.settle(frame.seconds)
+  move_camera(1.0 - (-6.0 * frame.seconds).exp())
+  move_hand(1.0 - (-18.0 * frame.seconds).exp())
+  if @is_stale or frame.was_wiped { paint(frame.pen) }
+  @is_stale = false
+}
+
+task notice_changes {
+  restart on @seen, @held, bench.aim, bench.scrap
+
+  @is_stale = true
+}
+
+fn move_hand(fraction: F64) {
+  match (@held, @resting_place) {
+    (some(now), some(goal)) => if not geometry.are_close(now, goal) {
+      @held = geometry.between(now, goal, fraction)
+    }
+    else => @held = @resting_place
+  }
+}
+
+fn move_camera(fraction: F64) {
+  var goal = @camera.framing(@points, if bench.aim is none { 0.4 } else { 0.9 })
+  if bench.watched_edge is some(edge) {
+    goal.turn = @camera.turn_toward(bench.hung.best_view_of(bench.shell, edge), 0.55)
+  }
+
+  if not @camera.is_close_to(goal) { @camera = @camera.toward(goal, fraction) }
+}
+
+fn paint(pen: Pen) {
+  pen.clear_rect(0, 0, @size.x, @size.y)
+  paint_shell.panels(pen, bench.shell, @seen)
+  if bench.aim is some(:edge(edge)) and held_face() is some(face) {
+    paint_tools.held_panel(pen, @seen, face, edge, @is_refused)
+  }
+
+  if bench.aim is some(:corner(edge)) {
+    paint_tools.pinch(pen, bench.shell, @seen, edge, @is_refused)
+  }
+
+  paint_shell.tags(pen, @seen, bench.pinchable)
+}

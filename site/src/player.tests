@@ -1,0 +1,29 @@
+// Steps and questions that the page tests share.
+import test_tabs { BrowserTab, TestColor, css, open_tab, wait }
+
+with test_tabs
+
+pub fn open_workshop() -> BrowserTab {
+  tab = open_tab("/")
+  tab.set_frame_rate(10)
+  tab
+}
+
+pub fn advice(tab: BrowserTab) -> Text { tab.texts(css(".advice")).join("") }
+
+// A place on the mat, measured from its middle in halves of its shorter side.
+pub fn on_mat(tab: BrowserTab, across: F64, down: F64) -> (F64, F64) {
+  box = tab.bounding_box(css(".mat"))
+  unit = min(box.width, box.height) / 2.0
+  (box.width / 2.0 + across * unit, box.height / 2.0 + down * unit)
+}
+
+pub fn point(tab: BrowserTab, across: F64, down: F64) {
+  (x, y) = on_mat(tab, across, down)
+  tab.point_at(css(".mat"), x, y)
+}
+
+pub fn color_on_mat(tab: BrowserTab, across: F64, down: F64) -> TestColor {
+  (x, y) = on_mat(tab, across, down)
+  tab.color_at(css(".mat"), x, y)
+}

@@ -1,0 +1,64 @@
+// The scraps, dyes and tools to pick from.
+import ./bench
+import ./canvas { shade }
+import ./geometry
+import ./leather { Dye, Shape }
+
+pub view Toolbox() {
+  <aside class="toolbox" aria-label="Toolbox">
+    <h2>"Scraps"</h2>
+    <div class="scraps" role="group" aria-label="Scraps">
+      for shape in Shape.all {
+        <button
+          class="plain tile"
+          aria-label={shape.label}
+          aria-pressed={bench.shape == shape}
+          on.click={bench.pick_shape(shape)}
+        >
+          <ShapeIcon shape={shape} dye={bench.dyes[Int(shape)]}/>
+          <span>{shape.label}</span>
+          <small>"{shape.angle}°"</small>
+        </button>
+      }
+    </div>
+    <h2>"Dye"</h2>
+    <div class="dyes" role="group" aria-label="Dye">
+      for dye in Dye.all {
+        <button
+          class="plain"
+          aria-label={dye.label}
+          data-tip={dye.label}
+          aria-pressed={bench.scrap.dye == dye}
+          on.click={bench.pick_dye(dye)}
+          style.background-color="rgb({dye.red} {dye.green} {dye.blue})"
+        ></button>
+      }
+    </div>
+  </aside>
+}
+
+view ShapeIcon(shape: Shape, dye: Dye) {
+  live outline = List
+    .filled_by(shape.sides, i => {
+      corner = geometry.flat_corner(shape, i).normalize_or_zero() * 20.0
+      "{corner.x.to_fixed(1)},{(-corner.y).to_fixed(1)}"
+    })
+    .join(" ")
+
+  <svg viewBox="-22 -22 44 42" aria-hidden="true">
+    <polygon
+      points={@outline}
+      fill="rgb({dye.red} {dye.green} {dye.blue})"
+      stroke="#2b1d14"
+      stroke-linejoin="round"
+    />
+    <polygon
+      points={@outline}
+      transform="scale(0.72)"
+      fill="none"
+      stroke={if dye == :cream { "#a9825a" } else { "#fff3d6" }}
+      stroke-width="1.5"
+      stroke-dasharray="3 3"
+    />
+  </svg>
+}

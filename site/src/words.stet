@@ -1,0 +1,25 @@
+// What the page says about a move.
+import ./corners
+import ./moves { Move }
+import ./shell { Refusal, Shell, max_panels }
+
+pub fn for_refusal(refusal: Refusal) -> Text {
+  match refusal {
+    :not_open => "That edge already has its seam."
+    :twist => "That stitch would twist the surface, and sew its inside to its outside."
+    :sewn_to_itself => "That would sew a panel to itself."
+    :folded_flat => "Two panels would fold flat there. A corner needs at least three."
+    :overlap(degrees) => "There’s no room: a corner would have {degrees}° too much leather."
+    :no_scraps => "The scrap bag is empty. It held {max_panels} panels."
+  }
+}
+
+// What a move that's allowed will do, given the shells before and after it.
+pub fn for_move(move: Move, before: Shell, after: Shell) -> Text {
+  seams = (after.seams.size - before.seams.size).with_noun("seam", "seams")
+  match move {
+    :add(_, scrap) => "Stitch a {scrap.shape.name} on here, with {seams}."
+    :pinch(edge) => "Pinch this corner shut with {seams}. It will be {corners.after(before, edge).missing}° short of flat."
+    :sew(_, _) => "Sew these edges together, with {seams}."
+  }
+}

@@ -1,0 +1,46 @@
+import test_tabs { css, wait }
+import ./player { advice, color_on_mat, open_workshop, point }
+
+with test_tabs
+
+test "the held panel is see-through until it's stitched on, and Undo takes it off again" {
+  tab = open_workshop()
+  tab.click("Sky")
+  wait(2s)
+  expect advice(tab) == "Stitch a hexagon on here, with 3 seams."
+  expect tab.is_disabled("Undo") and color_on_mat(tab, 0.0, 0.5).a < 200
+
+  tab.click("Stitch")
+  wait(2s)
+  sewn = color_on_mat(tab, 0.0, 0.3)
+  expect sewn.a == 255 and sewn.b > 2 * sewn.r
+
+  tab.click("Undo")
+  expect tab.is_disabled("Undo") and not tab.is_disabled("Redo")
+}
+
+test "a double click sews one panel" {
+  tab = open_workshop()
+  wait(2s)
+  point(tab, 0.0, 0.4)
+  for _ in 0..2 {
+    tab.pointer_down()
+    tab.pointer_up()
+  }
+
+  tab.click("Undo")
+  expect tab.is_disabled("Undo")
+}
+
+test "a drag turns the shell, and sews nothing" {
+  tab = open_workshop()
+  wait(2s)
+  before = color_on_mat(tab, 0.0, 0.0)
+  point(tab, 0.0, 0.0)
+  tab.pointer_down()
+  point(tab, 0.0, 0.4)
+  tab.pointer_up()
+  wait(1s)
+  expect before.r < 100 and color_on_mat(tab, 0.1, 0.0).r > 150
+  expect tab.is_disabled("Undo")
+}
