@@ -44,7 +44,7 @@ aside > h2:first-child { margin-top: 0 }
 
 .workshop {
   display: grid;
-  grid-template: minmax(0, 1fr) / 13.5rem minmax(0, 1fr);
+  grid-template: minmax(0, 1fr) / 13.5rem minmax(0, 1fr) 18rem;
 }
 
 .stage {
@@ -123,3 +123,29 @@ aside > h2:first-child { margin-top: 0 }
 .dyes { display: flex; flex-wrap: wrap; gap: 0.55rem }
 .dyes button { width: 2rem; height: 2rem; border: 1px solid #0006; border-radius: 50% }
 .dyes [aria-pressed="true"] { box-shadow: 0 0 0 2px var(--paper), 0 0 0 4px var(--primary) }
+
+/* The ledger */
+
+.ledger h2 { display: flex; justify-content: space-between; align-items: baseline }
+.ledger h2 span { font: 600 0.95rem var(--font-sans); color: var(--primary-text) }
+.ledger progress { width: 100% }
+
+.note { margin: 0.5rem 0; font-size: 0.85rem; line-height: 1.4; color: #5f4a38 }
+
+.checks { display: grid; gap: 0.3rem; margin: 0; padding: 0 }
+.checks li { position: relative; display: flex; align-items: center; gap: 0.5rem; margin: 0 }
+.checks .met { font-weight: 600; color: #2c6b34 }
+
+.sum {
+  display: flex;
+  justify-content: space-evenly;
+  margin: 0.5rem 0 0;
+  padding: 0.4rem;
+  font-size: 1.3rem;
+  background: #fffaf0;
+  border: 1.5px dashed var(--rule);
+  border-radius: 0.6rem;
+}
+
+.sum span { display: grid; text-align: center }
+.sum small { font-size: 0.75rem }

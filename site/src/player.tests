@@ -27,3 +27,6 @@ pub fn color_on_mat(tab: BrowserTab, across: F64, down: F64) -> TestColor {
   (x, y) = on_mat(tab, across, down)
   tab.color_at(css(".mat"), x, y)
 }
+
+// The corners, seams and panels, and what they come to.
+pub fn sum(tab: BrowserTab) -> Text { tab.texts(css(".sum b")).join(" ") }

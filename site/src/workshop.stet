@@ -1,6 +1,7 @@
 // The screen on which a shell is sewn.
 import icons { Icon }
 import ./bench
+import ./ledger { Ledger }
 import ./mat { Mat }
 import ./toolbox { Toolbox }
 import ./words
@@ -26,6 +27,7 @@ pub view Workshop() {
       <Mat/>
       <Controls/>
     </section>
+    <Ledger/>
   </main>
 }
 

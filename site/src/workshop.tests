@@ -1,5 +1,5 @@
 import test_tabs { css, wait }
-import ./player { advice, color_on_mat, open_workshop, point }
+import ./player { advice, color_on_mat, open_workshop, point, sum }
 
 with test_tabs
 
@@ -43,4 +43,21 @@ test "a drag turns the shell, and sews nothing" {
   wait(1s)
   expect before.r < 100 and color_on_mat(tab, 0.1, 0.0).r > 150
   expect tab.is_disabled("Undo")
+}
+
+test "the ledger counts the shell's parts, through Undo and Redo" {
+  tab = open_workshop()
+
+  // The five panels have 29 edges, of which the seams take 14. Three corners are closed.
+  expect sum(tab) == "18 7 5 16" and tab.texts(css(".curl")) == ["36° of 720°"]
+  expect tab.has_text(css(".checks"), "15 edges are still open") and tab.count(css(".met")) == 1
+
+  tab.click("Stitch")
+  tab.click("Pentagon")
+  tab.click("Stitch")
+  expect sum(tab) == "22 12 7 17" and tab.texts(css(".curl")) == ["72° of 720°"]
+  tab.click("Undo")
+  expect sum(tab) == "20 10 6 16"
+  tab.click("Redo")
+  expect sum(tab) == "22 12 7 17"
 }
