@@ -149,3 +149,19 @@ aside > h2:first-child { margin-top: 0 }
 
 .sum span { display: grid; text-align: center }
 .sum small { font-size: 0.75rem }
+
+/* Dialogs */
+
+.page > header button { color: inherit; background: #ffffff1a; border-color: transparent }
+.page > header button:hover { background: #ffffff33 }
+
+dialog { color: var(--ink); background: var(--paper) }
+dialog h2 { font: 700 1.3rem var(--font-heading) }
+dialog footer { align-items: center }
+dialog footer .note { flex: 1 }
+
+.wide-dialog { width: min(47rem, 94vw); max-width: none }
+.first-scraps { grid-template-columns: repeat(auto-fit, minmax(8rem, 1fr)) }
+
+.gallery { display: grid; grid-template-columns: repeat(auto-fill, minmax(7.5rem, 1fr)); gap: 0.5rem }
+.gallery canvas { width: 6rem; height: 6rem }

@@ -6,16 +6,17 @@ import ./drape { Drape }
 import ./geometry { Pose }
 import ./leather { Dye, Scrap, Shape }
 import ./moves { Move }
-import ./patterns
+import ./patterns { Pattern }
 import ./shell { Refusal, Shell }
 
 // What Undo brings back.
-data Work { shell: Shell, poses: List<Pose> }
+data Work { shell: Shell, poses: List<Pose>, pattern: Pattern? }
 
 pub type Outcome = allowed(Shell) | refused(Refusal)
 
 pub var shell = head_start()
 pub var hung = drape.grown(@shell, [])
+pub var pattern: Pattern? = Pattern.football
 pub var history = undo.History<Work>.new(max_steps: 300)
 
 pub var shape = Shape.hexagon
@@ -39,6 +40,8 @@ pub live outcome: Outcome? = @move.map(
 )
 
 pub live pinchable = corners.open_edges(@shell).filter(edge => aiming.can_pinch(@shell, edge))
+live pattern_ball = @pattern?.finished()
+pub live marks = if @pattern_ball is some(ball) { patterns.marks(@shell, ball) } else { none }
 
 // A first visit begins with a little of a football, which is already curling.
 fn head_start() -> Shell {
@@ -49,6 +52,13 @@ fn head_start() -> Shell {
   }
 
   begun
+}
+
+pub fn begin(first: Shape, chosen: Pattern?) {
+  pick_shape(first)
+  @history.record(current_work())
+  lay_out(Work { shell: Shell(@scrap), poses: [], pattern: chosen })
+  if @marks?.get(0) is some(:panel(second)) { pick_shape(second) }
 }
 
 pub fn pick_shape(picked: Shape) { @shape = picked }
@@ -89,16 +99,19 @@ pub action refuse() {
 fn change_to(take next: Shell, take poses: List<Pose>) {
   first_new_seam = min(@shell.seams.size, next.seams.size)
   @history.record(current_work())
-  lay_out(Work { shell: next, poses }, first_new_seam)
+  lay_out(Work { shell: next, poses, pattern: @pattern }, first_new_seam)
 }
 
 fn lay_out(take work: Work, first_new_seam: Size = 0) {
   @hung = drape.grown(work.shell, work.poses)
   @shell = work.shell
+  @pattern = work.pattern
   aim_and_watch(aiming.after_sewing(@shell, first_new_seam))
 }
 
-fn current_work() -> Work { Work { shell: @shell, poses: @hung.poses } }
+fn current_work() -> Work {
+  Work { shell: @shell, poses: @hung.poses, pattern: @pattern }
+}
 
 pub fn step_back() {
   var work = current_work()

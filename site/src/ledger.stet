@@ -7,6 +7,14 @@ import ./corners
 live counts = census.of(bench.shell)
 live curl = corners.closed(bench.shell).sum(corner => corner.missing)
 
+live guidance = if bench.pattern is none {
+  "Gather three or more panels round a corner, then pinch its amber tag to sew it shut."
+} else if bench.marks is none {
+  "You’ve left the pattern. Undo to go back to it, or carry on with a ball of your own."
+} else {
+  "The chalk marks show which panel goes on each edge, and which corners to pinch."
+}
+
 pub view Ledger() {
   <aside class="ledger" aria-label="Progress">
     <h2>"Is it a ball yet?"</h2>
@@ -37,6 +45,8 @@ pub view Ledger() {
       "Each tag shows the angle that its corner is missing. Sew the corner shut, and that shortage bends the leather. "
       "Every ball is missing 720° in all, and the roundest spread it thinly."
     </p>
+    <h2>"Pattern" <span class="pattern">{bench.pattern?.label else "Your own"}</span></h2>
+    <p class="note guidance">{@guidance}</p>
   </aside>
 }
 

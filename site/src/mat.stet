@@ -94,7 +94,7 @@ fn show_frame(frame: canvas.Frame) {
 }
 
 task notice_changes {
-  restart on @seen, @held, bench.aim, bench.scrap
+  restart on @seen, @held, bench.aim, bench.scrap, bench.marks
 
   @is_stale = true
 }
@@ -120,6 +120,7 @@ fn move_camera(fraction: F64) {
 fn paint(pen: Pen) {
   pen.clear_rect(0, 0, @size.x, @size.y)
   paint_shell.panels(pen, bench.shell, @seen)
+  if bench.marks is some(marks) { paint_tools.chalk_marks(pen, bench.shell, @seen, marks) }
   if bench.aim is some(:edge(edge)) and held_face() is some(face) {
     paint_tools.held_panel(pen, @seen, face, edge, @is_refused)
   }

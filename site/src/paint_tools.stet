@@ -1,11 +1,16 @@
 // Paints what the tool in hand is about to do.
 import browser
+import vectors { vec2 }
 import ./canvas { Pen }
 import ./corners
+import ./geometry { V2 }
+import ./leather { Shape }
 import ./paint_shell { amber }
+import ./patterns { Mark }
 import ./scene { Face, Line, Scene }
 import ./shell { Shell }
 
+const chalk = "rgb(214 240 255 / 0.85)"
 const red = "#ff6b57"
 
 fn signal(is_refused: Bool) -> Str {
@@ -47,4 +52,46 @@ fn loose_threads(pen: Pen, first: Line, second: Line, is_refused: Bool) {
   for along in [0.3, 0.5, 0.7, 0.9] {
     canvas.line(pen, first.at(along), second.at(along), color, 1.5)
   }
+}
+
+pub fn chalk_marks(pen: Pen, shell: Shell, scene: Scene, marks: Map<Size, Mark>) {
+  radius = (scene.scale * 0.17).clamp(10.0, 17.0)
+  var taken = List<V2>()
+  for edge, mark in marks {
+    (line, face) = (scene.lines[edge], scene.faces[shell.edges[edge].panel])
+    if not line.is_visible or not face.shows_outside { continue }
+    match mark {
+      :seam(other) => if other == corners.next_open(shell, edge) {
+        chalk_seam(pen, line, scene.lines[other])
+      }
+      :panel(shape) => {
+        at = line.at(0.5) + (line.at(0.5) - face.middle).normalize_or_zero() * (radius * 2.0)
+        if taken.any(other => (other - at).length() < radius * 3.5) { continue }
+        taken.push(at)
+        chalk_shape(pen, shape, at, radius)
+      }
+    }
+  }
+}
+
+fn chalk_shape(pen: Pen, shape: Shape, center: V2, radius: F64) {
+  pen.begin_path()
+  canvas.add_outline(pen, List.filled_by(shape.sides, i => {
+    center + geometry.flat_corner(shape, i).xy().normalize_or_zero().times(vec2(radius, -radius))
+  }))
+
+  pen.fill_style = "rgb(20 60 56 / 0.55)"
+  pen.fill()
+  canvas.stroke(pen, chalk, 1.5)
+  canvas.write(pen, "{shape.sides}", center, radius * 0.85, chalk)
+}
+
+fn chalk_seam(pen: Pen, arriving: Line, leaving: Line) {
+  pen.save()
+  pen.set_line_dash([3, 5])
+  for along in [0.4, 0.8] {
+    canvas.line(pen, arriving.at(1.0 - along), leaving.at(along), chalk, 1.5)
+  }
+
+  pen.restore()
 }

@@ -37,7 +37,7 @@ pub view Toolbox() {
   </aside>
 }
 
-view ShapeIcon(shape: Shape, dye: Dye) {
+pub view ShapeIcon(shape: Shape, dye: Dye) {
   live outline = List
     .filled_by(shape.sides, i => {
       corner = geometry.flat_corner(shape, i).normalize_or_zero() * 20.0

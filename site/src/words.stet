@@ -1,6 +1,7 @@
 // What the page says about a move.
 import ./corners
 import ./moves { Move }
+import ./patterns { Mark }
 import ./shell { Refusal, Shell, max_panels }
 
 pub fn for_refusal(refusal: Refusal) -> Text {
@@ -21,5 +22,20 @@ pub fn for_move(move: Move, before: Shell, after: Shell) -> Text {
     :add(_, scrap) => "Stitch a {scrap.shape.name} on here, with {seams}."
     :pinch(edge) => "Pinch this corner shut with {seams}. It will be {corners.after(before, edge).missing}° short of flat."
     :sew(_, _) => "Sew these edges together, with {seams}."
+  }
+}
+
+// A warning to put after `for_move`, if the move isn't what the pattern has marked.
+pub fn for_straying(move: Move, marks: Map<Size, Mark>) -> Text {
+  edge = match move {
+    :add(edge, _) | :pinch(edge) => edge
+    :sew(_, second) => second.edge
+  }
+
+  match (marks.get(edge), move) {
+    (some(:panel(shape)), :add(_, scrap)) if scrap.shape == shape => ""
+    (some(:panel(shape)), _) => " The pattern has a {shape.name} here."
+    (some(:seam(_)), :add(_, _)) => " The pattern sews this edge to another."
+    else => ""
   }
 }

@@ -7,7 +7,8 @@ import ./toolbox { Toolbox }
 import ./words
 
 live advice = match (bench.move, bench.outcome) {
-  (some(move), some(:allowed(sewn))) => words.for_move(move, bench.shell, sewn)
+  (some(move), some(:allowed(sewn))) =>
+    words.for_move(move, bench.shell, sewn) + words.for_straying(move, bench.marks else Map())
   (_, some(:refused(refusal))) => words.for_refusal(refusal)
   else => "There are no open edges left."
 }

@@ -61,3 +61,50 @@ test "the ledger counts the shell's parts, through Undo and Redo" {
   tab.click("Redo")
   expect sum(tab) == "22 12 7 17"
 }
+
+test "four triangles make a ball, with one pinch" {
+  tab = open_workshop()
+  tab.click("New ball")
+  tab.click("Begin with a triangle")
+  expect sum(tab) == "3 0 1 4"
+  tab.click("Stitch")
+  tab.click("Stitch")
+  tab.click("Turn left")
+  expect advice(tab) == "Pinch this corner shut with 1 seam. It will be 180° short of flat."
+  tab.click("Pinch")
+  expect advice(tab) == "Stitch a triangle on here, with 3 seams."
+  tab.click("Stitch")
+  expect sum(tab) == "4 6 4 2" and tab.count(css(".met")) == 3
+  expect tab.texts(css(".curl")) == ["720° of 720°"]
+}
+
+test "a panel that's too wide is refused, and the page says by how much" {
+  tab = open_workshop()
+  tab.click("New ball")
+  tab.click("Begin with a square")
+  tab.click("Stitch")
+  tab.click("Stitch")
+  tab.click("Hexagon")
+  tab.click("Stitch")
+  expect advice(tab) == "There’s no room: a corner would have 30° too much leather."
+  expect sum(tab) == "8 2 3 9"
+}
+
+test "the page warns before the pattern is left, and Undo goes back to it" {
+  tab = open_workshop()
+  tab.click("Stitch")
+  expect advice(tab) == "Stitch a hexagon on here, with 2 seams. The pattern has a pentagon here."
+  tab.click("Stitch")
+  expect tab.has_text(css(".guidance"), "left the pattern")
+  tab.click("Undo")
+  expect tab.has_text(css(".guidance"), "chalk marks")
+}
+
+test "Undo brings back the shell and the pattern that a new ball replaced" {
+  tab = open_workshop()
+  tab.click("New ball")
+  tab.click("Lantern")
+  expect sum(tab) == "4 0 1 5" and advice(tab) == "Stitch a hexagon on here, with 1 seam."
+  tab.click("Undo")
+  expect sum(tab) == "18 7 5 16" and tab.texts(css(".pattern")) == ["Football"]
+}

@@ -1,0 +1,66 @@
+// The dialog in which a new ball is begun.
+import browser
+import vectors { vec3 }
+import widgets/dialog
+import ./bench
+import ./camera { Camera }
+import ./canvas
+import ./drape
+import ./geometry
+import ./leather { Shape }
+import ./paint_shell
+import ./patterns { Pattern }
+import ./scene
+import ./shell { Shell }
+import ./toolbox { ShapeIcon }
+
+pub view PatternBook(on.close) {
+  fn begin(shape: Shape, pattern: Pattern?) {
+    bench.begin(shape, pattern)
+    on.close()
+  }
+
+  <dialog.Dialog class="wide-dialog" aria-label="Begin a new ball" on.close={on.close()}>
+    <h2>"Make it up as you go"</h2>
+    <div class="scraps first-scraps">
+      for shape in Shape.all {
+        <button class="plain tile" on.click={begin(shape, none)}>
+          <ShapeIcon shape={shape} dye={bench.dyes[Int(shape)]}/>
+          "Begin with a {shape.name}"
+        </button>
+      }
+    </div>
+    <h2>"Or follow a pattern"</h2>
+    <div class="gallery">
+      for pattern in Pattern.all {
+        <PatternTile pattern={pattern} on.pick={begin(pattern.corner()[0], pattern)}/>
+      }
+    </div>
+    <footer>
+      <p class="note">"Undo brings back the shell that’s on the mat now."</p>
+      <button on.click={on.close()}>"Cancel"</button>
+    </footer>
+  </dialog.Dialog>
+}
+
+view PatternTile(pattern: Pattern, on.pick) {
+  live shell = pattern.finished()
+
+  <button class="plain tile" aria-label={pattern.label} on.click={on.pick()}>
+    <canvas
+      aria-hidden="true"
+      on.mount={await canvas.animate(element, frame => if frame.was_wiped { paint(frame, @shell) })}
+    ></canvas>
+    <b>{pattern.label}</b>
+    <small>"{@shell.panels.size} panels"</small>
+  </button>
+}
+
+fn paint(frame: canvas.Frame, shell: Shell) {
+  hung = drape.wrapped(shell)
+  camera = Camera { turn: geometry.spun(geometry.no_turn, vec3(0.4, 0.55, 0.0)) }.framing(
+    hung.points(shell),
+    0.2,
+  )
+  paint_shell.panels(frame.pen, shell, scene.of(shell, hung, camera, frame.size))
+}
