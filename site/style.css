@@ -124,6 +124,11 @@ aside > h2:first-child { margin-top: 0 }
 .dyes button { width: 2rem; height: 2rem; border: 1px solid #0006; border-radius: 50% }
 .dyes [aria-pressed="true"] { box-shadow: 0 0 0 2px var(--paper), 0 0 0 4px var(--primary) }
 
+.tools { display: grid; gap: 0.4rem }
+.tools .tile { grid-template-columns: 2.8rem 1fr; justify-items: start; padding: 0.3rem 0 }
+.tools svg { grid-row: span 2; place-self: center; width: 1.4rem; height: 1.4rem }
+.tile small { color: #6d5743 }
+
 /* The ledger */
 
 .ledger h2 { display: flex; justify-content: space-between; align-items: baseline }

@@ -3,50 +3,81 @@ import ./corners
 import ./geometry { V2 }
 import ./moves
 import ./scene { Scene }
-import ./shell { Shell }
+import ./shell { Eyelet, Shell, Tip }
+
+pub type Tool = scrap | needle
 
 // A corner is known by the open edge that finishes there.
-pub type Aim = edge(Size) | corner(Size)
+pub type Aim = edge(Size) | corner(Size) | eyelet(Eyelet)
 
 // An edge that has to be in view for the aim to be.
 pub fn Aim.nearby_edge(self) -> Size {
   match self {
     :edge(edge) | :corner(edge) => edge
+    :eyelet(eyelet) => eyelet.edge
   }
 }
 
-pub fn under_pointer(shell: Shell, scene: Scene, pointer: V2) -> Aim? {
-  for tag in scene.tags {
-    gap = tag.corner.gap else continue
-    if (tag.at - pointer).length() <= tag.radius + 2.0 { return Aim.corner(gap.arriving) }
-  }
+pub fn under_pointer(shell: Shell, scene: Scene, tool: Tool, pointer: V2) -> Aim? {
+  match tool {
+    :scrap => {
+      for tag in scene.tags {
+        gap = tag.corner.gap else continue
+        if (tag.at - pointer).length() <= tag.radius + 2.0 { return Aim.corner(gap.arriving) }
+      }
 
-  Aim.edge(try nearest_open_edge(shell, scene, pointer))
+      Aim.edge(try nearest_open_edge(shell, scene, pointer))
+    }
+    :needle => {
+      edge = try nearest_open_edge(shell, scene, pointer)
+      line = scene.lines[edge]
+      is_nearer_start = (line.from - pointer).length() < (line.to - pointer).length()
+      Aim.eyelet(Eyelet { edge, tip: if is_nearer_start { :start } else { :finish } })
+    }
+  }
 }
 
 fn nearest_open_edge(shell: Shell, scene: Scene, pointer: V2) -> Size? {
-  corners.open_edges(shell)
-    .filter(
-      edge => scene.lines[edge].is_visible and scene.lines[edge].distance_to(pointer) < scene.scale
-    )
-    .min_by(
-      edge => (
-        scene.lines[edge].distance_to(pointer)
-          + 0.2 * (scene.lines[edge].at(0.5) - pointer).length()
-      ).ordered_bits()
-    )
-}
-
-// The next place along the rim, or with a negative `step` the one before.
-pub fn stepped(shell: Shell, aim: Aim?, step: Int) -> Aim? {
-  var stops = List<Aim>()
+  var nearest: Size? = none, least = 1.2 * scene.scale
   for edge in corners.open_edges(shell) {
-    stops.push(:edge(edge))
-    if aim == Aim.corner(edge) or can_pinch(shell, edge) { stops.push(:corner(edge)) }
+    line = scene.lines[edge]
+
+    // Beyond a corner, its two edges are equally near, so their middles break the tie.
+    distance = line.distance_to(pointer) + 0.2 * (line.at(0.5) - pointer).length()
+    if line.is_visible and distance < least {
+      nearest = edge
+      least = distance
+    }
   }
 
-  current = stops.find_where(stop => aim == stop) else return stops.first()
-  stops[(current + step).floor_mod(stops.size)]
+  nearest
+}
+
+// Everywhere that a tool can be aimed, in order along the rim.
+fn stops(shell: Shell, tool: Tool) -> List<Aim> {
+  rim = corners.open_edges(shell)
+  match tool {
+    :scrap => rim.flat_map(edge => [Aim.edge(edge), Aim.corner(edge)])
+    :needle => rim.flat_map(edge => Tip.all.map(tip => Aim.eyelet(Eyelet { edge, tip })))
+  }
+}
+
+// The next stop, or with a negative `step` the one before. It passes corners that won't close.
+pub fn stepped(shell: Shell, tool: Tool, aim: Aim?, step: Int) -> Aim? {
+  useful = stops(shell, tool).filter(stop => if stop is :corner(edge) {
+    aim == stop or can_pinch(shell, edge)
+  } else {
+    true
+  })
+
+  current = useful.find_where(stop => aim == stop) else return useful.first()
+  useful[(current + step).floor_mod(useful.size)]
+}
+
+// The tool's stop on that edge, or else its first.
+pub fn near(shell: Shell, tool: Tool, edge: Size?) -> Aim? {
+  all = stops(shell, tool)
+  all.get(all.find_where(stop => edge == stop.nearby_edge()) else 0)
 }
 
 pub fn can_pinch(shell: Shell, edge: Size) -> Bool {
@@ -54,11 +85,10 @@ pub fn can_pinch(shell: Shell, edge: Size) -> Bool {
 }
 
 // Where to carry on: at the tightest corner that the seams from `first_new_seam` on have left open.
-pub fn after_sewing(shell: Shell, first_new_seam: Size) -> Aim? {
+pub fn after_sewing(shell: Shell, first_new_seam: Size) -> Size? {
   touched = shell.seams[first_new_seam..].flat_map(seam => [
     shell.edges[seam.first].from,
     shell.edges[seam.first].to,
   ])
-  gap = try corners.on_rim(shell).min_by(it => (not touched.has(it.id), it.missing))?.gap
-  Aim.edge(gap.arriving)
+  corners.on_rim(shell).min_by(it => (not touched.has(it.id), it.missing))?.gap?.arriving
 }

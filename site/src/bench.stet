@@ -1,13 +1,13 @@
 // The state of the workbench: the shell, what's in the player's hand, and where it's aimed.
 import extra/undo
-import ./aiming { Aim }
+import ./aiming { Aim, Tool }
 import ./corners
 import ./drape { Drape }
 import ./geometry { Pose }
 import ./leather { Dye, Scrap, Shape }
 import ./moves { Move }
 import ./patterns { Pattern }
-import ./shell { Refusal, Shell }
+import ./shell { Eyelet, Refusal, Shell }
 
 // What Undo brings back.
 data Work { shell: Shell, poses: List<Pose>, pattern: Pattern? }
@@ -19,21 +19,28 @@ pub var hung = drape.grown(@shell, [])
 pub var pattern: Pattern? = Pattern.football
 pub var history = undo.History<Work>.new(max_steps: 300)
 
+pub var tool = Tool.scrap
 pub var shape = Shape.hexagon
 
 // Each shape keeps its own dye, so that a ball's pattern comes by itself.
 pub var dyes: List<Dye> = Shape.all.map(patterns.usual_dye)
 pub var aim: Aim? = Aim.edge(0)
 
+// The eyelet that the needle has gone through, while it waits for a second.
+pub var threaded: Eyelet? = none
+
 // The view turns to keep this edge in sight.
 pub var watched_edge: Size? = none
 
 pub live scrap = Scrap { shape: @shape, dye: @dyes[Int(@shape)] }
 
-pub live move: Move? = @aim.map(aim => match aim {
-  :edge(edge) => Move.add(edge, @scrap)
-  :corner(edge) => Move.pinch(edge)
-})
+pub live move: Move? = match @aim {
+  some(:edge(edge)) => Move.add(edge, @scrap)
+  some(:corner(edge)) => Move.pinch(edge)
+  some(:eyelet(second)) if @threaded is some(first) and first.edge != second.edge =>
+    Move.sew(first, second)
+  else => none
+}
 
 pub live outcome: Outcome? = @move.map(
   move => Outcome.allowed(moves.apply(@shell, move)) catch refusal { Outcome.refused(refusal) }
@@ -61,13 +68,23 @@ pub fn begin(first: Shape, chosen: Pattern?) {
   if @marks?.get(0) is some(:panel(second)) { pick_shape(second) }
 }
 
-pub fn pick_shape(picked: Shape) { @shape = picked }
+pub fn pick_tool(picked: Tool) {
+  if @tool == picked { return }
+  @tool = picked
+  @threaded = none
+  @aim = aiming.near(@shell, picked, @aim?.nearby_edge())
+}
+
+pub fn pick_shape(picked: Shape) {
+  @shape = picked
+  pick_tool(:scrap)
+}
 
 pub fn pick_dye(dye: Dye) { @dyes[Int(@shape)] = dye }
 
 pub fn aim_at(target: Aim) { @aim = target }
 
-pub fn step_aim(step: Int) { aim_and_watch(aiming.stepped(@shell, @aim, step)) }
+pub fn step_aim(step: Int) { aim_and_watch(aiming.stepped(@shell, @tool, @aim, step)) }
 
 fn aim_and_watch(target: Aim?) {
   @aim = target
@@ -85,7 +102,9 @@ pub fn use_tool() {
   match @outcome {
     some(:allowed(sewn)) => change_to(sewn, @hung.poses)
     some(:refused(_)) => refuse()
-    none => {}
+    none => if @aim is some(:eyelet(eyelet)) {
+      @threaded = if @threaded is none { eyelet } else { none }
+    }
   }
 }
 
@@ -106,7 +125,8 @@ fn lay_out(take work: Work, first_new_seam: Size = 0) {
   @hung = drape.grown(work.shell, work.poses)
   @shell = work.shell
   @pattern = work.pattern
-  aim_and_watch(aiming.after_sewing(@shell, first_new_seam))
+  @threaded = none
+  aim_and_watch(aiming.near(@shell, @tool, aiming.after_sewing(@shell, first_new_seam)))
 }
 
 fn current_work() -> Work {

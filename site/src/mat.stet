@@ -8,6 +8,7 @@ import ./camera { Camera }
 import ./canvas { Pen }
 import ./drape
 import ./geometry { Pose, V2 }
+import ./moves { Move }
 import ./paint_shell
 import ./paint_tools
 import ./scene
@@ -71,7 +72,7 @@ action use_tool_once() {
 
 fn target_of(event: PointerEvent) -> Aim? {
   pointer = vec2(event.x, event.y)
-  if aiming.under_pointer(bench.shell, @seen, pointer) is some(target) { return target }
+  if aiming.under_pointer(bench.shell, @seen, bench.tool, pointer) is some(target) { return target }
   if held_face() is some(face) and face.covers(pointer) { bench.aim } else { none }
 }
 
@@ -94,7 +95,7 @@ fn show_frame(frame: canvas.Frame) {
 }
 
 task notice_changes {
-  restart on @seen, @held, bench.aim, bench.scrap, bench.marks
+  restart on @seen, @held, bench.aim, bench.scrap, bench.marks, bench.threaded
 
   @is_stale = true
 }
@@ -121,13 +122,19 @@ fn paint(pen: Pen) {
   pen.clear_rect(0, 0, @size.x, @size.y)
   paint_shell.panels(pen, bench.shell, @seen)
   if bench.marks is some(marks) { paint_tools.chalk_marks(pen, bench.shell, @seen, marks) }
-  if bench.aim is some(:edge(edge)) and held_face() is some(face) {
-    paint_tools.held_panel(pen, @seen, face, edge, @is_refused)
-  }
-
-  if bench.aim is some(:corner(edge)) {
-    paint_tools.pinch(pen, bench.shell, @seen, edge, @is_refused)
-  }
-
+  if bench.move is some(move) { paint_move(pen, move) }
   paint_shell.tags(pen, @seen, bench.pinchable)
+  if bench.aim is some(:eyelet(aimed)) {
+    paint_tools.eyelets(pen, bench.shell, @seen, aimed, bench.threaded)
+  }
+}
+
+fn paint_move(pen: Pen, move: Move) {
+  match move {
+    :add(edge, _) => if held_face() is some(face) {
+      paint_tools.held_panel(pen, @seen, face, edge, @is_refused)
+    }
+    :pinch(edge) => paint_tools.pinch(pen, bench.shell, @seen, edge, @is_refused)
+    :sew(first, second) => paint_tools.loose_threads(pen, @seen, first, second, @is_refused)
+  }
 }

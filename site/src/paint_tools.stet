@@ -8,7 +8,7 @@ import ./leather { Shape }
 import ./paint_shell { amber }
 import ./patterns { Mark }
 import ./scene { Face, Line, Scene }
-import ./shell { Shell }
+import ./shell { Eyelet, Shell, Tip }
 
 const chalk = "rgb(214 240 255 / 0.85)"
 const red = "#ff6b57"
@@ -40,23 +40,48 @@ pub fn dashed_outline(pen: Pen, face: Face, is_refused: Bool) {
 }
 
 pub fn pinch(pen: Pen, shell: Shell, scene: Scene, edge: Size, is_refused: Bool) {
-  leaving = scene.lines[corners.next_open(shell, edge)]
-  loose_threads(pen, scene.lines[edge].reversed(), leaving, is_refused)
+  leaving = Eyelet { edge: corners.next_open(shell, edge), tip: :start }
+  loose_threads(pen, scene, Eyelet { edge, tip: :finish }, leaving, is_refused)
 }
 
-// Threads between two edges, from the start of one to the start of the other, and so on along them.
-fn loose_threads(pen: Pen, first: Line, second: Line, is_refused: Bool) {
+// An eyelet's edge, as a line that starts at the eyelet's tip.
+fn line_from(scene: Scene, eyelet: Eyelet) -> Line {
+  if eyelet.tip == :start { scene.lines[eyelet.edge] } else { scene.lines[eyelet.edge].reversed() }
+}
+
+pub fn eyelets(pen: Pen, shell: Shell, scene: Scene, aimed: Eyelet, threaded: Eyelet?) {
+  for edge in corners.open_edges(shell) {
+    for tip in Tip.all {
+      eyelet = Eyelet { edge, tip }
+      is_chosen = eyelet == aimed or threaded == eyelet
+      if not is_chosen and not scene.lines[edge].is_visible { continue }
+
+      at = line_from(scene, eyelet).at(0.33)
+      canvas.disc(pen, at, if is_chosen { 9.0 } else { 5.0 }, canvas.ink)
+      canvas.disc(
+        pen,
+        at,
+        if is_chosen { 7.0 } else { 3.5 },
+        if threaded == eyelet { "white" } else { amber },
+      )
+    }
+  }
+}
+
+// The threads of a seam that isn't drawn tight yet. They cross if it has a twist.
+pub fn loose_threads(pen: Pen, scene: Scene, from: Eyelet, to: Eyelet, is_refused: Bool) {
+  (first, second) = (line_from(scene, from), line_from(scene, to))
   color = signal(is_refused)
   canvas.line(pen, first.from, first.to, color, 5.0)
   canvas.line(pen, second.from, second.to, color, 5.0)
-  for along in [0.3, 0.5, 0.7, 0.9] {
+  for along in [0.33, 0.5, 0.67, 0.84] {
     canvas.line(pen, first.at(along), second.at(along), color, 1.5)
   }
 }
 
 pub fn chalk_marks(pen: Pen, shell: Shell, scene: Scene, marks: Map<Size, Mark>) {
   radius = (scene.scale * 0.17).clamp(10.0, 17.0)
-  var taken = List<V2>()
+  var taken = List<(Shape, V2)>()
   for edge, mark in marks {
     (line, face) = (scene.lines[edge], scene.faces[shell.edges[edge].panel])
     if not line.is_visible or not face.shows_outside { continue }
@@ -65,9 +90,17 @@ pub fn chalk_marks(pen: Pen, shell: Shell, scene: Scene, marks: Map<Size, Mark>)
         chalk_seam(pen, line, scene.lines[other])
       }
       :panel(shape) => {
-        at = line.at(0.5) + (line.at(0.5) - face.middle).normalize_or_zero() * (radius * 2.0)
-        if taken.any(other => (other - at).length() < radius * 3.5) { continue }
-        taken.push(at)
+        across = (line.to - line.from).perpendicular().normalize_or_zero()
+        at = line.at(0.5) + across * (radius * 2.0)
+
+        // The edges of a notch all take the same panel, which needs only one mark.
+        if taken.any(
+          ((other, place)) => other == shape and (place - at).length() < scene.scale * 0.8
+        ) {
+          continue
+        }
+
+        taken.push((shape, at))
         chalk_shape(pen, shape, at, radius)
       }
     }

@@ -30,3 +30,14 @@ pub fn color_on_mat(tab: BrowserTab, across: F64, down: F64) -> TestColor {
 
 // The corners, seams and panels, and what they come to.
 pub fn sum(tab: BrowserTab) -> Text { tab.texts(css(".sum b")).join(" ") }
+
+pub fn click_each(tab: BrowserTab, labels: [Str]) {
+  for label in labels { tab.click(label) }
+}
+
+// Three squares round one corner, with the aim on the edge that finishes at their gap.
+pub fn open_three_squares() -> BrowserTab {
+  tab = open_workshop()
+  click_each(tab, ["New ball", "Begin with a square", "Stitch", "Stitch"])
+  tab
+}

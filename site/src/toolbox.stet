@@ -1,6 +1,7 @@
 // The scraps, dyes and tools to pick from.
+import icons { Icon }
+import ./aiming { Tool }
 import ./bench
-import ./canvas { shade }
 import ./geometry
 import ./leather { Dye, Shape }
 
@@ -12,7 +13,7 @@ pub view Toolbox() {
         <button
           class="plain tile"
           aria-label={shape.label}
-          aria-pressed={bench.shape == shape}
+          aria-pressed={bench.tool == :scrap and bench.shape == shape}
           on.click={bench.pick_shape(shape)}
         >
           <ShapeIcon shape={shape} dye={bench.dyes[Int(shape)]}/>
@@ -34,7 +35,24 @@ pub view Toolbox() {
         ></button>
       }
     </div>
+    <h2>"Tools"</h2>
+    <div class="tools" role="group" aria-label="Tools">
+      <ToolButton tool={:needle} icon={icons.spool} label="Needle" purpose="Join two edges"/>
+    </div>
   </aside>
+}
+
+view ToolButton(tool: Tool, icon: icons.Drawing, label: Str, purpose: Str) {
+  <button
+    class="plain tile"
+    aria-label={label}
+    aria-pressed={bench.tool == tool}
+    on.click={bench.pick_tool(tool)}
+  >
+    <Icon name={icon}/>
+    <span>{label}</span>
+    <small>{purpose}</small>
+  </button>
 }
 
 pub view ShapeIcon(shape: Shape, dye: Dye) {

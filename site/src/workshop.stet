@@ -1,6 +1,7 @@
 // The screen on which a shell is sewn.
-import icons { Icon }
+import icons
 import ./bench
+import ./icon_button { IconButton }
 import ./ledger { Ledger }
 import ./mat { Mat }
 import ./toolbox { Toolbox }
@@ -10,7 +11,18 @@ live advice = match (bench.move, bench.outcome) {
   (some(move), some(:allowed(sewn))) =>
     words.for_move(move, bench.shell, sewn) + words.for_straying(move, bench.marks else Map())
   (_, some(:refused(refusal))) => words.for_refusal(refusal)
+  _ if bench.threaded is not none =>
+    "Pick the eyelet that should meet this one. Pick this edge again to pull the thread out."
+  _ if bench.aim is not none =>
+    "The needle joins any two open edges. Thread it through an eyelet on the first."
   else => "There are no open edges left."
+}
+
+live verb = match bench.aim {
+  some(:corner(_)) => "Pinch"
+  some(:eyelet(_)) if bench.threaded is none => "Thread"
+  some(:eyelet(_)) if bench.move is none => "Pull out"
+  else => "Stitch"
 }
 
 pub view Workshop() {
@@ -33,47 +45,35 @@ pub view Workshop() {
 }
 
 view Controls() {
+  live is_idle = bench.aim is none
+
   <div class="controls">
-    <button
-      class="icon"
-      aria-label="Undo"
-      data-tip="Undo"
+    <IconButton
+      label="Undo"
+      icon={icons.undo_2}
       disabled={not bench.history.can_undo()}
       on.click={bench.step_back()}
-    >
-      <Icon name={icons.undo_2}/>
-    </button>
+    />
     <div class="row">
-      <button
-        class="icon"
-        aria-label="Turn left"
-        data-tip="Turn left"
-        disabled={bench.aim is none}
+      <IconButton
+        label="Turn left"
+        icon={icons.chevron_left}
+        disabled={@is_idle}
         on.click={bench.step_aim(1)}
-      >
-        <Icon name={icons.chevron_left}/>
-      </button>
-      <button class="act" disabled={bench.aim is none} on.click={bench.use_tool()}>
-        if bench.aim is some(:corner(_)) { "Pinch" } else { "Stitch" }
-      </button>
-      <button
-        class="icon"
-        aria-label="Turn right"
-        data-tip="Turn right"
-        disabled={bench.aim is none}
+      />
+      <button class="act" disabled={@is_idle} on.click={bench.use_tool()}>{@verb}</button>
+      <IconButton
+        label="Turn right"
+        icon={icons.chevron_right}
+        disabled={@is_idle}
         on.click={bench.step_aim(-1)}
-      >
-        <Icon name={icons.chevron_right}/>
-      </button>
+      />
     </div>
-    <button
-      class="icon"
-      aria-label="Redo"
-      data-tip="Redo"
+    <IconButton
+      label="Redo"
+      icon={icons.redo_2}
       disabled={not bench.history.can_redo()}
       on.click={bench.step_forward()}
-    >
-      <Icon name={icons.redo_2}/>
-    </button>
+    />
   </div>
 }
