@@ -5,15 +5,15 @@ import ./moves
 import ./scene { Scene }
 import ./shell { Eyelet, Shell, Tip }
 
-pub type Tool = scrap | needle
+pub type Tool = scrap | needle | scissors | brush
 
-// A corner is known by the open edge that finishes there.
-pub type Aim = edge(Size) | corner(Size) | eyelet(Eyelet)
+// A corner is known by the open edge that finishes there, and a panel by its first edge.
+pub type Aim = edge(Size) | corner(Size) | eyelet(Eyelet) | panel(Size)
 
 // An edge that has to be in view for the aim to be.
 pub fn Aim.nearby_edge(self) -> Size {
   match self {
-    :edge(edge) | :corner(edge) => edge
+    :edge(edge) | :corner(edge) | :panel(edge) => edge
     :eyelet(eyelet) => eyelet.edge
   }
 }
@@ -34,6 +34,10 @@ pub fn under_pointer(shell: Shell, scene: Scene, tool: Tool, pointer: V2) -> Aim
       is_nearer_start = (line.from - pointer).length() < (line.to - pointer).length()
       Aim.eyelet(Eyelet { edge, tip: if is_nearer_start { :start } else { :finish } })
     }
+    :scissors | :brush => {
+      panel = try scene.back_to_front().last_where(it => scene.faces[it].covers(pointer))
+      Aim.panel(shell.panels[panel].first_edge)
+    }
   }
 }
 
@@ -53,12 +57,13 @@ fn nearest_open_edge(shell: Shell, scene: Scene, pointer: V2) -> Size? {
   nearest
 }
 
-// Everywhere that a tool can be aimed, in order along the rim.
+// Everywhere that a tool can be aimed, in the order that stepping takes.
 fn stops(shell: Shell, tool: Tool) -> List<Aim> {
   rim = corners.open_edges(shell)
   match tool {
     :scrap => rim.flat_map(edge => [Aim.edge(edge), Aim.corner(edge)])
     :needle => rim.flat_map(edge => Tip.all.map(tip => Aim.eyelet(Eyelet { edge, tip })))
+    :scissors | :brush => shell.panels.map(panel => Aim.panel(panel.first_edge))
   }
 }
 

@@ -8,6 +8,7 @@ import ./leather { Dye, Scrap, Shape }
 import ./moves { Move }
 import ./patterns { Pattern }
 import ./shell { Eyelet, Refusal, Shell }
+import ./unpicking
 
 // What Undo brings back.
 data Work { shell: Shell, poses: List<Pose>, pattern: Pattern? }
@@ -24,6 +25,7 @@ pub var shape = Shape.hexagon
 
 // Each shape keeps its own dye, so that a ball's pattern comes by itself.
 pub var dyes: List<Dye> = Shape.all.map(patterns.usual_dye)
+var brush_dye = Dye.sky
 pub var aim: Aim? = Aim.edge(0)
 
 // The eyelet that the needle has gone through, while it waits for a second.
@@ -34,11 +36,15 @@ pub var watched_edge: Size? = none
 
 pub live scrap = Scrap { shape: @shape, dye: @dyes[Int(@shape)] }
 
+pub live dye = if @tool == :brush { @brush_dye } else { @scrap.dye }
+
 pub live move: Move? = match @aim {
   some(:edge(edge)) => Move.add(edge, @scrap)
   some(:corner(edge)) => Move.pinch(edge)
   some(:eyelet(second)) if @threaded is some(first) and first.edge != second.edge =>
     Move.sew(first, second)
+  some(:panel(edge)) if @tool == :scissors => Move.unpick(@shell.edges[edge].panel)
+  some(:panel(edge)) => Move.dye(@shell.edges[edge].panel, @brush_dye)
   else => none
 }
 
@@ -80,7 +86,9 @@ pub fn pick_shape(picked: Shape) {
   pick_tool(:scrap)
 }
 
-pub fn pick_dye(dye: Dye) { @dyes[Int(@shape)] = dye }
+pub fn pick_dye(dye: Dye) {
+  if @tool == :brush { @brush_dye = dye } else { @dyes[Int(@shape)] = dye }
+}
 
 pub fn aim_at(target: Aim) { @aim = target }
 
@@ -100,7 +108,7 @@ pub fn settle(seconds: F64) {
 // Does what the player is aiming at.
 pub fn use_tool() {
   match @outcome {
-    some(:allowed(sewn)) => change_to(sewn, @hung.poses)
+    some(:allowed(sewn)) => change_to(sewn)
     some(:refused(_)) => refuse()
     none => if @aim is some(:eyelet(eyelet)) {
       @threaded = if @threaded is none { eyelet } else { none }
@@ -115,10 +123,19 @@ pub action refuse() {
   await sleep(400ms)
 }
 
-fn change_to(take next: Shell, take poses: List<Pose>) {
-  first_new_seam = min(@shell.seams.size, next.seams.size)
+// Takes on the shell that the aimed move has made.
+fn change_to(take next: Shell) {
+  if next == @shell { return }
   @history.record(current_work())
-  lay_out(Work { shell: next, poses, pattern: @pattern }, first_new_seam)
+  match @move {
+    some(:dye(_, _)) => @shell = next
+    some(:unpick(panel)) => {
+      poses = unpicking.hinges(@shell, panel).map(edge => @hung.pose_from(@shell, edge))
+      lay_out(Work { shell: next, poses, pattern: @pattern })
+      stop_watching()
+    }
+    else => lay_out(Work { ..current_work(), shell: next }, @shell.seams.size)
+  }
 }
 
 fn lay_out(take work: Work, first_new_seam: Size = 0) {

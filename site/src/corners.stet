@@ -32,7 +32,7 @@ pub fn after(shell: Shell, arriving: Size) -> Corner {
 }
 
 pub fn Corner.shapes(self, shell: Shell) -> List<Shape> {
-  @edges.map(edge => shell.panels[shell.edges[edge].panel].shape)
+  @edges.map(edge => shell.panel_at(edge).shape)
 }
 
 // The open edge that follows this one along the rim.

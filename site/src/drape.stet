@@ -80,7 +80,7 @@ pub fn wrapped(shell: Shell) -> Drape {
   var poses: List<Pose> = [space.Pose.identity()]
   for panel in shell.panels[1..] {
     hinge = shell.mate_of(panel.first_edge)
-    parent = shell.panels[shell.edges[hinge].panel]
+    parent = shell.panel_at(hinge)
     bend = (apothem(panel.shape) / radius).atan() + (apothem(parent.shape) / radius).atan()
     poses.push(hinged(shell, poses, hinge, panel.shape, bend))
   }
@@ -101,8 +101,8 @@ pub fn hinged(shell: Shell, poses: [Pose], hinge: Size, shape: Shape, bend: F64)
 }
 
 // The same place for a panel, turned so that `edge` is where its first edge was.
-pub fn facing_edge(shell: Shell, pose: Pose, edge: Size) -> Pose {
-  panel = shell.panels[shell.edges[edge].panel]
+fn facing_edge(shell: Shell, pose: Pose, edge: Size) -> Pose {
+  panel = shell.panel_at(edge)
   angle = 2.0 * pi * F64(edge - panel.first_edge) / F64(panel.shape.sides)
   pose.times(space.Pose { turn: spun(geometry.no_turn, forward * angle), at: origin })
 }
@@ -121,7 +121,7 @@ fn strain(shell: Shell, poses: [Pose], pose: Pose) -> F64 {
 }
 
 fn middle(shell: Shell, pose: Pose, edge: Size) -> V3 {
-  shape = shell.panels[shell.edges[edge].panel].shape
+  shape = shell.panel_at(edge).shape
   facing_edge(shell, pose, edge).transform_point(vec3(0.0, -apothem(shape), 0.0))
 }
 
@@ -131,7 +131,12 @@ pub fn Drape.normal(self, panel: Size) -> V3 { @poses[panel].turn.rotate(forward
 
 // The direction from which to see both an edge's panel and one that's sewn to it.
 pub fn Drape.best_view_of(self, shell: Shell, edge: Size) -> V3 {
-  facing_edge(shell, @poses[shell.edges[edge].panel], edge).turn.rotate(vec3(0.0, -0.4, 1.0))
+  @pose_from(shell, edge).turn.rotate(vec3(0.0, -0.4, 1.0))
+}
+
+// The pose that an edge's panel would have if that were its first edge.
+pub fn Drape.pose_from(self, shell: Shell, edge: Size) -> Pose {
+  facing_edge(shell, @poses[shell.edges[edge].panel], edge)
 }
 
 // Where each edge starts, as it's drawn.

@@ -6,6 +6,7 @@ import ./aiming { Aim }
 import ./bench
 import ./camera { Camera }
 import ./canvas { Pen }
+import ./corners
 import ./drape
 import ./geometry { Pose, V2 }
 import ./moves { Move }
@@ -23,6 +24,9 @@ var is_stale = true
 
 live seen = scene.of(bench.shell, bench.hung, @camera, @size)
 live points = bench.hung.points(bench.shell)
+
+// An open shell needs room round it for the next panel.
+live margin = if corners.open_edges(bench.shell).is_empty() { 0.4 } else { 0.9 }
 live is_refused = bench.outcome is some(:refused(_))
 
 live resting_place: Pose? = match (bench.move, bench.outcome) {
@@ -95,7 +99,7 @@ fn show_frame(frame: canvas.Frame) {
 }
 
 task notice_changes {
-  restart on @seen, @held, bench.aim, bench.scrap, bench.marks, bench.threaded
+  restart on @seen, @held, bench.aim, bench.move, bench.marks, bench.threaded
 
   @is_stale = true
 }
@@ -110,7 +114,7 @@ fn move_hand(fraction: F64) {
 }
 
 fn move_camera(fraction: F64) {
-  var goal = @camera.framing(@points, if bench.aim is none { 0.4 } else { 0.9 })
+  var goal = @camera.framing(@points, @margin)
   if bench.watched_edge is some(edge) {
     goal.turn = @camera.turn_toward(bench.hung.best_view_of(bench.shell, edge), 0.55)
   }
@@ -136,5 +140,7 @@ fn paint_move(pen: Pen, move: Move) {
     }
     :pinch(edge) => paint_tools.pinch(pen, bench.shell, @seen, edge, @is_refused)
     :sew(first, second) => paint_tools.loose_threads(pen, @seen, first, second, @is_refused)
+    :unpick(panel) | :dye(panel, _) =>
+      paint_tools.dashed_outline(pen, @seen.faces[panel], @is_refused)
   }
 }

@@ -1,13 +1,16 @@
 // What the player can do in one go: a stitch, and then the seams that it leaves no choice about.
 import ./corners
-import ./leather { Scrap, Shape }
+import ./leather { Dye, Scrap, Shape }
 import ./shell { Eyelet, Refusal, Shell }
+import ./unpicking
 
 // A pinch sews shut the corner at the finish of an open edge.
 pub type Move =
   | add(edge: Size, scrap: Scrap)
   | pinch(edge: Size)
   | sew(first: Eyelet, second: Eyelet)
+  | unpick(panel: Size)
+  | dye(panel: Size, dye: Dye)
 
 pub fn apply(shell: Shell, move: Move) -> Shell {
   var sewn = shell
@@ -18,6 +21,8 @@ pub fn apply(shell: Shell, move: Move) -> Shell {
     }
     :pinch(edge) => pinch(edit sewn, edge)
     :sew(first, second) => sewn.sew(first, second)
+    :unpick(panel) => sewn = unpicking.without(shell, panel)
+    :dye(panel, dye) => sewn.dye(panel, dye)
   }
 
   while close_cramped_corner(edit sewn) or close_slit(edit sewn) {}
@@ -31,11 +36,7 @@ pub fn try_apply(shell: Shell, move: Move) -> Shell? {
 fn pinch(edit shell: Shell, edge: Size) {
   if not shell.is_open(edge) { fail Refusal.not_open }
   next = corners.next_open(shell, edge)
-  join(edit shell, edge, next)
-}
-
-fn join(edit shell: Shell, first: Size, second: Size) {
-  shell.sew(Eyelet { edge: first, tip: :finish }, Eyelet { edge: second, tip: :start })
+  shell.join(edge, next)
 }
 
 // The shell with its newest panel sewn all round, if that panel is just the size of the opening.
@@ -45,7 +46,7 @@ fn as_lid(shell: Shell, opening: [Size]) -> Shell? {
 
   var closed = shell
   for side in 1..opening.size {
-    join(edit closed, lid.first_edge + side, opening[opening.size - side]) catch _ { return none }
+    closed.join(lid.first_edge + side, opening[opening.size - side]) catch _ { return none }
   }
 
   closed
@@ -55,7 +56,7 @@ fn as_lid(shell: Shell, opening: [Size]) -> Shell? {
 fn close_cramped_corner(edit shell: Shell) -> Bool {
   rim = corners.on_rim(shell)
   gap = rim.first_where(corner => corner.missing < Shape.triangle.angle)?.gap else return false
-  join(edit shell, gap.arriving, gap.leaving)
+  shell.join(gap.arriving, gap.leaving)
   true
 }
 
@@ -64,7 +65,7 @@ fn close_slit(edit shell: Shell) -> Bool {
   for edge in corners.open_edges(shell) {
     other = corners.next_open(shell, edge)
     if corners.next_open(shell, other) != edge { continue }
-    join(edit shell, edge, other) catch _ { continue }
+    shell.join(edge, other) catch _ { continue }
     return true
   }
 

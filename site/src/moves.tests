@@ -33,13 +33,14 @@ test "a stitch is refused if it leaves a gap that can be neither filled nor clos
   expect apply(shell, :add(16, Scrap { shape: :hexagon })) fails Refusal.overlap(120)
 }
 
-type Try = add(u8, Shape) | pinch(u8) | sew(u8, u8)
+type Try = add(u8, Shape) | pinch(u8) | sew(u8, u8) | unpick(u8)
 
 fn move_for(shell: Shell, attempt: Try) -> Move? {
   open = corners.open_edges(shell)
   if open.is_empty() { return none }
   match attempt {
     :add(n, shape) => Move.add(open[n % open.size], Scrap { shape })
+    :unpick(n) => Move.unpick(n % shell.panels.size)
     :pinch(n) => Move.pinch(open[n % open.size])
     :sew(a, b) => Move.sew(samples.start(open[a % open.size]), samples.finish(open[b % open.size]))
   }

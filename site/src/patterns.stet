@@ -89,7 +89,7 @@ pub fn marks(shell: Shell, finished: Shell) -> Map<Size, Mark>? {
     images = laid_over(shell, finished, start) else continue
     return Map.of(corners.open_edges(shell), edge => {
       across = finished.mate_of(images[edge])
-      shape = finished.panels[finished.edges[across].panel].shape
+      shape = finished.panel_at(across).shape
       (edge, if images.find(across) is some(other) { Mark.seam(other) } else { Mark.panel(shape) })
     })
   }
@@ -119,9 +119,7 @@ fn laid_over(shell: Shell, finished: Shell, start: Size) -> List<Size>? {
       finished.mate_of(images[shell.mate_of(panel.first_edge)])
     }
 
-    if finished.panels[finished.edges[image].panel].shape != panel.shape or images.has(image) {
-      return none
-    }
+    if finished.panel_at(image).shape != panel.shape or images.has(image) { return none }
 
     for _ in 0..panel.shape.sides {
       images.push(image)

@@ -23,6 +23,13 @@ pub fn point(tab: BrowserTab, across: F64, down: F64) {
   tab.point_at(css(".mat"), x, y)
 }
 
+pub fn click_mat(tab: BrowserTab, across: F64, down: F64) {
+  point(tab, across, down)
+  tab.pointer_down()
+  tab.pointer_up()
+  wait(1s)
+}
+
 pub fn color_on_mat(tab: BrowserTab, across: F64, down: F64) -> TestColor {
   (x, y) = on_mat(tab, across, down)
   tab.color_at(css(".mat"), x, y)

@@ -27,6 +27,8 @@ pub type Refusal =
   | folded_flat
   | overlap(degrees: Int)
   | no_scraps
+  | falls_apart
+  | last_panel
 
 pub type Shell {
   pub readonly panels: List<Panel>,
@@ -104,6 +106,8 @@ pub fn Shell.new(scrap: Scrap) -> Shell {
 
 pub fn Shell.is_open(self, edge: Size) -> Bool { edge < @edges.size and @edges[edge].mate is none }
 
+pub fn Shell.panel_at(self, edge: Size) -> Panel { @panels[@edges[edge].panel] }
+
 pub fn Shell.mate_of(self, sewn_edge: Size) -> Size {
   @edges[sewn_edge].mate else panic("the edge should be sewn")
 }
@@ -160,6 +164,11 @@ pub fn Shell.sew(edit self, first: Eyelet, second: Eyelet) {
 
   @edges = joined(@edges, first.edge, second.edge)
   @seams.push(Seam { first: first.edge, second: second.edge })
+}
+
+// Sews two open edges together the one way that has no twist.
+pub fn Shell.join(edit self, first: Size, second: Size) {
+  @sew(Eyelet { edge: first, tip: :finish }, Eyelet { edge: second, tip: :start })
 }
 
 pub fn Shell.dye(edit self, panel: Size, dye: Dye) { @panels[panel].dye = dye }

@@ -29,7 +29,7 @@ pub view Toolbox() {
           class="plain"
           aria-label={dye.label}
           data-tip={dye.label}
-          aria-pressed={bench.scrap.dye == dye}
+          aria-pressed={bench.dye == dye}
           on.click={bench.pick_dye(dye)}
           style.background-color="rgb({dye.red} {dye.green} {dye.blue})"
         ></button>
@@ -38,6 +38,13 @@ pub view Toolbox() {
     <h2>"Tools"</h2>
     <div class="tools" role="group" aria-label="Tools">
       <ToolButton tool={:needle} icon={icons.spool} label="Needle" purpose="Join two edges"/>
+      <ToolButton
+        tool={:scissors}
+        icon={icons.scissors}
+        label="Scissors"
+        purpose="Cut a panel out"
+      />
+      <ToolButton tool={:brush} icon={icons.paintbrush} label="Brush" purpose="Dye a sewn panel"/>
     </div>
   </aside>
 }

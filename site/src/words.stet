@@ -12,16 +12,20 @@ pub fn for_refusal(refusal: Refusal) -> Text {
     :folded_flat => "Two panels would fold flat there. A corner needs at least three."
     :overlap(degrees) => "There’s no room: a corner would have {degrees}° too much leather."
     :no_scraps => "The scrap bag is empty. It held {max_panels} panels."
+    :falls_apart => "Without that panel, the shell would fall into pieces."
+    :last_panel => "That’s the only panel. To begin with another, choose New ball."
   }
 }
 
 // What a move that's allowed will do, given the shells before and after it.
 pub fn for_move(move: Move, before: Shell, after: Shell) -> Text {
-  seams = (after.seams.size - before.seams.size).with_noun("seam", "seams")
+  seams = (Int(after.seams.size) - before.seams.size).with_noun("seam", "seams")
   match move {
     :add(_, scrap) => "Stitch a {scrap.shape.name} on here, with {seams}."
     :pinch(edge) => "Pinch this corner shut with {seams}. It will be {corners.after(before, edge).missing}° short of flat."
     :sew(_, _) => "Sew these edges together, with {seams}."
+    :unpick(panel) => "Cut this {before.panels[panel].shape.name} out."
+    :dye(panel, dye) => "Dye this {before.panels[panel].shape.name} {dye.name}."
   }
 }
 
@@ -30,6 +34,7 @@ pub fn for_straying(move: Move, marks: Map<Size, Mark>) -> Text {
   edge = match move {
     :add(edge, _) | :pinch(edge) => edge
     :sew(_, second) => second.edge
+    :unpick(_) | :dye(_, _) => return ""
   }
 
   match (marks.get(edge), move) {

@@ -22,6 +22,7 @@ live verb = match bench.aim {
   some(:corner(_)) => "Pinch"
   some(:eyelet(_)) if bench.threaded is none => "Thread"
   some(:eyelet(_)) if bench.move is none => "Pull out"
+  some(:panel(_)) => if bench.tool == :scissors { "Cut out" } else { "Dye it" }
   else => "Stitch"
 }
 
