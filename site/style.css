@@ -137,6 +137,9 @@ aside > h2:first-child { margin-top: 0 }
 
 .note { margin: 0.5rem 0; font-size: 0.85rem; line-height: 1.4; color: #5f4a38 }
 
+.pair { display: grid; grid-template-columns: 1fr 1fr; gap: 0.5rem }
+.pair button, dialog footer button { background: #fffaf0; border: 1px solid var(--rule) }
+
 .checks { display: grid; gap: 0.3rem; margin: 0; padding: 0 }
 .checks li { position: relative; display: flex; align-items: center; gap: 0.5rem; margin: 0 }
 .checks .met { font-weight: 600; color: #2c6b34 }

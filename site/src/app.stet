@@ -1,5 +1,6 @@
 // Stitch a Street Football: the page's frame.
 import icons { Icon }
+import widgets/toasts
 import widgets/tooltips
 import ./pattern_book { PatternBook }
 import ./workshop { Workshop }
@@ -16,6 +17,7 @@ view Page() {
     </header>
     <Workshop/>
     if @is_book_open { <PatternBook on.close={@is_book_open = false}/> }
+    <toasts.ToastList/>
     <tooltips.Tooltips/>
   </div>
 }

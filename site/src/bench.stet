@@ -53,7 +53,7 @@ pub live outcome: Outcome? = @move.map(
 )
 
 pub live pinchable = corners.open_edges(@shell).filter(edge => aiming.can_pinch(@shell, edge))
-live pattern_ball = @pattern?.finished()
+pub live pattern_ball = @pattern?.finished()
 pub live marks = if @pattern_ball is some(ball) { patterns.marks(@shell, ball) } else { none }
 
 // A first visit begins with a little of a football, which is already curling.
@@ -105,10 +105,34 @@ pub fn settle(seconds: F64) {
   if not @hung.is_still() { @hung.settle(@shell, seconds) }
 }
 
-// Does what the player is aiming at.
-pub fn use_tool() {
+// Picks up and aims whatever a move takes.
+pub fn prepare(planned: Move) {
+  match planned {
+    :add(edge, wanted) => {
+      pick_shape(wanted.shape)
+      aim_and_watch(Aim.edge(edge))
+    }
+    :pinch(edge) => {
+      pick_tool(:scrap)
+      aim_and_watch(Aim.corner(edge))
+    }
+    :sew(first, second) => {
+      pick_tool(:needle)
+      @threaded = first
+      aim_and_watch(Aim.eyelet(second))
+    }
+    :unpick(_) | :dye(_, _) => panic("a plan only sews")
+  }
+}
+
+// Does what the player is aiming at. If it joins the last step, one Undo takes back both.
+pub fn use_tool(joins_last_step: Bool = false) {
   match @outcome {
-    some(:allowed(sewn)) => change_to(sewn)
+    some(:allowed(sewn)) => {
+      if sewn == @shell { return }
+      if not joins_last_step { @history.record(current_work()) }
+      change_to(sewn)
+    }
     some(:refused(_)) => refuse()
     none => if @aim is some(:eyelet(eyelet)) {
       @threaded = if @threaded is none { eyelet } else { none }
@@ -125,8 +149,6 @@ pub action refuse() {
 
 // Takes on the shell that the aimed move has made.
 fn change_to(take next: Shell) {
-  if next == @shell { return }
-  @history.record(current_work())
   match @move {
     some(:dye(_, _)) => @shell = next
     some(:unpick(panel)) => {

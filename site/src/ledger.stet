@@ -2,6 +2,7 @@
 import icons { Icon }
 import ./bench
 import ./census
+import ./cobbler { Cobbler }
 import ./corners
 
 live counts = census.of(bench.shell)
@@ -47,6 +48,7 @@ pub view Ledger() {
     </p>
     <h2>"Pattern" <span class="pattern">{bench.pattern?.label else "Your own"}</span></h2>
     <p class="note guidance">{@guidance}</p>
+    if not census.is_ball(bench.shell) { <Cobbler/> }
   </aside>
 }
 

@@ -1,5 +1,9 @@
 // Shells for the tests, sewn a seam at a time.
+import random
+import ./corners
 import ./leather { Scrap, Shape }
+import ./moves { Move }
+import ./patterns
 import ./shell { Eyelet, Shell }
 
 pub fn start(edge: Size) -> Eyelet { Eyelet { edge, tip: :start } }
@@ -45,4 +49,18 @@ pub fn doughnut() -> Shell {
   ]
   for (a, b) in seams { shell.sew(start(a), finish(b)) }
   shell
+}
+
+// Moves that someone might make from a single square, with no plan at all.
+pub fn doodle(seed: Size, tries: Size) -> List<Move> {
+  var rng = random.new(u64(seed)), shell = strip(1), made = List<Move>()
+  for _ in 0..tries {
+    rim = corners.open_edges(shell)
+    if rim.is_empty() { break }
+    move = patterns.choices_at(rim[rng.below(rim.size)])[rng.below(5)]
+    shell = moves.try_apply(shell, move) else continue
+    made.push(move)
+  }
+
+  made
 }

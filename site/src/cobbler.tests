@@ -1,0 +1,34 @@
+import test_tabs { wait }
+import ./player { click_each, open_workshop, sum }
+
+with test_tabs
+
+test "following the hints makes the pattern's ball" {
+  tab = open_workshop()
+  click_each(tab, ["New ball", "Dice"])
+  while tab.is_visible("Hint") {
+    tab.click("Hint")
+    tab.click(if tab.is_visible("Pinch") { "Pinch" } else { "Stitch" })
+  }
+
+  expect sum(tab) == "8 12 6 2"
+}
+
+test "the cobbler finishes the football, and one Undo takes back all that he did" {
+  tab = open_workshop()
+  tab.click("Finish it")
+  wait(10s)
+  expect sum(tab) == "60 90 32 2"
+  tab.click("Undo")
+  expect sum(tab) == "18 7 5 16" and tab.is_disabled("Undo")
+}
+
+test "the cobbler stops when he's told to, or when the player takes over" {
+  tab = open_workshop()
+  tab.click("Finish it")
+  wait(1s)
+  tab.click(each("Stop", "Undo"))
+  left_at = sum(tab)
+  wait(2s)
+  expect sum(tab) == left_at and tab.is_visible("Finish it")
+}
