@@ -13,7 +13,7 @@ pub type Move =
   | dye(panel: Size, dye: Dye)
 
 pub fn apply(shell: Shell, move: Move) -> Shell {
-  var sewn = shell
+  var sewn = copy shell
   match move {
     :add(edge, scrap) => {
       sewn.attach(edge, scrap)

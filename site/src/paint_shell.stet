@@ -22,7 +22,8 @@ pub fn panels(pen: Pen, shell: Shell, scene: Scene) {
       add_stitches(pen, face, scene.lines[edge], scene.lines[mate])
     }
 
-    canvas.stroke(pen, thread_for(face.dye), max(scene.scale * 0.022, 0.8))
+    thread = if face.shows_outside { thread_for(face.dye) } else { "#8d7355" }
+    canvas.stroke(pen, thread, max(scene.scale * 0.022, 0.8))
   }
 }
 
@@ -43,19 +44,20 @@ fn shadow(pen: Pen, scene: Scene) {
   pen.fill()
 }
 
-// One piece of leather. Its inside is darker and duller than its outside.
+// One piece of leather. The dye is only on its outside, and the inside is dark suede.
 pub fn hide(pen: Pen, face: Face, scale: F64) {
   brightness = if face.shows_outside { 0.52 + 0.46 * face.light } else { 0.25 + 0.32 * face.light }
+  dye = if face.shows_outside { face.dye } else { Dye.tan }
   (x, y) = (face.middle.x, face.middle.y)
   radius = scale * 0.2 * F64(face.outline.size)
   gloss = pen.create_radial_gradient(x - radius * 0.2, y - radius * 0.25, 0, x, y, radius)
-  gloss.add_color_stop(0, shade(face.dye, brightness * 1.03))
-  gloss.add_color_stop(1, shade(face.dye, brightness * 0.9))
+  gloss.add_color_stop(0, shade(dye, brightness * 1.03))
+  gloss.add_color_stop(1, shade(dye, brightness * 0.9))
   pen.begin_path()
   canvas.add_outline(pen, face.outline)
   pen.fill_style = gloss
   pen.fill()
-  canvas.stroke(pen, shade(face.dye, 0.35), max(scale * 0.022, 0.8))
+  canvas.stroke(pen, shade(dye, 0.25), max(scale * 0.022, 0.8))
 }
 
 // Each thread runs from a hole to the mate's edge, so it's seen to draw a gap shut.

@@ -54,9 +54,10 @@ pub fn eyelets(pen: Pen, shell: Shell, scene: Scene, aimed: Eyelet, threaded: Ey
     for tip in Tip.all {
       eyelet = Eyelet { edge, tip }
       is_chosen = eyelet == aimed or threaded == eyelet
-      if not is_chosen and not scene.lines[edge].is_visible { continue }
-
       at = line_from(scene, eyelet).at(0.33)
+      is_under_tag = scene.tags.any(tag => (tag.at - at).length() < tag.radius)
+      if not is_chosen and (is_under_tag or not scene.lines[edge].is_visible) { continue }
+
       canvas.disc(pen, at, if is_chosen { 9.0 } else { 5.0 }, canvas.ink)
       canvas.disc(
         pen,
@@ -74,9 +75,18 @@ pub fn loose_threads(pen: Pen, scene: Scene, from: Eyelet, to: Eyelet, is_refuse
   color = signal(is_refused)
   canvas.line(pen, first.from, first.to, color, 5.0)
   canvas.line(pen, second.from, second.to, color, 5.0)
+
+  // The threads sag away from the leather, or they'd be hidden where the edges are in line.
+  sag = (scene.lines[from.edge].across() + scene.lines[to.edge].across()) * 0.2
+  pen.begin_path()
   for along in [0.33, 0.5, 0.67, 0.84] {
-    canvas.line(pen, first.at(along), second.at(along), color, 1.5)
+    (start, finish) = (first.at(along), second.at(along))
+    bend = start.mix(finish, 0.5) + sag * (finish - start).length()
+    pen.move_to(start.x, start.y)
+    pen.quadratic_curve_to(bend.x, bend.y, finish.x, finish.y)
   }
+
+  canvas.stroke(pen, color, 1.5)
 }
 
 pub fn chalk_marks(pen: Pen, shell: Shell, scene: Scene, marks: Map<Size, Mark>) {
@@ -90,8 +100,7 @@ pub fn chalk_marks(pen: Pen, shell: Shell, scene: Scene, marks: Map<Size, Mark>)
         chalk_seam(pen, line, scene.lines[other])
       }
       :panel(shape) => {
-        across = (line.to - line.from).perpendicular().normalize_or_zero()
-        at = line.at(0.5) + across * (radius * 2.0)
+        at = line.at(0.5) + line.across() * (radius * 2.0)
 
         // The edges of a notch all take the same panel, which needs only one mark.
         if taken.any(

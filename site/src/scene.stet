@@ -114,6 +114,9 @@ pub fn Face.covers(self, point: V2) -> Bool {
 
 pub fn Line.at(self, fraction: F64) -> V2 { @from.mix(@to, fraction) }
 
+// The direction that leads off the edge's panel, when that shows its outside.
+pub fn Line.across(self) -> V2 { (@to - @from).perpendicular().normalize_or_zero() }
+
 pub fn Line.reversed(self) -> Line { Line { ..self, from: @to, to: @from } }
 
 pub fn Line.distance_to(self, point: V2) -> F64 {
