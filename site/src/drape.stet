@@ -75,8 +75,7 @@ pub fn next_pose(shell: Shell, poses: [Pose]) -> Pose {
 
 // Hangs a whole round ball at once, by wrapping its panels round a sphere of the same area.
 pub fn wrapped(shell: Shell) -> Drape {
-  area = shell.panels.sum(panel => F64(panel.shape.sides) * apothem(panel.shape) / 2.0)
-  radius = (area / (4.0 * pi)).sqrt()
+  radius = geometry.sphere_radius(shell.panels.map(panel => panel.shape))
   var poses: List<Pose> = [space.Pose.identity()]
   for panel in shell.panels[1..] {
     hinge = shell.mate_of(panel.first_edge)

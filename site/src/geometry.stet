@@ -23,6 +23,11 @@ pub fn flat_corner(shape: Shape, index: Size) -> V3 {
 // The distance from a panel's center to the middle of an edge.
 pub fn apothem(shape: Shape) -> F64 { 0.5 / (pi / F64(shape.sides)).tan() }
 
+// The radius of a sphere that has as much leather as these panels.
+pub fn sphere_radius(shapes: [Shape]) -> F64 {
+  (shapes.sum(shape => F64(shape.sides) * apothem(shape) / 2.0) / (4.0 * pi)).sqrt()
+}
+
 pub fn mean(points: [V3]) -> V3 {
   var sum = origin
   for point in points { sum += point }

@@ -1,9 +1,13 @@
 // Shells for the tests, sewn a seam at a time.
 import random
+import ./census
 import ./corners
+import ./drape
+import ./inflation { Inflated }
 import ./leather { Scrap, Shape }
 import ./moves { Move }
-import ./patterns
+import ./patterns { Pattern }
+import ./planner
 import ./shell { Eyelet, Shell }
 
 pub fn start(edge: Size) -> Eyelet { Eyelet { edge, tip: :start } }
@@ -63,4 +67,23 @@ pub fn doodle(seed: Size, tries: Size) -> List<Move> {
   }
 
   made
+}
+
+pub fn pumped(pattern: Pattern) -> Inflated {
+  ball = census.as_ball(pattern.finished()) else panic("a pattern makes a ball")
+  inflation.inflate(ball, drape.wrapped(ball.shell).points(ball.shell))
+}
+
+// A doodle that the planner has finished, if it can.
+pub fn pumped_doodle(seed: Size) -> Inflated? {
+  var shell = strip(1), hung = drape.grown(shell, [])
+  for is_planned in [false, true] {
+    for move in if is_planned { try planner.plan(shell, none) } else { doodle(seed, 12) } {
+      shell = moves.apply(shell, move)
+      hung = drape.grown(shell, hung.poses)
+      hung.settle(shell, 0.3)
+    }
+  }
+
+  inflation.inflate(try census.as_ball(shell), hung.points(shell))
 }

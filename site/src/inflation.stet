@@ -1,0 +1,97 @@
+// Pumps up a ball. Air pushes out on every facet, until the leather's fibers hold it back.
+import math { pi }
+import ./census { Ball }
+import ./geometry { V3, origin }
+import ./mesh { Facet, Mesh, Patch }
+import ./shell { Panel }
+
+const steps = 260
+const momentum = 0.9
+const stiffness = 0.3
+
+// Leather that's squeezed can wrinkle, so it pushes back less.
+const stiffness_when_slack = 0.2
+
+// The pressure is whatever would stretch a sphere of the same area by this much.
+const stretch = 0.04
+
+// Both lists of nodes are centered on the ball's middle. They're scaled so that every pumped ball
+// holds as much air as a sphere whose radius is 1, and `edge_length` is in those units.
+pub data Inflated {
+  panels: List<Panel>,
+  patches: List<Patch>,
+  slack_nodes: List<V3>,
+  nodes: List<V3>,
+  edge_length: F64,
+}
+
+pub fn inflate(ball: Ball, take points: List<V3>) -> Inflated {
+  cut = mesh.of(ball, points)
+  facets = cut.patches.flat_map(patch => patch.facets)
+  radius = geometry.sphere_radius(ball.shell.panels.map(panel => panel.shape))
+  nodes = blown_up(cut, facets, 2.0 * 3.0.sqrt() * stiffness * stretch / radius)
+
+  (volume, center) = volume_and_center(facets, nodes)
+  scale = 1.0 / (volume * 0.75 / pi).cbrt()
+  Inflated {
+    panels: ball.shell.panels,
+    patches: cut.patches,
+    slack_nodes: cut.nodes.map(node => (node - center) * scale),
+    nodes: nodes.map(node => (node - center) * scale),
+    edge_length: scale,
+  }
+}
+
+fn blown_up(cut: Mesh, facets: [Facet], pressure: F64) -> List<V3> {
+  var nodes = cut.nodes, speeds = List.filled(cut.nodes.size, origin)
+  for _ in 0..steps {
+    for facet in facets {
+      push = facet.normal(nodes) * (pressure / 6.0)
+      speeds[facet.a] += push
+      speeds[facet.b] += push
+      speeds[facet.c] += push
+    }
+
+    for fiber in cut.fibers {
+      span = nodes[fiber.b] - nodes[fiber.a]
+      strain = 1.0 - fiber.length / max(span.length(), 0.001)
+      pull = span * (strain * if strain > 0.0 { stiffness } else { stiffness_when_slack })
+      speeds[fiber.a] += pull
+      speeds[fiber.b] -= pull
+    }
+
+    for i in 0..nodes.size {
+      nodes[i] += speeds[i]
+      speeds[i] *= momentum
+    }
+  }
+
+  nodes
+}
+
+fn volume_and_center(facets: [Facet], nodes: [V3]) -> (F64, V3) {
+  var volume = 0.0, moment = origin
+  for facet in facets {
+    part = facet.normal(nodes).dot(nodes[facet.a]) / 6.0
+    volume += part
+    moment += (nodes[facet.a] + nodes[facet.b] + nodes[facet.c]) * (part / 4.0)
+  }
+
+  (volume, moment / volume)
+}
+
+// The nodes when the ball has that fraction of its air.
+pub fn Inflated.nodes_at(self, air: F64) -> List<V3> {
+  List.filled_by(@nodes.size, i => @slack_nodes[i].mix(@nodes[i], air))
+}
+
+// The shortest distance from the middle to the leather, as a percentage of the longest.
+pub fn roundness(nodes: [V3]) -> Int {
+  var shortest = F64.infinity(), longest = 0.0
+  for node in nodes {
+    shortest = min(shortest, node.length())
+    longest = max(longest, node.length())
+  }
+
+  (100.0 * shortest / longest).round().to_int_clamped(0, 100)
+}
