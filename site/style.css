@@ -89,10 +89,12 @@ aside > h2:first-child { margin-top: 0 }
   padding: 0.4rem 1rem 0.9rem;
 }
 
+.controls.centered, .controls .row { justify-content: center }
 .controls button { height: 2.7rem; min-width: 2.7rem }
+.controls .act { min-width: 7rem }
 
 .act {
-  width: 7rem;
+  padding-inline: 1.2rem;
   font-size: 1.05rem;
   font-weight: 700;
   color: var(--ink);
@@ -138,7 +140,7 @@ aside > h2:first-child { margin-top: 0 }
 .note { margin: 0.5rem 0; font-size: 0.85rem; line-height: 1.4; color: #5f4a38 }
 
 .pair { display: grid; grid-template-columns: 1fr 1fr; gap: 0.5rem }
-.pair button, dialog footer button { background: #fffaf0; border: 1px solid var(--rule) }
+.pair button, .quiet, dialog footer button { background: #fffaf0; border: 1px solid var(--rule) }
 
 .checks { display: grid; gap: 0.3rem; margin: 0; padding: 0 }
 .checks li { position: relative; display: flex; align-items: center; gap: 0.5rem; margin: 0 }
@@ -157,6 +159,19 @@ aside > h2:first-child { margin-top: 0 }
 
 .sum span { display: grid; text-align: center }
 .sum small { font-size: 0.75rem }
+
+/* The pump and the street */
+
+.outing { display: grid; grid-template: minmax(0, 1fr) / minmax(0, 1fr) 18rem }
+.outing .quiet { width: 100%; margin-top: 1.2rem }
+
+.figure { margin: 0; font: 700 2.8rem / 1 var(--font-heading); color: var(--primary-text) }
+.figure small { font-size: 1.1rem }
+.title { margin: 0.2rem 0 0; font: italic 1.2rem var(--font-heading) }
+
+.stars { display: flex; gap: 0.15rem; margin: 0.6rem 0 0; color: #b98a3c }
+.stars svg { width: 1.8rem; height: 1.8rem; stroke-width: 1.3 }
+.stars .earned { fill: var(--amber) }
 
 /* Dialogs */
 

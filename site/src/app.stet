@@ -2,8 +2,15 @@
 import icons { Icon }
 import widgets/toasts
 import widgets/tooltips
+import ./bench
+import ./inflation { Inflated }
 import ./pattern_book { PatternBook }
+import ./pump { Pump }
 import ./workshop { Workshop }
+
+type Place = at_bench | at_pump(Inflated)
+
+var place = Place.at_bench
 
 view Page() {
   var is_book_open = false
@@ -15,8 +22,15 @@ view Page() {
         <Icon name={icons.book_open}/><span class="wide-only">"New ball"</span>
       </button>
     </header>
-    <Workshop/>
-    if @is_book_open { <PatternBook on.close={@is_book_open = false}/> }
+    match @place {
+      :at_bench => <Workshop
+        on.pump={if bench.inflated() is some(ball) { @place = :at_pump(ball) }}
+      />
+      :at_pump(ball) => <Pump ball={ball} on.roll={} on.back={@place = :at_bench}/>
+    }
+    if @is_book_open {
+      <PatternBook on.begin={@place = :at_bench} on.close={@is_book_open = false}/>
+    }
     <toasts.ToastList/>
     <tooltips.Tooltips/>
   </div>

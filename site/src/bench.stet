@@ -1,9 +1,11 @@
 // The state of the workbench: the shell, what's in the player's hand, and where it's aimed.
 import extra/undo
 import ./aiming { Aim, Tool }
+import ./census
 import ./corners
 import ./drape { Drape }
 import ./geometry { Pose }
+import ./inflation { Inflated }
 import ./leather { Dye, Scrap, Shape }
 import ./moves { Move }
 import ./patterns { Pattern }
@@ -52,6 +54,7 @@ pub live outcome: Outcome? = @move.map(
   move => Outcome.allowed(moves.apply(@shell, move)) catch refusal { Outcome.refused(refusal) }
 )
 
+pub live is_ball = census.is_ball(@shell)
 pub live pinchable = corners.open_edges(@shell).filter(edge => aiming.can_pinch(@shell, edge))
 pub live pattern_ball = @pattern?.finished()
 pub live marks = if @pattern_ball is some(ball) { patterns.marks(@shell, ball) } else { none }
@@ -180,4 +183,13 @@ pub fn step_back() {
 pub fn step_forward() {
   var work = current_work()
   if @history.redo(edit work) { lay_out(work) }
+}
+
+// The shell with air in it, or none if it isn't a ball.
+pub fn inflated() -> Inflated? {
+  ball = try census.as_ball(@shell)
+
+  // The last seams may not have drawn tight yet.
+  settle(2.0)
+  inflation.inflate(ball, @hung.points(@shell))
 }

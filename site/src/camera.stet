@@ -48,9 +48,7 @@ pub fn Camera.turn_toward(self, normal: V3, slack: F64) -> Turn {
 // The same view, moved to show all the points with `margin` to spare.
 pub fn Camera.framing(self, points: [V3], margin: F64) -> Camera {
   focus = geometry.mean(points)
-  var radius = 0.0
-  for point in points { radius = max(radius, (point - focus).length()) }
-  Camera { ..self, focus, reach: radius + margin }
+  Camera { ..self, focus, reach: geometry.reach(points, focus) + margin }
 }
 
 pub fn Camera.toward(self, goal: Camera, fraction: F64) -> Camera {

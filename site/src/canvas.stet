@@ -41,6 +41,8 @@ fn fit(canvas: HTMLCanvasElement, pen: Pen, seconds: F64) -> Frame {
   Frame { pen, size, seconds, was_wiped }
 }
 
+pub fn prefers_stillness() -> Bool { Window.matches_media("(prefers-reduced-motion: reduce)") }
+
 // A dye at a brightness, where 1 leaves it as it is.
 pub fn shade(dye: Dye, brightness: F64) -> Text {
   // Even the darkest leather has a sheen.
@@ -81,6 +83,13 @@ pub fn line(pen: Pen, from: V2, to: V2, color: Str, width: F64) {
 pub fn disc(pen: Pen, center: V2, radius: F64, color: Str) {
   pen.begin_path()
   pen.arc(center.x, center.y, radius, 0, tau)
+  pen.fill_style = color
+  pen.fill()
+}
+
+pub fn oval(pen: Pen, center: V2, half_width: F64, half_height: F64, color: Str) {
+  pen.begin_path()
+  pen.ellipse(center.x, center.y, half_width, half_height, 0, 0, tau)
   pen.fill_style = color
   pen.fill()
 }

@@ -1,7 +1,6 @@
 // The cobbler next door, who gives hints and will finish a shell if he's asked.
 import widgets/toasts
 import ./bench
-import ./census
 import ./moves { Move }
 import ./planner
 import ./shell { Edge }
@@ -30,7 +29,7 @@ pub view Cobbler() {
 
 // Puts the next move in the player's hand. Returns false if there's none.
 pub fn hint() -> Bool {
-  if census.is_ball(bench.shell) { return false }
+  if bench.is_ball { return false }
   if planned_move() is none { plan_route() }
   move = planned_move() else {
     toasts.show(
@@ -51,7 +50,7 @@ action finish() {
   while hint() {
     bench.use_tool(joins_last_step: has_begun)
     has_begun = true
-    if census.is_ball(bench.shell) { return }
+    if bench.is_ball { return }
 
     // He stands back if the player changes anything.
     left_as = bench.shell

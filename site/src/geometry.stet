@@ -34,6 +34,13 @@ pub fn mean(points: [V3]) -> V3 {
   sum / F64(max(points.size, 1))
 }
 
+// The distance to the farthest of the points.
+pub fn reach(points: [V3], from: V3) -> F64 {
+  var farthest = 0.0
+  for point in points { farthest = max(farthest, (point - from).length()) }
+  farthest
+}
+
 pub fn shortened(vector: V3, limit: F64) -> V3 {
   length = vector.length()
   if length > limit { vector * (limit / length) } else { vector }

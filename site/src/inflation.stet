@@ -85,13 +85,12 @@ pub fn Inflated.nodes_at(self, air: F64) -> List<V3> {
   List.filled_by(@nodes.size, i => @slack_nodes[i].mix(@nodes[i], air))
 }
 
+// The distance from the middle to the farthest lump.
+pub fn Inflated.reach(self) -> F64 { geometry.reach(@nodes, origin) }
+
 // The shortest distance from the middle to the leather, as a percentage of the longest.
 pub fn roundness(nodes: [V3]) -> Int {
-  var shortest = F64.infinity(), longest = 0.0
-  for node in nodes {
-    shortest = min(shortest, node.length())
-    longest = max(longest, node.length())
-  }
-
-  (100.0 * shortest / longest).round().to_int_clamped(0, 100)
+  var shortest = F64.infinity()
+  for node in nodes { shortest = min(shortest, node.length()) }
+  (100.0 * shortest / geometry.reach(nodes, origin)).round().to_int_clamped(0, 100)
 }

@@ -46,9 +46,11 @@ pub view Ledger() {
       "Each tag shows the angle that its corner is missing. Sew the corner shut, and that shortage bends the leather. "
       "Every ball is missing 720° in all, and the roundest spread it thinly."
     </p>
-    <h2>"Pattern" <span class="pattern">{bench.pattern?.label else "Your own"}</span></h2>
-    <p class="note guidance">{@guidance}</p>
-    if not census.is_ball(bench.shell) { <Cobbler/> }
+    if not bench.is_ball {
+      <h2>"Pattern" <span class="pattern">{bench.pattern?.label else "Your own"}</span></h2>
+      <p class="note guidance">{@guidance}</p>
+      <Cobbler/>
+    }
   </aside>
 }
 

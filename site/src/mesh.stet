@@ -6,7 +6,7 @@ import ./shell { Shell }
 // Every ball gets about this many, however few panels it has.
 const facets_wanted = 1900.0
 
-// Three nodes, counterclockwise as seen from outside.
+// Three nodes, counterclockwise as seen from outside. Only the side from b to c can be on a seam.
 pub data Facet { a: Size, b: Size, c: Size }
 
 // Two nodes, and how far apart they are in flat leather.
@@ -45,7 +45,9 @@ pub fn of(ball: Ball, take points: List<V3>) -> Mesh {
 }
 
 // A facet's normal, with a length of twice its area.
-pub fn Facet.normal(self, nodes: [V3]) -> V3 { (nodes[@b] - nodes[@a]).cross(nodes[@c] - nodes[@a]) }
+pub fn Facet.normal(self, nodes: [V3]) -> V3 {
+  (nodes[@b] - nodes[@a]).cross(nodes[@c] - nodes[@a])
+}
 
 fn Cutter.cut_wedge(edit self, edit patch: Patch, edge: Size) {
   for ring in 0..@rings {
@@ -54,7 +56,9 @@ fn Cutter.cut_wedge(edit self, edit patch: Patch, edge: Size) {
       inner = Place { edge, ring, along }
       outer = Place { edge, ring: ring + 1, along: along + 1 }
       patch.facets.push(@facet(inner, Place { ..outer, along }, outer))
-      if along < ring { patch.facets.push(@facet(inner, outer, Place { ..outer, ring })) }
+      if along < ring {
+        patch.facets.push(@facet(inner, outer, Place { ..outer, ring }))
+      }
     }
   }
 }
@@ -88,14 +92,23 @@ fn Cutter.node(edit self, place: Place) -> Size {
 
 // `wedge` has the panel's center, and then the start and the finish of the edge.
 fn Cutter.position(self, place: Place, wedge: [V3]) -> V3 {
-  wedge[0] + ((wedge[1] - wedge[0]) * F64(place.ring) + (wedge[2] - wedge[1]) * F64(place.along)) / F64(@rings)
+  wedge[0]
+    + ((wedge[1] - wedge[0]) * F64(place.ring) + (wedge[2] - wedge[1]) * F64(place.along)) / F64(
+      @rings
+    )
 }
 
 // A place that several wedges share has a name in each. This picks one, so that it's a single node.
 fn Cutter.usual_name(self, place: Place) -> Place {
   edge = @shell.edges[place.edge]
-  if place.ring == 0 { return Place { ..place, edge: @shell.panel_at(place.edge).first_edge } }
-  if place.along == place.ring { return @usual_name(Place { ..place, edge: edge.next, along: 0 }) }
+  if place.ring == 0 {
+    return Place { ..place, edge: @shell.panel_at(place.edge).first_edge }
+  }
+
+  if place.along == place.ring {
+    return @usual_name(Place { ..place, edge: edge.next, along: 0 })
+  }
+
   if place.ring < @rings { return place }
   if place.along == 0 { return Place { ..place, edge: edge.from } }
 

@@ -9,7 +9,7 @@ import ./shell { Shell }
 
 pub const amber = "#ffc247"
 
-const stitches_per_seam = 5
+pub const stitches_per_seam = 5
 
 pub fn panels(pen: Pen, shell: Shell, scene: Scene) {
   shadow(pen, scene)

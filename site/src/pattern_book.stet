@@ -14,9 +14,10 @@ import ./scene
 import ./shell { Shell }
 import ./toolbox { ShapeIcon }
 
-pub view PatternBook(on.close) {
+pub view PatternBook(on.begin, on.close) {
   fn begin(shape: Shape, pattern: Pattern?) {
     bench.begin(shape, pattern)
+    on.begin()
     on.close()
   }
 

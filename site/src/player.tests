@@ -48,3 +48,13 @@ pub fn open_three_squares() -> BrowserTab {
   click_each(tab, ["New ball", "Begin with a square", "Stitch", "Stitch"])
   tab
 }
+
+pub fn sew_pattern(tab: BrowserTab, pattern: Str) {
+  click_each(tab, ["New ball", pattern, "Finish it"])
+  expect test_tabs.becomes_true(60s, () => tab.is_visible("Pump it up"))
+}
+
+pub fn pump_up(tab: BrowserTab) {
+  click_each(tab, ["Pump it up", "Pump", "Pump", "Pump", "Pump"])
+  wait(2s)
+}

@@ -15,7 +15,8 @@ live advice = match (bench.move, bench.outcome) {
     "Pick the eyelet that should meet this one. Pick this edge again to pull the thread out."
   _ if bench.aim is not none =>
     "The needle joins any two open edges. Thread it through an eyelet on the first."
-  else => "There are no open edges left."
+  _ if bench.is_ball => "It’s a ball! Dye it with the brush if you like, then pump it up."
+  else => "It’s closed, but its sum isn’t 2. You’ve sewn a doughnut, and that’s no ball."
 }
 
 live verb = match bench.aim {
@@ -26,7 +27,7 @@ live verb = match bench.aim {
   else => "Stitch"
 }
 
-pub view Workshop() {
+pub view Workshop(on.pump) {
   <main class="workshop">
     <Toolbox/>
     <section class="stage" aria-label="Cutting mat">
@@ -39,15 +40,13 @@ pub view Workshop() {
         {@advice}
       </p>
       <Mat/>
-      <Controls/>
+      <Controls on.pump={on.pump()}/>
     </section>
     <Ledger/>
   </main>
 }
 
-view Controls() {
-  live is_idle = bench.aim is none
-
+view Controls(on.pump) {
   <div class="controls">
     <IconButton
       label="Undo"
@@ -56,19 +55,14 @@ view Controls() {
       on.click={bench.step_back()}
     />
     <div class="row">
-      <IconButton
-        label="Turn left"
-        icon={icons.chevron_left}
-        disabled={@is_idle}
-        on.click={bench.step_aim(1)}
-      />
-      <button class="act" disabled={@is_idle} on.click={bench.use_tool()}>{@verb}</button>
-      <IconButton
-        label="Turn right"
-        icon={icons.chevron_right}
-        disabled={@is_idle}
-        on.click={bench.step_aim(-1)}
-      />
+      if bench.aim is not none {
+        <IconButton label="Turn left" icon={icons.chevron_left} on.click={bench.step_aim(1)}/>
+        <button class="act" on.click={bench.use_tool()}>{@verb}</button>
+        <IconButton label="Turn right" icon={icons.chevron_right} on.click={bench.step_aim(-1)}/>
+      }
+      if bench.is_ball {
+        <button class="act" autofocus on.click={on.pump()}>"Pump it up"</button>
+      }
     </div>
     <IconButton
       label="Redo"
