@@ -165,6 +165,9 @@ aside > h2:first-child { margin-top: 0 }
 .outing { display: grid; grid-template: minmax(0, 1fr) / minmax(0, 1fr) 18rem }
 .outing .quiet { width: 100%; margin-top: 1.2rem }
 
+.stage.street { background: #d6bf9d }
+.street .advice { background: #24504b }
+
 .figure { margin: 0; font: 700 2.8rem / 1 var(--font-heading); color: var(--primary-text) }
 .figure small { font-size: 1.1rem }
 .title { margin: 0.2rem 0 0; font: italic 1.2rem var(--font-heading) }

@@ -6,9 +6,10 @@ import ./bench
 import ./inflation { Inflated }
 import ./pattern_book { PatternBook }
 import ./pump { Pump }
+import ./street { Street }
 import ./workshop { Workshop }
 
-type Place = at_bench | at_pump(Inflated)
+type Place = at_bench | at_pump(Inflated) | in_street(Inflated)
 
 var place = Place.at_bench
 
@@ -26,7 +27,8 @@ view Page() {
       :at_bench => <Workshop
         on.pump={if bench.inflated() is some(ball) { @place = :at_pump(ball) }}
       />
-      :at_pump(ball) => <Pump ball={ball} on.roll={} on.back={@place = :at_bench}/>
+      :at_pump(ball) => <Pump ball={ball} on.roll={@place = :in_street(ball)} on.back={@place = :at_bench}/>
+      :in_street(ball) => <Street ball={ball} on.back={@place = :at_bench}/>
     }
     if @is_book_open {
       <PatternBook on.begin={@place = :at_bench} on.close={@is_book_open = false}/>

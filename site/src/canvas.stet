@@ -80,6 +80,18 @@ pub fn line(pen: Pen, from: V2, to: V2, color: Str, width: F64) {
   stroke(pen, color, width)
 }
 
+pub fn box(pen: Pen, x: F64, y: F64, width: F64, height: F64, color: Str) {
+  pen.fill_style = color
+  pen.fill_rect(x, y, width, height)
+}
+
+pub fn polygon(pen: Pen, points: [V2], color: Str) {
+  pen.begin_path()
+  add_outline(pen, points)
+  pen.fill_style = color
+  pen.fill()
+}
+
 pub fn disc(pen: Pen, center: V2, radius: F64, color: Str) {
   pen.begin_path()
   pen.arc(center.x, center.y, radius, 0, tau)

@@ -58,3 +58,15 @@ pub fn pump_up(tab: BrowserTab) {
   click_each(tab, ["Pump it up", "Pump", "Pump", "Pump", "Pump"])
   wait(2s)
 }
+
+// Sews a pattern, pumps it up, kicks it and waits for it to stop.
+pub fn kick_pattern(tab: BrowserTab, pattern: Str) {
+  sew_pattern(tab, pattern)
+  pump_up(tab)
+  click_each(tab, ["Take it to the street", "Kick"])
+  wait(12s)
+}
+
+pub fn paces(tab: BrowserTab) -> F64 {
+  tab.texts(css(".paces"))[0].to_float() else panic("the distance isn't a number")
+}

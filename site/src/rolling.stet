@@ -113,10 +113,10 @@ pub fn Roll.pose_at(self, seconds: F64) -> Pose {
 
 pub fn Roll.paces_at(self, seconds: F64) -> F64 { @pose_at(seconds).at.x / pace }
 
-// How far the ball's middle rises and falls, as a percentage of its radius.
-pub fn Roll.wobble(self) -> Int {
+// How far the ball's middle has risen and fallen so far, as a percentage of its radius.
+pub fn Roll.wobble_at(self, seconds: F64) -> Int {
   var lowest = F64.infinity(), highest = 0.0
-  for pose in @poses {
+  for pose in @up_to(seconds) {
     lowest = min(lowest, pose.at.y)
     highest = max(highest, pose.at.y)
   }

@@ -11,7 +11,7 @@ test "a rounder ball goes farther and wobbles less, however it's put down" {
     it => kick(samples.pumped(it).nodes, turn)
   ) else return
   expect samosa.paces_at(99.0) < dozen.paces_at(99.0) < football.paces_at(99.0)
-  expect samosa.wobble() > dozen.wobble() > football.wobble()
+  expect samosa.wobble_at(99.0) > dozen.wobble_at(99.0) > football.wobble_at(99.0)
   expect samosa.ending() == :short and football.ending() == :goal
 }
 
@@ -35,7 +35,7 @@ fn roll_through(points: [V3]) -> Roll {
 
 test "a goal is judged where the ball crosses the line" {
   roll = roll_through([vec3(0.0, 0.9, 0.0), vec3(45.0, 1.25, 3.0), vec3(60.0, 1.0, 5.0)])
-  expect roll.ending() == :goal and roll.wobble() == 35 and roll.paces_at(1.0) == 20.0
+  expect roll.ending() == :goal and roll.wobble_at(99.0) == 35 and roll.paces_at(1.0) == 20.0
   expect roll_through([vec3(45.0, 1.0, -3.3), vec3(60.0, 1.0, 0.0)]).ending() == :wide
   expect roll_through([vec3(44.9, 1.0, 0.0)]).ending() == :short
 }
