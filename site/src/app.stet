@@ -27,7 +27,11 @@ view Page() {
       :at_bench => <Workshop
         on.pump={if bench.inflated() is some(ball) { @place = :at_pump(ball) }}
       />
-      :at_pump(ball) => <Pump ball={ball} on.roll={@place = :in_street(ball)} on.back={@place = :at_bench}/>
+      :at_pump(ball) => <Pump
+        ball={ball}
+        on.roll={@place = :in_street(ball)}
+        on.back={@place = :at_bench}
+      />
       :in_street(ball) => <Street ball={ball} on.back={@place = :at_bench}/>
     }
     if @is_book_open {

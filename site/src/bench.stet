@@ -1,4 +1,5 @@
 // The state of the workbench: the shell, what's in the player's hand, and where it's aimed.
+import storage
 import extra/undo
 import ./aiming { Aim, Tool }
 import ./census
@@ -11,15 +12,16 @@ import ./moves { Move }
 import ./patterns { Pattern }
 import ./shell { Eyelet, Refusal, Shell }
 import ./unpicking
-
-// What Undo brings back.
-data Work { shell: Shell, poses: List<Pose>, pattern: Pattern? }
+import ./work { SavedWork, Work, head_start }
 
 pub type Outcome = allowed(Shell) | refused(Refusal)
 
-pub var shell = head_start()
-pub var hung = drape.grown(@shell, [])
-pub var pattern: Pattern? = Pattern.football
+live saved = storage.slot("bench", SavedWork {})
+var found = @saved.value.restored() else head_start()
+
+pub var shell = @found.shell
+pub var hung = drape.grown(@shell, @found.poses)
+pub var pattern = @found.pattern
 pub var history = undo.History<Work>.new(max_steps: 300)
 
 pub var tool = Tool.scrap
@@ -28,7 +30,7 @@ pub var shape = Shape.hexagon
 // Each shape keeps its own dye, so that a ball's pattern comes by itself.
 pub var dyes: List<Dye> = Shape.all.map(patterns.usual_dye)
 var brush_dye = Dye.sky
-pub var aim: Aim? = Aim.edge(0)
+pub var aim: Aim? = aiming.near(@shell, @tool, none)
 
 // The eyelet that the needle has gone through, while it waits for a second.
 pub var threaded: Eyelet? = none
@@ -54,26 +56,26 @@ pub live outcome: Outcome? = @move.map(
   move => Outcome.allowed(moves.apply(@shell, move)) catch refusal { Outcome.refused(refusal) }
 )
 
+live is_still = @hung.is_still()
 pub live is_ball = census.is_ball(@shell)
 pub live pinchable = corners.open_edges(@shell).filter(edge => aiming.can_pinch(@shell, edge))
 pub live pattern_ball = @pattern?.finished()
 pub live marks = if @pattern_ball is some(ball) { patterns.marks(@shell, ball) } else { none }
 
-// A first visit begins with a little of a football, which is already curling.
-fn head_start() -> Shell {
-  var begun = Shell(patterns.usual_scrap(:pentagon))
-  for edge in 1..5 {
-    begun = moves.try_apply(begun, :add(edge, patterns.usual_scrap(:hexagon)))
-      else panic("a football begins this way")
-  }
+task save {
+  restart on @shell, @pattern, @is_still
 
-  begun
+  @saved.set(current_work().saved())
+}
+
+pub fn take_up(take work: Work) {
+  @history.record(current_work())
+  lay_out(work)
 }
 
 pub fn begin(first: Shape, chosen: Pattern?) {
   pick_shape(first)
-  @history.record(current_work())
-  lay_out(Work { shell: Shell(@scrap), poses: [], pattern: chosen })
+  take_up(Work { shell: Shell(@scrap), poses: [], pattern: chosen })
   if @marks?.get(0) is some(:panel(second)) { pick_shape(second) }
 }
 
@@ -171,7 +173,7 @@ fn lay_out(take work: Work, first_new_seam: Size = 0) {
   aim_and_watch(aiming.near(@shell, @tool, aiming.after_sewing(@shell, first_new_seam)))
 }
 
-fn current_work() -> Work {
+pub fn current_work() -> Work {
   Work { shell: @shell, poses: @hung.poses, pattern: @pattern }
 }
 

@@ -49,7 +49,13 @@ pub fn street(pen: Pen, size: V2, ball: Inflated, roll: Roll, seconds: F64) {
 
   trail(pen, roll.up_to(seconds).map(it => eye.project(it.at)))
   radius = eye.scale_at(pose.at.z)
-  canvas.oval(pen, eye.ground(pose.at.x + 0.15, pose.at.z), radius, radius * 0.24, "rgb(20 10 30 / 0.35)")
+  canvas.oval(
+    pen,
+    eye.ground(pose.at.x + 0.15, pose.at.z),
+    radius,
+    radius * 0.24,
+    "rgb(20 10 30 / 0.35)",
+  )
   turn = geometry.spun(pose.turn, vec3(eye_height / eye_distance, 0.0, 0.0))
   paint_ball.ball(pen, ball, ball.nodes, Placing { center: eye.project(pose.at), radius, turn })
   if pose.at.z <= goal_half_width { goal_post(pen, eye, goal_half_width) }
@@ -64,14 +70,22 @@ fn backdrop(pen: Pen, eye: Viewpoint) {
 
   (first, last) = eye.visible_steps(house_fronts, scenery.house_width)
   for number in first..=last {
-    eye.stand(pen, F64(number) * scenery.house_width, house_fronts, () => scenery.house(pen, number))
+    eye.stand(
+      pen,
+      F64(number) * scenery.house_width,
+      house_fronts,
+      () => scenery.house(pen, number),
+    )
   }
 }
 
 // The first and last multiples of `step` along the street that it takes to fill the canvas.
 fn Viewpoint.visible_steps(self, z: F64, step: F64) -> (Int, Int) {
   half_width = @size.x / 2.0 / @scale_at(z)
-  (((@x - half_width) / step).floor().to_int_clamped(), ((@x + half_width) / step).floor().to_int_clamped())
+  (
+    ((@x - half_width) / step).floor().to_int_clamped(),
+    ((@x + half_width) / step).floor().to_int_clamped(),
+  )
 }
 
 fn road(pen: Pen, eye: Viewpoint) {
@@ -84,13 +98,25 @@ fn road(pen: Pen, eye: Viewpoint) {
   for number in first..=last {
     z = (scenery.scatter(number) * 2.0 - 1.0) * (street_half_width - 0.3)
     radius = eye.scale_at(z) * (0.04 + 0.1 * scenery.scatter(7 * number))
-    canvas.oval(pen, eye.ground(F64(number) * 0.25, z), radius, radius * 0.3, if number % 2 == 0 { "#5f5a61" } else { "#837e82" })
+    canvas.oval(
+      pen,
+      eye.ground(F64(number) * 0.25, z),
+      radius,
+      radius * 0.3,
+      if number % 2 == 0 { "#5f5a61" } else { "#837e82" },
+    )
   }
 
   for paces in 0..=30 by 5 {
     x = F64(paces) * pace
     width = eye.scale * if x == goal_line { 0.16 } else { 0.05 }
-    canvas.line(pen, eye.ground(x, 0.4 - street_half_width), eye.ground(x, street_half_width - 0.3), chalk, width)
+    canvas.line(
+      pen,
+      eye.ground(x, 0.4 - street_half_width),
+      eye.ground(x, street_half_width - 0.3),
+      chalk,
+      width,
+    )
     canvas.write(pen, "{paces}", eye.ground(x + 0.55, 4.9), eye.scale * 0.6, chalk)
   }
 }
@@ -110,7 +136,9 @@ fn children(pen: Pen, eye: Viewpoint, seconds: F64, is_cheering: Bool) {
   eye.stand(pen, -2.2, -0.5, () => scenery.child(pen, 0, swing: swing))
 }
 
-fn goal_post(pen: Pen, eye: Viewpoint, z: F64) { eye.stand(pen, goal_line, z, () => scenery.cone(pen)) }
+fn goal_post(pen: Pen, eye: Viewpoint, z: F64) {
+  eye.stand(pen, goal_line, z, () => scenery.cone(pen))
+}
 
 // The path of the ball's middle, which shows its wobble.
 fn trail(pen: Pen, points: [V2]) {

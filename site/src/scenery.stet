@@ -5,7 +5,10 @@ import ./canvas { Pen, box, disc, line }
 
 pub const house_width = 9.0
 
-const walls: List<Text> = ["#e9b872", "#d9826b", "#f2dfb8", "#8fb8a8", "#e6a08f", "#a9bdd6", "#dcc277"]
+const walls: List<Text> = [
+  "#e9b872", "#d9826b", "#f2dfb8", "#8fb8a8", "#e6a08f", "#a9bdd6", "#dcc277",
+]
+
 const paints: List<Text> = ["#c44834", "#2f6b63", "#3d6f9e", "#e8b43a", "#7a4a78"]
 const skins: List<Text> = ["#8d5a3b", "#e8b992", "#5e3b28", "#c68a5f"]
 
@@ -45,7 +48,11 @@ fn shuttered_window(pen: Pen, x: F64, y: F64, paint: Str) {
 fn bunting(pen: Pen, number: Int) {
   for flag in 0..12 {
     (from, to) = (on_cord(F64(flag) / 12.0), on_cord(F64(flag + 1) / 12.0))
-    canvas.polygon(pen, [from.mix(to, 0.15), from.mix(to, 0.85), from.mix(to, 0.5) - vec2(0.0, 0.5)], pick(paints, number + flag))
+    canvas.polygon(
+      pen,
+      [from.mix(to, 0.15), from.mix(to, 0.85), from.mix(to, 0.5) - vec2(0.0, 0.5)],
+      pick(paints, number + flag),
+    )
     line(pen, from, to, "#5f4a38", 0.03)
   }
 }
@@ -97,7 +104,15 @@ fn head(pen: Pen, skin: Str, has_bunches: Bool = false) {
 }
 
 pub fn cone(pen: Pen) {
-  canvas.polygon(pen, [vec2(-0.45, 0.0), vec2(0.45, 0.0), vec2(0.08, 1.5), vec2(-0.08, 1.5)], "#f0742e")
-  canvas.polygon(pen, [vec2(-0.3, 0.6), vec2(0.3, 0.6), vec2(0.22, 0.95), vec2(-0.22, 0.95)], "#fff6e3")
+  canvas.polygon(
+    pen,
+    [vec2(-0.45, 0.0), vec2(0.45, 0.0), vec2(0.08, 1.5), vec2(-0.08, 1.5)],
+    "#f0742e",
+  )
+  canvas.polygon(
+    pen,
+    [vec2(-0.3, 0.6), vec2(0.3, 0.6), vec2(0.22, 0.95), vec2(-0.22, 0.95)],
+    "#fff6e3",
+  )
   line(pen, vec2(-0.55, 0.0), vec2(0.55, 0.0), "#c4551a", 0.14)
 }

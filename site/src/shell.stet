@@ -10,6 +10,8 @@ pub const max_panels = 120
 // A panel's edges are numbered in a run, counterclockwise as seen from outside the shell.
 pub data Panel { shape: Shape, dye: Dye, first_edge: Size }
 
+pub fn Panel.scrap(self) -> Scrap { Scrap { shape: @shape, dye: @dye } }
+
 // An edge runs from one corner to another, and `angle` is the leather that its panel has at `from`.
 // A corner goes by the number of one of the edges that start there. An open edge has no mate.
 pub data Edge { panel: Size, next: Size, angle: Size, from: Size, to: Size, mate: Size? = none }

@@ -1,5 +1,4 @@
 // Takes a panel out of a shell, by sewing the rest together again without it.
-import ./leather { Scrap }
 import ./shell { Refusal, Shell }
 
 // The order in which the other panels are sewn again, each given by the edge that it will hang by.
@@ -30,9 +29,9 @@ pub fn without(shell: Shell, removed: Size) -> Shell {
     renumbered[edge] = new_number
   }
 
-  var rest = Shell(scrap_at(shell, order[0]))
+  var rest = Shell(shell.panel_at(order[0]).scrap())
   for hinge in order[1..] {
-    rest.attach(renumbered[shell.mate_of(hinge)], scrap_at(shell, hinge))
+    rest.attach(renumbered[shell.mate_of(hinge)], shell.panel_at(hinge).scrap())
   }
 
   for seam in shell.seams {
@@ -42,11 +41,6 @@ pub fn without(shell: Shell, removed: Size) -> Shell {
   }
 
   rest
-}
-
-fn scrap_at(shell: Shell, edge: Size) -> Scrap {
-  panel = shell.panel_at(edge)
-  Scrap { shape: panel.shape, dye: panel.dye }
 }
 
 // The edges of one panel, beginning with `start`.

@@ -1,0 +1,59 @@
+// A piece of work: what Undo brings back, and what the browser keeps.
+import json { Json }
+import ./drape
+import ./geometry { Pose }
+import ./leather { Scrap }
+import ./moves
+import ./patterns { Pattern }
+import ./shell { Seam, Shell }
+
+pub data Work { shell: Shell, poses: List<Pose>, pattern: Pattern? }
+
+// A shell is saved as the stitches that made it, so what's read back has to pass the same rules.
+pub data SavedWork {
+  scraps: List<Scrap> = [],
+  seams: List<Seam> = [],
+  poses: List<Pose> = [],
+  pattern: Pattern? = none,
+}
+
+pub SavedWork is Json
+
+// A first visit begins with a little of a football, which is already curling.
+pub fn head_start() -> Work {
+  var shell = Shell(patterns.usual_scrap(:pentagon))
+  for edge in 1..5 {
+    shell = moves.try_apply(shell, :add(edge, patterns.usual_scrap(:hexagon)))
+      else panic("a football begins this way")
+  }
+
+  Work { poses: drape.grown(shell, []).poses, shell, pattern: Pattern.football }
+}
+
+pub fn Work.saved(self) -> SavedWork {
+  SavedWork {
+    scraps: @shell.panels.map(panel => panel.scrap()),
+    seams: @shell.seams,
+    poses: @poses,
+    pattern: @pattern,
+  }
+}
+
+// Sews the shell again. It's none if the rules refuse any of it.
+pub fn SavedWork.restored(self) -> Work? {
+  var shell = Shell(try @scraps.first())
+  for seam in @seams {
+    if seam.second == shell.edges.size {
+      shell.attach(seam.first, try @scraps.get(shell.panels.size)) catch _ { return none }
+    } else {
+      shell.join(seam.first, seam.second) catch _ { return none }
+    }
+  }
+
+  if @poses.size != shell.panels.size or not @poses.all(is_sound) { return none }
+  Work { shell, poses: @poses, pattern: @pattern }
+}
+
+fn is_sound(pose: Pose) -> Bool {
+  pose.at.length() < 1_000_000.0 and pose.turn.parts.sum(part => part * part).is_near(1.0, 0.01)
+}
