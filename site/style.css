@@ -144,6 +144,7 @@ aside > h2:first-child { margin-top: 0 }
 
 .checks { display: grid; gap: 0.3rem; margin: 0; padding: 0 }
 .checks li { position: relative; display: flex; align-items: center; gap: 0.5rem; margin: 0 }
+.checks svg { flex: none }
 .checks .met { font-weight: 600; color: #2c6b34 }
 
 .sum {
@@ -191,3 +192,6 @@ dialog footer .note { flex: 1 }
 
 .gallery { display: grid; grid-template-columns: repeat(auto-fill, minmax(7.5rem, 1fr)); gap: 0.5rem }
 .gallery canvas { width: 6rem; height: 6rem }
+
+.kept { position: relative; display: grid }
+.kept .icon { position: absolute; top: 2px; right: 2px; width: 1.6rem; min-height: 1.6rem; padding: 0; background: none }

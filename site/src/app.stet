@@ -6,38 +6,54 @@ import ./bench
 import ./inflation { Inflated }
 import ./pattern_book { PatternBook }
 import ./pump { Pump }
+import ./shelf { Shelf }
 import ./street { Street }
 import ./workshop { Workshop }
 
 type Place = at_bench | at_pump(Inflated) | in_street(Inflated)
+type Popup = pattern_book | shelf
 
 var place = Place.at_bench
+var popup: Popup? = none
+
+fn go_to_bench() {
+  @place = :at_bench
+  @popup = none
+}
+
+fn go_to_pump() {
+  if bench.inflated() is some(ball) { @place = :at_pump(ball) }
+}
 
 view Page() {
-  var is_book_open = false
-
   <div class="page light">
     <header>
       <h1>"Stitch a Street Football"</h1>
-      <button aria-label="New ball" on.click={@is_book_open = true}>
-        <Icon name={icons.book_open}/><span class="wide-only">"New ball"</span>
-      </button>
+      <PopupButton opens={:pattern_book} icon={icons.book_open} label="New ball"/>
+      <PopupButton opens={:shelf} icon={icons.trophy} label="Shelf"/>
     </header>
     match @place {
-      :at_bench => <Workshop
-        on.pump={if bench.inflated() is some(ball) { @place = :at_pump(ball) }}
-      />
+      :at_bench => <Workshop on.pump={go_to_pump()}/>
       :at_pump(ball) => <Pump
         ball={ball}
         on.roll={@place = :in_street(ball)}
-        on.back={@place = :at_bench}
+        on.back={go_to_bench()}
       />
-      :in_street(ball) => <Street ball={ball} on.back={@place = :at_bench}/>
+      :in_street(ball) => <Street ball={ball} on.back={go_to_bench()}/>
     }
-    if @is_book_open {
-      <PatternBook on.begin={@place = :at_bench} on.close={@is_book_open = false}/>
+    if @popup == :pattern_book {
+      <PatternBook on.begin={go_to_bench()} on.close={@popup = none}/>
+    }
+    if @popup == :shelf {
+      <Shelf on.take_down={go_to_bench()} on.close={@popup = none}/>
     }
     <toasts.ToastList/>
     <tooltips.Tooltips/>
   </div>
+}
+
+view PopupButton(opens: Popup, icon: icons.Drawing, label: Str) {
+  <button aria-label={label} on.click={@popup = opens}>
+    <Icon name={icon}/><span class="wide-only">{label}</span>
+  </button>
 }

@@ -54,7 +54,7 @@ pub view Ledger() {
   </aside>
 }
 
-view Check(is_met: Bool, children: view()) {
+pub view Check(is_met: Bool, children: view()) {
   <li class.met={is_met}>
     <Icon name={if is_met { icons.circle_check } else { icons.circle_dashed }}/>
     <span class="sr-only">

@@ -39,11 +39,10 @@ fn Viewpoint.stand(self, pen: Pen, x: F64, z: F64, paint: fn()) {
 pub fn street(pen: Pen, size: V2, ball: Inflated, roll: Roll, seconds: F64) {
   pose = roll.pose_at(seconds)
   eye = Viewpoint { size, x: pose.at.x + 1.0, scale: min(size.y / 12.0, size.x / 10.0) }
-  is_cheering = pose.at.x >= goal_line and roll.ending() == :goal
 
   backdrop(pen, eye)
   road(pen, eye)
-  children(pen, eye, seconds, is_cheering)
+  children(pen, eye, seconds, roll.has_scored_at(seconds))
   goal_post(pen, eye, -goal_half_width)
   if pose.at.z > goal_half_width { goal_post(pen, eye, goal_half_width) }
 

@@ -1,24 +1,16 @@
 // The dialog in which a new ball is begun.
-import browser
-import vectors { vec3 }
 import widgets/dialog
 import ./bench
-import ./camera { Camera }
-import ./canvas
 import ./drape
-import ./geometry
 import ./leather { Shape }
-import ./paint_shell
 import ./patterns { Pattern }
-import ./scene
-import ./shell { Shell }
+import ./thumbnail { Thumbnail }
 import ./toolbox { ShapeIcon }
 
 pub view PatternBook(on.begin, on.close) {
   fn begin(shape: Shape, pattern: Pattern?) {
     bench.begin(shape, pattern)
     on.begin()
-    on.close()
   }
 
   <dialog.Dialog class="wide-dialog" aria-label="Begin a new ball" on.close={on.close()}>
@@ -48,20 +40,8 @@ view PatternTile(pattern: Pattern, on.pick) {
   live shell = pattern.finished()
 
   <button class="plain tile" aria-label={pattern.label} on.click={on.pick()}>
-    <canvas
-      aria-hidden="true"
-      on.mount={await canvas.animate(element, frame => if frame.was_wiped { paint(frame, @shell) })}
-    ></canvas>
+    <Thumbnail shell={@shell} hung={drape.wrapped(@shell)}/>
     <b>{pattern.label}</b>
     <small>"{@shell.panels.size} panels"</small>
   </button>
-}
-
-fn paint(frame: canvas.Frame, shell: Shell) {
-  hung = drape.wrapped(shell)
-  camera = Camera { turn: geometry.spun(geometry.no_turn, vec3(0.4, 0.55, 0.0)) }.framing(
-    hung.points(shell),
-    0.2,
-  )
-  paint_shell.panels(frame.pen, shell, scene.of(shell, hung, camera, frame.size))
 }

@@ -4,11 +4,13 @@ import icons { Icon }
 import math
 import vectors { vec2, vec3 }
 import extra/gestures
+import ./bench
 import ./canvas { Pen }
 import ./geometry { V2, spun }
 import ./inflation { Inflated }
 import ./paint_ball { Placing }
 import ./rating
+import ./shelf { Wishes }
 
 const strokes_needed = 4
 
@@ -23,6 +25,12 @@ pub view Pump(ball: Inflated, on.roll, on.back) {
   live nodes = ball.nodes_at(@strokes_shown / F64(strokes_needed))
   live roundness = inflation.roundness(@nodes)
   live is_full = @strokes_shown == F64(strokes_needed)
+
+  task keep_on_shelf {
+    run while @is_full
+
+    shelf.keep(bench.current_work().saved(), @roundness)
+  }
 
   fn stroke() { @strokes = min(@strokes + 1, strokes_needed) }
 
@@ -70,6 +78,7 @@ pub view Pump(ball: Inflated, on.roll, on.back) {
     </section>
     <aside class="ledger" aria-label="Rating">
       <Rating roundness={@roundness} is_final={@is_full}/>
+      <Wishes/>
       <button class="quiet" on.click={on.back()}>"Back to the bench"</button>
     </aside>
   </main>

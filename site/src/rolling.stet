@@ -128,3 +128,7 @@ pub fn Roll.ending(self) -> Ending {
   crossing = @poses.first_where(pose => pose.at.x >= goal_line) else return :short
   if crossing.at.z.abs() <= goal_half_width { :goal } else { :wide }
 }
+
+pub fn Roll.has_scored_at(self, seconds: F64) -> Bool {
+  @ending() == :goal and @up_to(seconds).any(pose => pose.at.x >= goal_line)
+}

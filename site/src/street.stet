@@ -1,12 +1,14 @@
 // The screen on which the children try the ball.
 import browser
 import vectors { vec3 }
+import ./bench
 import ./canvas
 import ./geometry
 import ./inflation { Inflated }
 import ./paint_street
 import ./pump { Rating }
 import ./rolling { Ending, Roll }
+import ./shelf
 
 type Phase = waiting | rolling | at_rest
 
@@ -22,6 +24,7 @@ pub view Street(ball: Inflated, on.back) {
   var seconds = 0.0
 
   live roundness = inflation.roundness(ball.nodes)
+  live has_scored = @roll.has_scored_at(@seconds)
 
   fn kick() {
     if @phase != :waiting { @roll = fresh_roll(ball) }
@@ -29,10 +32,15 @@ pub view Street(ball: Inflated, on.back) {
     @phase = :rolling
   }
 
+  fn come_to_rest() {
+    @phase = :at_rest
+    shelf.keep(bench.current_work().saved(), @roundness, paces: @roll.paces_at(@seconds))
+  }
+
   fn show_frame(frame: canvas.Frame) {
     if @phase == :rolling {
       @seconds += frame.seconds
-      if @seconds >= @roll.seconds() { @phase = :at_rest }
+      if @seconds >= @roll.seconds() { come_to_rest() }
     } else if not frame.was_wiped {
       return
     }
@@ -45,8 +53,8 @@ pub view Street(ball: Inflated, on.back) {
       <p class="advice" role="status">
         match @phase {
           :waiting => "The goal is between the cones, 15 paces away."
-          :rolling => "There it goes…"
-          :at_rest => "{verdict(@roll.ending())}"
+          :rolling if not @has_scored => "There it goes…"
+          else => "{verdict(@roll.ending())}"
         }
       </p>
       <canvas

@@ -1,0 +1,109 @@
+// The shelf, which keeps each ball that has been pumped up.
+import icons
+import json { Json }
+import storage
+import widgets/dialog
+import widgets/toasts
+import ./bench
+import ./drape { Drape }
+import ./icon_button { IconButton }
+import ./ledger { Check }
+import ./thumbnail { Thumbnail }
+import ./wishes { Wish }
+import ./work { SavedWork }
+
+data KeptBall { key id: Int, work: SavedWork, roundness: Int, best_paces: F64? = none }
+
+data Contents { balls: List<KeptBall> = [], next_id: Int = 0 }
+Contents is Json
+
+live contents = storage.slot("shelf", Contents {})
+live balls = @contents.value.balls
+
+// Returns the ball's place on the shelf, having put it there if it wasn't already.
+fn Contents.place_for(edit self, work: SavedWork, roundness: Int) -> Size {
+  found =
+    @balls.find_where(ball => ball.work.scraps == work.scraps and ball.work.seams == work.seams)
+  if found is some(place) { return place }
+
+  @balls.push(KeptBall { id: @next_id, work, roundness })
+  @next_id += 1
+  @balls.size - 1
+}
+
+// Keeps a ball, and how far it has just rolled if that's its best.
+pub fn keep(work: SavedWork, roundness: Int, paces: F64? = none) {
+  @contents.change(it => {
+    place = it.place_for(work, roundness)
+    edit ball = it.balls[place]
+    if paces is some(latest) { ball.best_paces = max(ball.best_paces else latest, latest) }
+  })
+}
+
+action give_away(ball: KeptBall) {
+  overlap if running
+
+  @contents.change(it => it.balls.retain(other => other.id != ball.id))
+  if await toasts.show_with_button("The ball has gone to a good home.", "Get it back") {
+    keep(ball.work, ball.roundness, paces: ball.best_paces)
+  }
+}
+
+pub view Shelf(on.take_down, on.close) {
+  <dialog.Dialog class="wide-dialog" aria-label="Your shelf" on.close={on.close()}>
+    <h2>"Your shelf"</h2>
+    <p class="note">
+      if @balls.is_empty() {
+        "There’s nothing here yet. Each ball that you pump up is kept here."
+      } else {
+        "Pick a ball to put it back on the bench."
+      }
+    </p>
+    <div class="gallery" tabindex="-1">
+      for ball in @balls.sorted_by(it => -it.roundness) {
+        <BallTile ball={ball} on.take_down={on.take_down()}/>
+      }
+    </div>
+    <Wishes/>
+    <footer><button on.click={on.close()}>"Close"</button></footer>
+  </dialog.Dialog>
+}
+
+view BallTile(ball: KeptBall, on.take_down) {
+  live restored = ball.work.restored()
+
+  work = @restored else return
+
+  <div class="kept">
+    <button
+      class="plain tile"
+      on.click={
+        bench.take_up(work)
+        on.take_down()
+      }
+    >
+      <Thumbnail shell={work.shell} hung={Drape(work.shell, work.poses)}/>
+      <b>"{ball.roundness}% round"</b>
+      <small>"{work.shell.panels.size} panels"</small>
+      <small>
+        if ball.best_paces is some(paces) {
+          "Best: {paces.to_fixed(1)} paces"
+        } else {
+          "Not kicked yet"
+        }
+      </small>
+    </button>
+    <IconButton label="Give away" icon={icons.x} on.click={give_away(ball)}/>
+  </div>
+}
+
+pub view Wishes() {
+  <h2>"The children’s wishes"</h2>
+  <ul class="checks wishes">
+    for wish in Wish.all {
+      is_granted =
+        @balls.any(ball => wish.is_granted_by(ball.work.scraps.map(it => it.shape), ball.roundness))
+      <Check is_met={is_granted}><span><b>{wish.child}</b>": {wish.words}"</span></Check>
+    }
+  </ul>
+}

@@ -1,0 +1,38 @@
+import test_tabs { css, wait }
+import ./player { click_each, kick_pattern, open_workshop, paces, pump_up, sew_pattern, sum }
+
+with test_tabs
+
+test "pumped balls are kept once each, roundest first, and grant wishes" {
+  tab = open_workshop()
+  tab.click("Shelf")
+  expect tab.has_text(css("dialog"), "nothing here yet") and tab.count(css(".wishes .met")) == 0
+  tab.click("Close")
+  for pattern in ["Dice", "Gem", "Dice"] {
+    sew_pattern(tab, pattern)
+    pump_up(tab)
+  }
+
+  tab.reload()
+  tab.click("Shelf")
+  expect tab.texts(css(".kept b")) == ["92% round", "85% round"]
+  expect tab.texts(css(".wishes .met b")) == ["Mina", "Tomás"]
+  tab.click(css(".kept:first-child .tile"))
+  expect sum(tab) == "12 30 20 2"
+}
+
+test "the shelf remembers a ball's best roll, even if it's given away and got back" {
+  tab = open_workshop()
+  kick_pattern(tab, "Samosa")
+  var best = paces(tab)
+  for _ in 0..3 {
+    tab.click("Kick again")
+    wait(6s)
+    best = max(best, paces(tab))
+  }
+
+  click_each(tab, ["Shelf", "Give away"])
+  expect tab.count(css(".kept")) == 0
+  tab.click("Get it back")
+  expect tab.texts(css(".kept small")) == ["4 panels", "Best: {best.to_fixed(1)} paces"]
+}
