@@ -32,7 +32,9 @@
   outline-offset: -6px;
 }
 
-.page > header h1 { margin: 0 auto 0 0; font-size: 1.55rem }
+.page hgroup { display: flex; align-items: baseline; gap: 1rem; margin: 0 auto 0 0 }
+.page hgroup h1 { margin: 0; font-size: 1.55rem }
+.page hgroup p { margin: 0; font: italic 1rem var(--font-heading); color: #e3c79c }
 
 canvas { display: block; width: 100%; height: 100% }
 
@@ -48,6 +50,7 @@ aside > h2:first-child { margin-top: 0 }
 }
 
 .stage {
+  position: relative;
   display: grid;
   grid-template: auto minmax(0, 1fr) auto / minmax(0, 1fr);
   background:
@@ -58,6 +61,16 @@ aside > h2:first-child { margin-top: 0 }
 }
 
 .mat { cursor: crosshair; touch-action: none }
+
+.first-tip {
+  position: absolute;
+  inset: 4rem 1rem auto;
+  margin: 0;
+  font: italic 1.15rem var(--font-heading);
+  text-align: center;
+  color: #d6f0ff;
+  pointer-events: none;
+}
 
 .advice {
   display: grid;

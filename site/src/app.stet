@@ -3,7 +3,9 @@ import icons { Icon }
 import widgets/toasts
 import widgets/tooltips
 import ./bench
+import ./help { Help }
 import ./inflation { Inflated }
+import ./keys
 import ./pattern_book { PatternBook }
 import ./pump { Pump }
 import ./shelf { Shelf }
@@ -11,7 +13,7 @@ import ./street { Street }
 import ./workshop { Workshop }
 
 type Place = at_bench | at_pump(Inflated) | in_street(Inflated)
-type Popup = pattern_book | shelf
+type Popup = pattern_book | shelf | help
 
 var place = Place.at_bench
 var popup: Popup? = none
@@ -26,11 +28,15 @@ fn go_to_pump() {
 }
 
 view Page() {
-  <div class="page light">
+  <div class="page light" on.keydown={if @place is :at_bench { keys.press(event) }}>
     <header>
-      <h1>"Stitch a Street Football"</h1>
+      <hgroup>
+        <h1>"Stitch a Street Football"</h1>
+        <p>"The children have leather scraps, and no ball."</p>
+      </hgroup>
       <PopupButton opens={:pattern_book} icon={icons.book_open} label="New ball"/>
       <PopupButton opens={:shelf} icon={icons.trophy} label="Shelf"/>
+      <PopupButton opens={:help} icon={icons.circle_question_mark} label="Help"/>
     </header>
     match @place {
       :at_bench => <Workshop on.pump={go_to_pump()}/>
@@ -47,6 +53,7 @@ view Page() {
     if @popup == :shelf {
       <Shelf on.take_down={go_to_bench()} on.close={@popup = none}/>
     }
+    if @popup == :help { <Help on.close={@popup = none}/> }
     <toasts.ToastList/>
     <tooltips.Tooltips/>
   </div>

@@ -40,6 +40,9 @@ pub view Workshop(on.pump) {
         {@advice}
       </p>
       <Mat/>
+      if not bench.history.can_undo() and bench.tool == :scrap and not bench.is_ball {
+        <p class="first-tip">"Pick a scrap, then click an open edge. Drag to look round."</p>
+      }
       <Controls on.pump={on.pump()}/>
     </section>
     <Ledger/>

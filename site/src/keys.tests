@@ -1,0 +1,26 @@
+import test_tabs
+import ./player { open_three_squares, open_workshop, pump_up, sew_pattern, sum }
+
+with test_tabs
+
+test "a corner can be pinched and a panel added from the keyboard" {
+  tab = open_three_squares()
+  for key in ["left", "s", "3", "s"] { tab.press(key) }
+  expect sum(tab) == "8 4 4 8"
+  tab.press("ctrl+z")
+  expect sum(tab) == "7 3 3 7"
+}
+
+test "the keys leave the shell alone while the help is open, or the ball is on the pump" {
+  tab = open_workshop()
+  tab.click("Help")
+  tab.press("s")
+  tab.press("escape")
+  expect sum(tab) == "18 7 5 16"
+
+  sew_pattern(tab, "Samosa")
+  pump_up(tab)
+  tab.press("ctrl+z")
+  tab.click("Back to the bench")
+  expect sum(tab) == "4 6 4 2"
+}
