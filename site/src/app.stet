@@ -9,6 +9,7 @@ import ./keys
 import ./pattern_book { PatternBook }
 import ./pump { Pump }
 import ./shelf { Shelf }
+import ./sound { SoundButton }
 import ./street { Street }
 import ./workshop { Workshop }
 
@@ -37,6 +38,7 @@ view Page() {
       <PopupButton opens={:pattern_book} icon={icons.book_open} label="New ball"/>
       <PopupButton opens={:shelf} icon={icons.trophy} label="Shelf"/>
       <PopupButton opens={:help} icon={icons.circle_question_mark} label="Help"/>
+      <SoundButton/>
     </header>
     match @place {
       :at_bench => <Workshop on.pump={go_to_pump()}/>

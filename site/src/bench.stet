@@ -11,6 +11,7 @@ import ./leather { Dye, Scrap, Shape }
 import ./moves { Move }
 import ./patterns { Pattern }
 import ./shell { Eyelet, Refusal, Shell }
+import ./sound
 import ./unpicking
 import ./work { SavedWork, Work, head_start }
 
@@ -136,7 +137,9 @@ pub fn use_tool(joins_last_step: Bool = false) {
     some(:allowed(sewn)) => {
       if sewn == @shell { return }
       if not joins_last_step { @history.record(current_work()) }
+      was_ball = @is_ball
       change_to(sewn)
+      sound.play(if @is_ball and not was_ball { :cheer } else { :stitch })
     }
     some(:refused(_)) => refuse()
     none => if @aim is some(:eyelet(eyelet)) {
@@ -149,6 +152,7 @@ pub fn use_tool(joins_last_step: Bool = false) {
 pub action refuse() {
   restart if running
 
+  sound.play(:refusal)
   await sleep(400ms)
 }
 

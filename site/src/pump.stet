@@ -11,6 +11,7 @@ import ./inflation { Inflated }
 import ./paint_ball { Placing }
 import ./rating
 import ./shelf { Wishes }
+import ./sound
 
 const strokes_needed = 4
 
@@ -32,7 +33,11 @@ pub view Pump(ball: Inflated, on.roll, on.back) {
     shelf.keep(bench.current_work().saved(), @roundness)
   }
 
-  fn stroke() { @strokes = min(@strokes + 1, strokes_needed) }
+  fn stroke() {
+    if @strokes == strokes_needed { return }
+    @strokes += 1
+    sound.play(:puff)
+  }
 
   fn show_frame(frame: canvas.Frame) {
     @strokes_shown = min(@strokes_shown + 2.5 * frame.seconds, F64(@strokes))

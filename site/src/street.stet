@@ -9,6 +9,7 @@ import ./paint_street
 import ./pump { Rating }
 import ./rolling { Ending, Roll }
 import ./shelf
+import ./sound
 
 type Phase = waiting | rolling | at_rest
 
@@ -30,6 +31,13 @@ pub view Street(ball: Inflated, on.back) {
     if @phase != :waiting { @roll = fresh_roll(ball) }
     @seconds = 0.0
     @phase = :rolling
+    sound.play(:kick)
+  }
+
+  task cheer {
+    run while @has_scored
+
+    sound.play(:cheer)
   }
 
   fn come_to_rest() {
