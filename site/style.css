@@ -206,5 +206,35 @@ dialog footer .note { flex: 1 }
 .gallery { display: grid; grid-template-columns: repeat(auto-fill, minmax(7.5rem, 1fr)); gap: 0.5rem }
 .gallery canvas { width: 6rem; height: 6rem }
 
+dl.shortcuts { display: grid; grid-template-columns: repeat(auto-fill, minmax(12rem, 1fr)); column-gap: 2rem }
+dialog h2:focus-visible { outline: none }
+
 .kept { position: relative; display: grid }
 .kept .icon { position: absolute; top: 2px; right: 2px; width: 1.6rem; min-height: 1.6rem; padding: 0; background: none }
+
+/* Smaller screens */
+
+@media (max-width: 66rem) {
+  .page hgroup p { display: none }
+}
+
+/* The mat and the toolbox share the first screenful, and the ledger is below them. */
+@media (max-width: 56rem) {
+  .page { height: auto; min-height: 100dvh }
+  .page > header { gap: 0.25rem; padding: 0.7rem 0.9rem }
+  .page > header button { padding-inline: 0.55rem }
+  .page hgroup h1 { font-size: 1.05rem }
+
+  .workshop, .outing { display: flex; flex-direction: column }
+  .stage { order: -1; height: max(20rem, 100dvh - 16rem) }
+  .first-tip { top: 3.6rem; font-size: 0.9rem }
+  .controls { padding-inline: 0.6rem; --gap: 0.4rem }
+
+  .toolbox { display: grid; gap: 0.6rem; padding: 0.6rem }
+  .toolbox h2, .toolbox small { display: none }
+  .toolbox .scraps, .tools { grid-template-columns: none; grid-auto-flow: column; grid-auto-columns: 1fr }
+  .toolbox .scraps svg { width: 2.2rem; height: 2.2rem }
+  .tools .tile { align-items: center; padding-block: 0.5rem }
+  .tools svg { grid-row: auto }
+  .dyes { justify-content: space-evenly }
+}

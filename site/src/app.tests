@@ -10,3 +10,25 @@ test "the sound stays off once it's turned off" {
   tab.reload()
   expect tab.attribute("Sound", "aria-pressed") == "false"
 }
+
+test "on a phone the page fits, and a finger aims with one tap and stitches with a second" {
+  tab = test_tabs.open_blank_tab()
+  tab.add_touch_screen()
+  tab.resize(390, 800)
+  tab.visit("/")
+  wait(2s)
+  expect not tab.overflows_horizontally(css("html"))
+
+  (x, y) = player.on_mat(tab, 0.7, 0.0)
+  for is_sewn in [false, true] {
+    tab.finger_down(css(".mat"), x, y)
+    tab.finger_up()
+    wait(500ms)
+    expect (sum(tab) != "18 7 5 16") == is_sewn
+  }
+}
+
+test "nothing breaks under random clicks and reloads" {
+  set_time_limit(120s)
+  open_workshop().run_random_steps(80)
+}
