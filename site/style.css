@@ -207,6 +207,7 @@ dialog footer .note { flex: 1 }
 .gallery canvas { width: 6rem; height: 6rem }
 
 dl.shortcuts { display: grid; grid-template-columns: repeat(auto-fill, minmax(12rem, 1fr)); column-gap: 2rem }
+dialog li { margin-bottom: 0.5rem }
 dialog h2:focus-visible { outline: none }
 
 .kept { position: relative; display: grid }

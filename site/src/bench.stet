@@ -31,7 +31,11 @@ pub var shape = Shape.hexagon
 // Each shape keeps its own dye, so that a ball's pattern comes by itself.
 pub var dyes: List<Dye> = Shape.all.map(patterns.usual_dye)
 var brush_dye = Dye.sky
-pub var aim: Aim? = aiming.near(@shell, @tool, none)
+
+// A mouse only borrows the aim, so that a hint survives its trip across the mat to a button.
+var chosen_aim = aiming.near(@shell, @tool, none)
+var hovered_aim: Aim? = none
+pub live aim = if @hovered_aim is none { @chosen_aim } else { @hovered_aim }
 
 // The eyelet that the needle has gone through, while it waits for a second.
 pub var threaded: Eyelet? = none
@@ -84,7 +88,7 @@ pub fn pick_tool(picked: Tool) {
   if @tool == picked { return }
   @tool = picked
   @threaded = none
-  @aim = aiming.near(@shell, picked, @aim?.nearby_edge())
+  aim_at(aiming.near(@shell, picked, @aim?.nearby_edge()))
 }
 
 pub fn pick_shape(picked: Shape) {
@@ -96,12 +100,17 @@ pub fn pick_dye(dye: Dye) {
   if @tool == :brush { @brush_dye = dye } else { @dyes[Int(@shape)] = dye }
 }
 
-pub fn aim_at(target: Aim) { @aim = target }
+pub fn aim_at(target: Aim?) {
+  @chosen_aim = target
+  @hovered_aim = none
+}
+
+pub fn hover_over(target: Aim?) { @hovered_aim = target }
 
 pub fn step_aim(step: Int) { aim_and_watch(aiming.stepped(@shell, @tool, @aim, step)) }
 
 fn aim_and_watch(target: Aim?) {
-  @aim = target
+  aim_at(target)
   @watched_edge = target?.nearby_edge()
 }
 

@@ -32,3 +32,14 @@ test "the cobbler stops when he's told to, or when the player takes over" {
   wait(2s)
   expect sum(tab) == left_at and tab.is_visible("Finish it")
 }
+
+test "a hint survives the mouse crossing the mat on its way to the button" {
+  tab = player.open_three_squares()
+  tab.click("Hint")
+  wait(2s)
+  hinted = player.advice(tab)
+  player.point(tab, 0.3, 0.3)
+  expect player.advice(tab) != hinted
+  tab.hover("Turn left")
+  expect player.advice(tab) == hinted
+}

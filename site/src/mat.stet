@@ -45,6 +45,7 @@ pub view Mat() {
     on.pointerdown={if event.button == 0 { @pointers.press(event) }}
     on.pointermove={follow_pointer(event)}
     on.pointerup={if @pointers.lift(event) { tap(event) }}
+    on.pointerleave={bench.hover_over(none)}
     on.pointercancel={@pointers.cancel(event)}
     on.wheel.prevent={@camera.zoom_by(gestures.wheel(event, always_zooms: true).scale)}
   ></canvas>
@@ -56,7 +57,7 @@ fn follow_pointer(event: PointerEvent) {
     @camera.drag(motion.dx, motion.dy)
     @camera.zoom_by(motion.scale)
   } else if @pointers.count() == 0 and target_of(event) is some(target) {
-    bench.aim_at(target)
+    bench.hover_over(target)
   }
 }
 

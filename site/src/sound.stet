@@ -5,11 +5,11 @@ import storage
 
 // Each is a run of notes, whose pitch in hertz slides from `from` to `to`.
 pub table Sound | from: F64 | to: F64 | seconds: F64 | notes: Int {
-  stitch | 700.0 | 1300.0 | 0.05 | 3
-  refusal | 160.0 | 110.0 | 0.14 | 2
-  puff | 90.0 | 260.0 | 0.35 | 1
-  kick | 170.0 | 45.0 | 0.2 | 1
-  cheer | 523.0 | 530.0 | 0.16 | 4
+  stitch        | 700.0     | 1300.0  | 0.05         | 3
+  refusal       | 160.0     | 110.0   | 0.14         | 2
+  puff          | 90.0      | 260.0   | 0.35         | 1
+  kick          | 170.0     | 45.0    | 0.2          | 1
+  cheer         | 523.0     | 530.0   | 0.16         | 4
 }
 
 live is_on = storage.slot("sound", true)
@@ -18,7 +18,12 @@ live is_on = storage.slot("sound", true)
 var audio: AudioContext? = none
 
 pub view SoundButton() {
-  <button aria-label="Sound" data-tip="Sound" aria-pressed={@is_on.value} on.click={@is_on.set(not @is_on.value)}>
+  <button
+    aria-label="Sound"
+    data-tip="Sound"
+    aria-pressed={@is_on.value}
+    on.click={@is_on.set(not @is_on.value)}
+  >
     <Icon name={if @is_on.value { icons.volume_2 } else { icons.volume_x }}/>
   </button>
 }
