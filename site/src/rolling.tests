@@ -39,3 +39,11 @@ test "a goal is judged where the ball crosses the line" {
   expect roll_through([vec3(45.0, 1.0, -3.3), vec3(60.0, 1.0, 0.0)]).ending() == :wide
   expect roll_through([vec3(44.9, 1.0, 0.0)]).ending() == :short
 }
+
+test "even a ball that was closed from a large tangle inflates the right way out, and rolls" {
+  set_time_limit(120s)
+  seed = each(0..40)
+  ball = samples.pumped_doodle(seed, tries: 20 + seed) else return
+  expect ball.edge_length > 0.0
+  expect 0.0 < kick(ball.nodes, tilt(seed)).paces_at(99.0) < 26.0
+}

@@ -75,10 +75,10 @@ pub fn pumped(pattern: Pattern) -> Inflated {
 }
 
 // A doodle that the planner has finished, if it can.
-pub fn pumped_doodle(seed: Size) -> Inflated? {
+pub fn pumped_doodle(seed: Size, tries: Size = 12) -> Inflated? {
   var shell = strip(1), hung = drape.grown(shell, [])
   for is_planned in [false, true] {
-    for move in if is_planned { try planner.plan(shell, none) } else { doodle(seed, 12) } {
+    for move in if is_planned { try planner.plan(shell, none) } else { doodle(seed, tries) } {
       shell = moves.apply(shell, move)
       hung = drape.grown(shell, hung.poses)
       hung.settle(shell, 0.3)

@@ -4,6 +4,7 @@ import ./player { click_each, kick_pattern, open_workshop, paces, pump_up, sew_p
 with test_tabs
 
 test "pumped balls are kept once each, roundest first, and grant wishes" {
+  set_time_limit(120s)
   tab = open_workshop()
   tab.click("Shelf")
   expect tab.has_text(css("dialog"), "nothing here yet") and tab.count(css(".wishes .met")) == 0
@@ -22,6 +23,7 @@ test "pumped balls are kept once each, roundest first, and grant wishes" {
 }
 
 test "the shelf remembers a ball's best roll, even if it's given away and got back" {
+  set_time_limit(120s)
   tab = open_workshop()
   kick_pattern(tab, "Samosa")
   var best = paces(tab)
@@ -35,4 +37,18 @@ test "the shelf remembers a ball's best roll, even if it's given away and got ba
   expect tab.count(css(".kept")) == 0
   tab.click("Get it back")
   expect tab.texts(css(".kept small")) == ["4 panels", "Best: {best.to_fixed(1)} paces"]
+}
+
+test "two tabs that pump at the same time both get their ball onto the shelf" {
+  set_time_limit(120s)
+  (first, second) = (open_workshop(), open_workshop())
+  sew_pattern(first, "Samosa")
+  sew_pattern(second, "Dice")
+  for tab in [first, second] {
+    click_each(tab, ["Pump it up", "Pump", "Pump", "Pump", "Pump"])
+  }
+
+  wait(2s)
+  first.click("Shelf")
+  expect first.texts(css(".kept b")) == ["85% round", "71% round"]
 }

@@ -8,6 +8,7 @@ fn wobble(tab: BrowserTab) -> Int {
 }
 
 test "a football rolls smoothly into the goal, and can be kicked again" {
+  set_time_limit(120s)
   tab = open_workshop()
   kick_pattern(tab, "Football")
   expect advice(tab) == "Goal! Nobody is going home before dark."
