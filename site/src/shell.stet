@@ -38,7 +38,9 @@ pub type Shell {
   pub readonly seams: List<Seam>,
 }
   claim 1 <= @panels.size <= max_panels
-  claim every edge in @edges { edge.panel < @panels.size }
+  claim every edge in @edges {
+    edge.panel < @panels.size and edge.angle == @panels[edge.panel].shape.angle
+  }
   claim are_outlines(@edges)
   // Every seam joins exactly two panel edges, and every edge is either open or in just one seam.
   claim are_paired(@edges)
@@ -213,6 +215,7 @@ fn joined(edges: [Edge], a: Size, b: Size) -> List<Edge> {
   claim if succeeds {
     every index, edge in edges {
       result[index].panel == edge.panel
+        and result[index].angle == edge.angle
         and (index == a or index == b or result[index].mate == edge.mate)
     }
   }
