@@ -86,7 +86,7 @@ pub fn tags(pen: Pen, scene: Scene, pinchable: [Size]) {
 
 fn closed_tag(pen: Pen, tag: Tag) {
   canvas.disc(pen, tag.at, tag.radius, "rgb(43 29 20 / 0.82)")
-  canvas.write(pen, "{tag.corner.missing}°", tag.at, tag.radius * 0.88, canvas.thread)
+  canvas.write(pen, tag.label(), tag.at, tag.radius * 0.88, canvas.thread)
 }
 
 // The ring is the leather round the corner, so the break in it is the missing angle.
@@ -96,5 +96,5 @@ fn open_tag(pen: Pen, tag: Tag, can_pinch: Bool) {
   pen.begin_path()
   pen.arc(tag.at.x, tag.at.y, tag.radius - 1.0, half_gap - pi / 2.0, tau - half_gap - pi / 2.0)
   canvas.stroke(pen, "#a3481f", 3.0)
-  canvas.write(pen, "{tag.corner.missing}°", tag.at, tag.radius * 0.72, canvas.ink)
+  canvas.write(pen, tag.label(), tag.at, tag.radius * 0.72, canvas.ink)
 }

@@ -1,4 +1,4 @@
-import test_tabs { css, wait }
+import test_tabs { BrowserTab, TestColor, css, wait }
 import ./player { click_each, open_workshop, pump_up, sew_pattern }
 
 with test_tabs
@@ -34,4 +34,25 @@ test "the shell is still on the bench after it has been pumped" {
   pump_up(tab)
   tab.click("Back to the bench")
   expect player.sum(tab) == "4 6 4 2"
+}
+
+// The leather's colors along a line across the ball, which is to the right of the pump.
+fn colors_across(tab: BrowserTab) -> List<TestColor> {
+  List
+    .filled_by(90, i => player.color_on_mat(tab, -0.5 + 0.02 * F64(i), -0.2))
+    .filter(color => color.a == 255)
+}
+
+test "the ball is drawn in its own dyes, and wider once it's pumped" {
+  tab = open_workshop()
+  tab.set_reduced_motion(true)
+  sew_pattern(tab, "Lantern")
+  tab.click("Pump it up")
+  wait(1s)
+  slack = colors_across(tab)
+  click_each(tab, ["Pump", "Pump", "Pump", "Pump"])
+  wait(2s)
+  tight = colors_across(tab)
+  expect tight.size > slack.size
+  expect tight.any(brick => brick.r > 2 * brick.b) and tight.any(cream => cream.g > 190)
 }

@@ -112,6 +112,8 @@ pub fn Face.covers(self, point: V2) -> Bool {
   true
 }
 
+pub fn Tag.label(self) -> Text { "{@corner.missing}°" }
+
 pub fn Line.at(self, fraction: F64) -> V2 { @from.mix(@to, fraction) }
 
 // The direction that leads off the edge's panel, when that shows its outside.

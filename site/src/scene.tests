@@ -16,7 +16,7 @@ test "a cube shows one face and four corners from straight ahead" {
   seen = cube_seen_from(vec3(0.0, 0.0, 1.0))
   expect seen.faces.count(it => it.shows_outside) == 1
   expect seen.back_to_front().last() == 0
-  expect seen.tags.map(tag => tag.corner.missing) == [90, 90, 90, 90]
+  expect seen.tags.map(tag => tag.label()) == ["90°", "90°", "90°", "90°"]
   expect seen.faces[0].covers(vec2(300.0, 200.0)) and not seen.faces[0].covers(vec2(450.0, 200.0))
 }
 

@@ -26,3 +26,26 @@ test "a samosa tumbles, and stops short" {
   expect advice(tab).contains("short of the goal")
   expect paces(tab) < 10.0 and wobble(tab) > 30
 }
+
+// Whether the yellow trail is to be seen, a little way behind the ball.
+fn shows_trail(tab: BrowserTab) -> Bool {
+  box = tab.bounding_box(css("canvas"))
+  column = List.filled_by(
+    24,
+    i => tab.color_at(css("canvas"), box.width * 0.2, box.height * 0.725 + F64(i)),
+  )
+  column.any(color => color.r > 220 and color.b < 130)
+}
+
+test "the ball is drawn leaving a trail as it rolls" {
+  set_time_limit(120s)
+  tab = open_workshop()
+  player.sew_pattern(tab, "Football")
+  player.pump_up(tab)
+  tab.click("Take it to the street")
+  wait(1s)
+  expect not shows_trail(tab)
+  tab.click("Kick")
+  wait(1s)
+  expect shows_trail(tab)
+}

@@ -3,7 +3,7 @@ import ./corners
 import ./moves
 import ./patterns { Pattern }
 import ./samples
-import ./leather
+import ./leather { Scrap }
 
 test "a strip can lose an end, but not its middle or its last panel" {
   expect census.of(without(samples.strip(3), each(0, 2)))
@@ -18,7 +18,7 @@ test "any panel of a ball leaves a hole of its own shape, and can go back in" {
     holed = without(ball, index)
     rim = corners.open_edges(holed)
     expect rim.size == panel.shape.sides and patterns.marks(holed, ball) is not none
-    expect census.of(moves.apply(holed, :add(rim[0], leather.Scrap { shape: panel.shape })))
+    expect census.of(moves.apply(holed, :add(rim[0], Scrap { shape: panel.shape })))
       == census.of(ball)
   }
 }

@@ -22,10 +22,11 @@ test "the held panel is see-through until it's stitched on, and Undo takes it of
 test "a double click sews one panel" {
   tab = open_workshop()
   wait(2s)
-  point(tab, 0.0, 0.4)
-  for _ in 0..2 {
+  for jitter in [0.0, 0.01] {
+    point(tab, jitter, 0.55)
     tab.pointer_down()
     tab.pointer_up()
+    wait(100ms)
   }
 
   tab.click("Undo")
