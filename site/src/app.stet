@@ -19,6 +19,13 @@ type Popup = pattern_book | shelf | help
 var place = Place.at_bench
 var popup: Popup? = none
 
+// On a phone, the button that led here may have been far down the page.
+task show_top {
+  restart on @place
+
+  Window.scroll_into_view("top")
+}
+
 fn go_to_bench() {
   @place = :at_bench
   @popup = none
@@ -30,7 +37,7 @@ fn go_to_pump() {
 
 view Page() {
   <div class="page light" on.keydown={if @place is :at_bench { keys.press(event) }}>
-    <header>
+    <header id="top">
       <hgroup>
         <h1>"Stitch a Street Football"</h1>
         <p>"The children have leather scraps, and no ball."</p>

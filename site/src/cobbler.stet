@@ -19,9 +19,24 @@ task forget_route {
 
 pub view Cobbler() {
   <h2>"Ask the cobbler"</h2>
+
+  // On a phone these buttons are below the mat, and his work should be seen.
   <div class="pair">
-    <button disabled={finish.running} on.click={_ = hint()}>"Hint"</button>
-    <button on.click={if finish.running { finish.stop() } else { finish() }}>
+    <button
+      disabled={finish.running}
+      on.click={
+        Window.scroll_into_view("top")
+        _ = hint()
+      }
+    >
+      "Hint"
+    </button>
+    <button
+      on.click={
+        Window.scroll_into_view("top")
+        if finish.running { finish.stop() } else { finish() }
+      }
+    >
       if finish.running { "Stop" } else { "Finish it" }
     </button>
   </div>

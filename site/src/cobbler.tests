@@ -1,4 +1,4 @@
-import test_tabs { wait }
+import test_tabs { css, wait }
 import ./player { click_each, open_workshop, sum }
 
 with test_tabs
@@ -42,4 +42,12 @@ test "a hint survives the mouse crossing the mat on its way to the button" {
   expect player.advice(tab) != hinted
   tab.hover("Turn left")
   expect player.advice(tab) == hinted
+}
+
+test "on a phone, asking the cobbler brings the mat back into view" {
+  tab = open_workshop()
+  tab.resize(360, 700)
+  tab.click(each("Hint", "Finish it"))
+  wait(500ms)
+  expect tab.bounding_box(css(".mat")).y >= 0.0
 }

@@ -54,5 +54,5 @@ test "the ball is drawn in its own dyes, and wider once it's pumped" {
   wait(2s)
   tight = colors_across(tab)
   expect tight.size > slack.size
-  expect tight.any(brick => brick.r > 2 * brick.b) and tight.any(cream => cream.g > 190)
+  expect tight.any(brick => brick.r > 2 * brick.b) and tight.count(cream => cream.g > 190) > 10
 }
