@@ -30,7 +30,7 @@ test "the mesh is airtight, and holds as much as a sphere of radius 1" {
 
 test "a lumpy ball that was sewn at random inflates too" {
   set_time_limit(120s)
-  ball = samples.pumped_doodle(each(0..30)) else return
+  ball = samples.pumped_doodle(each(0..30))
   expect ball.nodes.all(node => node.is_finite())
   expect roundness(ball.slack_nodes) <= roundness(ball.nodes) < 90
 

@@ -1,10 +1,5 @@
 import ./patterns { Pattern }
-import ./samples
-
-fn followed(take shell: Shell, steps: [Move]) -> Shell {
-  for move in steps { shell = moves.apply(shell, move) }
-  shell
-}
+import ./samples { followed }
 
 test "a shell that's on its pattern is finished by the pattern" {
   shell = samples.fan_of([:hexagon, :pentagon])

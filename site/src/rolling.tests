@@ -9,7 +9,7 @@ test "a rounder ball goes farther and wobbles less, however it's put down" {
   turn = tilt(each(0..5))
   [samosa, dozen, football] = [Pattern.samosa, Pattern.dozen, Pattern.football].map(
     it => kick(samples.pumped(it).nodes, turn)
-  ) else return
+  ) else panic("there are three rolls")
   expect samosa.paces_at(99.0) < dozen.paces_at(99.0) < football.paces_at(99.0)
   expect samosa.wobble_at(99.0) > dozen.wobble_at(99.0) > football.wobble_at(99.0)
   expect samosa.ending() == :short and football.ending() == :goal
@@ -23,7 +23,7 @@ test "a football rolls nearly as far as a true sphere would" {
 
 test "a lumpy ball stays on the street, and comes to rest" {
   seed = each(0..10)
-  ball = samples.pumped_doodle(seed) else return
+  ball = samples.pumped_doodle(seed)
   roll = kick(ball.nodes, tilt(seed))
   expect roll.seconds() < 15.0
   expect roll.poses.all(pose => pose.at.y > 0.3 and pose.at.z.abs() < street_half_width)
@@ -43,7 +43,8 @@ test "a goal is judged where the ball crosses the line" {
 test "even a ball that was closed from a large tangle inflates the right way out, and rolls" {
   set_time_limit(120s)
   seed = each(0..40)
-  ball = samples.pumped_doodle(seed, tries: 20 + seed) else return
+  ball = samples.pumped_doodle(seed, tries: 20 + seed)
+  expect ball.panels.size > 12
   expect ball.edge_length > 0.0
   expect 0.0 < kick(ball.nodes, tilt(seed)).paces_at(99.0) < 26.0
 }

@@ -55,18 +55,26 @@ pub fn doughnut() -> Shell {
   shell
 }
 
-// Moves that someone might make from a single square, with no plan at all.
-pub fn doodle(seed: Size, tries: Size) -> List<Move> {
+// Moves that someone might make from a single square, with no plan at all. Someone who's careful
+// undoes any move after which the cobbler can't see how to finish.
+pub fn doodle(seed: Size, tries: Size, is_careful: Bool = false) -> List<Move> {
   var rng = random.new(u64(seed)), shell = strip(1), made = List<Move>()
   for _ in 0..tries {
     rim = corners.open_edges(shell)
     if rim.is_empty() { break }
     move = patterns.choices_at(rim[rng.below(rim.size)])[rng.below(5)]
-    shell = moves.try_apply(shell, move) else continue
+    next = moves.try_apply(shell, move) else continue
+    if is_careful and planner.plan(next, none) is none { continue }
+    shell = next
     made.push(move)
   }
 
   made
+}
+
+pub fn followed(take shell: Shell, steps: [Move]) -> Shell {
+  for move in steps { shell = moves.apply(shell, move) }
+  shell
 }
 
 pub fn pumped(pattern: Pattern) -> Inflated {
@@ -74,16 +82,24 @@ pub fn pumped(pattern: Pattern) -> Inflated {
   inflation.inflate(ball, drape.wrapped(ball.shell).points(ball.shell))
 }
 
-// A doodle that the planner has finished, if it can.
-pub fn pumped_doodle(seed: Size, tries: Size = 12) -> Inflated? {
+// The doodle and then the cobbler's moves, or none if he gives up.
+fn with_ending(begun: [Move]) -> List<Move>? {
+  begun + try planner.plan(followed(strip(1), begun), none)
+}
+
+// Every seed gives a ball, since a doodle that the cobbler gives up on is sewn again with care.
+pub fn pumped_doodle(seed: Size, tries: Size = 12) -> Inflated {
+  steps = with_ending(doodle(seed, tries))
+    else with_ending(doodle(seed, tries, is_careful: true))
+    else panic("a careful doodle can be finished")
+
   var shell = strip(1), hung = drape.grown(shell, [])
-  for is_planned in [false, true] {
-    for move in if is_planned { try planner.plan(shell, none) } else { doodle(seed, tries) } {
-      shell = moves.apply(shell, move)
-      hung = drape.grown(shell, hung.poses)
-      hung.settle(shell, 0.3)
-    }
+  for move in steps {
+    shell = moves.apply(shell, move)
+    hung = drape.grown(shell, hung.poses)
+    hung.settle(shell, 0.3)
   }
 
-  inflation.inflate(try census.as_ball(shell), hung.points(shell))
+  ball = census.as_ball(shell) else panic("a plan ends in a ball")
+  inflation.inflate(ball, hung.points(shell))
 }
