@@ -4,7 +4,7 @@ import ./census
 import ./corners
 import ./drape
 import ./inflation { Inflated }
-import ./leather { Scrap, Shape }
+import ./leather { Dye, Scrap, Shape }
 import ./moves { Move }
 import ./patterns { Pattern }
 import ./planner
@@ -75,6 +75,66 @@ pub fn doodle(seed: Size, tries: Size, is_careful: Bool = false) -> List<Move> {
 pub fn followed(take shell: Shell, steps: [Move]) -> Shell {
   for move in steps { shell = moves.apply(shell, move) }
   shell
+}
+
+// A move with any tool. Its numbers pick from whatever the shell has when it's tried.
+pub type Try =
+  | add(u8, Shape)
+  | pinch(u8)
+  | sew(u8, u8)
+  | sew_nearby(u8, u8)
+  | twist(u8, u8)
+  | unpick(u8)
+  | dye(u8, Dye)
+
+pub fn Try.on(self, shell: Shell) -> Move {
+  // A closed shell has only sewn edges to offer, and has to refuse them.
+  rim = corners.open_edges(shell)
+  edges = if rim.is_empty() { shell.seams.map(seam => seam.first) } else { rim }
+  match self {
+    :add(n, shape) => :add(edges[n % edges.size], Scrap { shape })
+    :pinch(n) => :pinch(edges[n % edges.size])
+    :sew(a, b) => :sew(start(edges[a % edges.size]), finish(edges[b % edges.size]))
+    :sew_nearby(n, ahead) =>
+      :sew(finish(edges[n % edges.size]), start(edges[(Int(n) + 2 + ahead % 5) % edges.size]))
+    :twist(a, b) => :sew(start(edges[a % edges.size]), start(edges[b % edges.size]))
+    :unpick(n) => :unpick(n % shell.panels.size)
+    :dye(n, dye) => :dye(n % shell.panels.size, dye)
+  }
+}
+
+pub fn random_tries(seed: Size, count: Size) -> List<Try> {
+  var rng = random.new(u64(seed)), tries = List<Try>()
+  for _ in 0..count {
+    (a, b) = (u8(rng.below(256)), u8(rng.below(256)))
+    tries.push(match rng.below(12) {
+      0..=3 => :add(a, Shape.all[b % Shape.all.size])
+      4..=5 => :pinch(a)
+      6 => :sew(a, b)
+      7 => :sew_nearby(a, b)
+      8 => :twist(a, b)
+      9..=10 => :unpick(a)
+      else => :dye(a, Dye.all[b % Dye.all.size])
+    })
+  }
+
+  tries
+}
+
+// Shells to try moves on, some of which random moves would seldom make.
+pub type Start = panel(Shape) | tube | doughnut | pattern(Pattern)
+
+pub fn every_start() -> List<Start> {
+  Shape.all.map(it => Start.panel(it)) + [Start.tube, Start.doughnut] + Pattern.all.map(it => Start.pattern(it))
+}
+
+pub fn Start.shell(self) -> Shell {
+  match self {
+    :panel(shape) => Shell(Scrap { shape })
+    :tube => tube(5)
+    :doughnut => doughnut()
+    :pattern(pattern) => pattern.finished()
+  }
 }
 
 pub fn pumped(pattern: Pattern) -> Inflated {
