@@ -137,6 +137,18 @@ pub fn Start.shell(self) -> Shell {
   }
 }
 
+// Each shell that the tries pass through.
+pub fn Start.shells_after(self, tries: [Try]) -> List<Shell> {
+  var shell = @shell()
+  var shells: List<Shell> = [shell]
+  for attempt in tries {
+    shell = moves.try_apply(shell, attempt.on(shell)) else continue
+    shells.push(shell)
+  }
+
+  shells
+}
+
 pub fn pumped(pattern: Pattern) -> Inflated {
   ball = census.as_ball(pattern.finished()) else panic("a pattern makes a ball")
   inflation.inflate(ball, drape.wrapped(ball.shell).points(ball.shell))

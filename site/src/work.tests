@@ -1,11 +1,44 @@
 import test_tabs { css }
-import ./player { click_each, open_workshop, sum }
+import ./player { click_each, open_three_squares, open_workshop, sum }
+import ./samples { Start, Try }
 
 test "a saved ball comes back as it was" {
   pattern = each(Pattern.all)
   shell = pattern.finished()
   work = Work { shell, poses: drape.wrapped(shell).poses, pattern }
   expect json.decode<SavedWork>(json.encode(work.saved())).restored() == work
+}
+
+fn expect_to_come_back(shell: Shell) {
+  work = Work { shell, poses: drape.grown(shell, []).poses, pattern: none }
+  expect json.decode<SavedWork>(json.encode(work.saved())).restored() == work
+}
+
+test "a saved shell comes back as it was, after any moves" (start: Start, tries: List<Try>) {
+  set_time_limit(120s)
+  for shell in start.shells_after(tries) { expect_to_come_back(shell) }
+}
+
+test "a saved shell comes back as it was, all through a long run with every tool" {
+  set_time_limit(120s)
+  starts = samples.every_start()
+  seed = each(0..starts.size)
+  for shell in starts[seed].shells_after(samples.random_tries(seed, 150)) {
+    expect_to_come_back(shell)
+  }
+}
+
+test "a saved seam comes back the same whichever way the needle made it, and after a cut" {
+  (a, b) = each((0, 478), (478, 0))
+  tube = moves.apply(
+    samples.strip(120),
+    each(
+      moves.Move.sew(samples.start(a), samples.finish(b)),
+      moves.Move.sew(samples.finish(a), samples.start(b)),
+    ),
+  )
+  expect_to_come_back(tube)
+  expect_to_come_back(moves.apply(tube, :unpick(each(0, 60, 119))))
 }
 
 test "a save that puts a third edge in a seam, or has lost a pose, isn't restored" {
@@ -22,6 +55,16 @@ test "the shell and its pattern outlast a reload" with test_tabs {
   expect sum(tab) == "8 1 2 9" and tab.texts(css(".pattern")) == ["Lantern"]
   tab.click("Stitch")
   expect sum(tab) == "11 3 3 11"
+}
+
+test "a seam made by the needle outlasts a reload, and so does a cut" with test_tabs {
+  tab = open_three_squares()
+  click_each(tab, ["Needle", "Thread", "Turn left", "Turn left", "Turn left", "Stitch"])
+  tab.reload()
+  expect sum(tab) == "7 3 3 7"
+  click_each(tab, ["Scissors", "Cut out"])
+  tab.reload()
+  expect sum(tab) == "6 1 2 7"
 }
 
 test "the page starts afresh from a damaged save" with test_tabs {
