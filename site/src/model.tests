@@ -12,7 +12,10 @@ pub type Verdict = allowed(Model) | refused(reasons: List<Refusal>)
 
 pub fn of(shell: Shell) -> Model {
   var model = Model { scraps: [], mates: [] }
-  for panel in shell.panels { model = model.with_panel(Scrap { shape: panel.shape, dye: panel.dye }) }
+  for panel in shell.panels {
+    model = model.with_panel(Scrap { shape: panel.shape, dye: panel.dye })
+  }
+
   for seam in shell.seams { model = model.with_seam(seam.first, seam.second) }
   model
 }
@@ -101,7 +104,10 @@ fn Model.faults(self) -> List<Refusal> {
   for corner in @corners() {
     panels = Set.of(corner.map(edge => owners[edge]))
     if panels.size < corner.size { faults.push(:sewn_to_itself) }
-    if panels.size < 3 and corner.all(edge => @mates[edge] is not none) { faults.push(:folded_flat) }
+    if panels.size < 3 and corner.all(edge => @mates[edge] is not none) {
+      faults.push(:folded_flat)
+    }
+
     if @missing_at(corner) < 0 { faults.push(:overlap(-@missing_at(corner))) }
   }
 

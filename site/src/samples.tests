@@ -125,7 +125,9 @@ pub fn random_tries(seed: Size, count: Size) -> List<Try> {
 pub type Start = panel(Shape) | tube | doughnut | pattern(Pattern)
 
 pub fn every_start() -> List<Start> {
-  Shape.all.map(it => Start.panel(it)) + [Start.tube, Start.doughnut] + Pattern.all.map(it => Start.pattern(it))
+  Shape.all.map(it => Start.panel(it))
+    + [Start.tube, Start.doughnut]
+    + Pattern.all.map(it => Start.pattern(it))
 }
 
 pub fn Start.shell(self) -> Shell {
