@@ -41,6 +41,8 @@ pub type Shell {
   claim every edge in @edges {
     edge.panel < @panels.size and edge.angle == @panels[edge.panel].shape.angle
   }
+  // A panel has one edge for each side of its shape, and they lead round it in order.
+  claim are_numbered_in_runs(@panels, @edges)
   claim are_outlines(@edges)
   // Every seam joins exactly two panel edges, and every edge is either open or in just one seam.
   claim are_paired(@edges)
@@ -54,6 +56,25 @@ pub type Shell {
   claim lie_within_a_turn(@edges)
   // Each panel but the first is sewn to an earlier one, which is why a shell is in one piece.
   claim every index, panel in @panels { index == 0 or hangs_by(@edges, index, panel.first_edge) }
+
+spec fn Panel.end(self) -> Int { @first_edge + @shape.sides }
+
+spec fn are_numbered_in_runs(panels: [Panel], edges: [Edge]) -> Bool {
+  (every index, panel in panels { has_its_edges(edges, index, panel) })
+    and (every index, edge in edges {
+      edge.panel < panels.size and is_in_run(panels[edge.panel], index, edge.next)
+    })
+}
+
+spec fn has_its_edges(edges: [Edge], index: Int, panel: Panel) -> Bool {
+  panel.end() <= edges.size
+    and every edge in panel.first_edge..panel.end() { edges[edge].panel == index }
+}
+
+spec fn is_in_run(panel: Panel, edge: Int, next: Size) -> Bool {
+  panel.first_edge <= edge < panel.end()
+    and next == if edge + 1 == panel.end() { Int(panel.first_edge) } else { edge + 1 }
+}
 
 // Each edge leads on to the next one of its panel.
 spec fn are_outlines(edges: [Edge]) -> Bool {
@@ -125,6 +146,11 @@ pub fn Shell.corner_at(self, eyelet: Eyelet) -> Size {
 
 // How many degrees a corner is short of lying flat.
 pub fn Shell.missing_at(self, corner: Size) -> Int {
+  claim result
+    == 360 - @edges.sum(edge => {
+      if edge.from == corner { 180 - 360 / @panels[edge.panel].shape.sides } else { 0 }
+    })
+
   claim 0 <= result <= full_turn
 
   full_turn - leather_at(@edges, corner)
@@ -150,6 +176,7 @@ pub fn Shell.attach(edit self, edge: Size, scrap: Scrap) {
 
   @edges = joined(copy @edges + loose, edge, first_edge)
   @panels.push(Panel { shape: scrap.shape, dye: scrap.dye, first_edge })
+  proof runs_are_extended(old @panels, old @edges, @panels, @edges)
   @seams.push(Seam { first: edge, second: first_edge })
 }
 
@@ -215,6 +242,7 @@ fn joined(edges: [Edge], a: Size, b: Size) -> List<Edge> {
   claim if succeeds {
     every index, edge in edges {
       result[index].panel == edge.panel
+        and result[index].next == edge.next
         and result[index].angle == edge.angle
         and (index == a or index == b or result[index].mate == edge.mate)
     }
