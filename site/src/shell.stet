@@ -52,6 +52,9 @@ pub type Shell {
   claim @edges.count(edge => edge.mate is none) + 2 * @seams.size == @edges.size
   // The surface has no twist.
   claim are_untwisted(@edges)
+  // Panels share a corner only where seams have brought them together.
+  claim corners_are_named(@edges)
+  claim corners_follow_seams(@edges)
   // No corner has more leather than fits round a point.
   claim lie_within_a_turn(@edges)
   // Each panel but the first is sewn to an earlier one, which is why a shell is in one piece.
@@ -103,6 +106,37 @@ spec fn are_untwisted(edges: [Edge]) -> Bool {
       mate < edges.size and edges[mate].from == edge.to and edges[mate].to == edge.from
     }
   }
+}
+
+spec fn corners_are_named(edges: [Edge]) -> Bool {
+  every edge in edges {
+    edge.from < edges.size and edges[edge.from].from == edge.from
+  }
+}
+
+// However the edges' starts are dealt into two piles, if no seam joins the piles then no corner is
+// in both. That's so just when a chain of seams links each start to the one that names its corner.
+spec fn corners_follow_seams(edges: [Edge]) -> Bool {
+  opaque
+
+  every piles: List<Bool> {
+    if no_seam_joins(edges, piles) { no_corner_is_split(edges, piles) }
+  }
+}
+
+spec fn no_seam_joins(edges: [Edge], piles: [Bool]) -> Bool {
+  edges.size <= piles.size and every index, edge in edges {
+    if edge.mate is some(mate) {
+      mate < edges.size
+        and edges[mate].next < edges.size
+        and piles[index] == piles[edges[mate].next]
+    }
+  }
+}
+
+spec fn no_corner_is_split(edges: [Edge], piles: [Bool]) -> Bool {
+  edges.size <= piles.size
+    and every index, edge in edges { edge.from < edges.size and piles[index] == piles[edge.from] }
 }
 
 spec fn lie_within_a_turn(edges: [Edge]) -> Bool {
@@ -174,6 +208,7 @@ pub fn Shell.attach(edit self, edge: Size, scrap: Scrap) {
     if corner < first_edge { has_no_leather(loose, corner) } else { has_no_leather(@edges, corner) }
   }
 
+  proof loose_corners_need_no_seams(@edges, @edges + loose)
   @edges = joined(copy @edges + loose, edge, first_edge)
   @panels.push(Panel { shape: scrap.shape, dye: scrap.dye, first_edge })
   proof runs_are_extended(old @panels, old @edges, @panels, @edges)
@@ -226,10 +261,12 @@ fn joined(edges: [Edge], a: Size, b: Size) -> List<Edge> {
     and edges[a].mate is none
     and edges[b].mate is none
   proved require are_outlines(edges) and are_paired(edges) and are_untwisted(edges)
+  proved require corners_are_named(edges) and corners_follow_seams(edges)
   claim if succeeds {
     are_outlines(result) and are_paired(result) and are_untwisted(result)
   }
 
+  claim if succeeds { corners_are_named(result) and corners_follow_seams(result) }
   claim if succeeds and lie_within_a_turn(edges) { lie_within_a_turn(result) }
   claim if succeeds {
     result.count(edge => edge.mate is none) == edges.count(edge => edge.mate is none) - 2
@@ -255,6 +292,7 @@ fn joined(edges: [Edge], a: Size, b: Size) -> List<Edge> {
   var sewn = merged(tacked, tacked[a].to, tacked[b].from)
   sewn[a].mate = b
   sewn[b].mate = a
+  proof seam_explains_corners(edges, a, b, sewn)
   sewn
 }
 

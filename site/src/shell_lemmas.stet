@@ -70,3 +70,64 @@ proof fn run_is_counted(edges: [Edge], panel: Size, from: Int, to: Int) {
 
   if edges.size > 0 { run_is_counted(edges[..edges.size - 1], panel, from, to) }
 }
+
+// Two edges start at one corner just when a chain of seams links their starts. That is, when every
+// way of dealing the starts into two piles that no seam joins puts those two in the same pile.
+pub proof fn corners_are_what_seams_make(shell: Shell, a: Size, b: Size) {
+  require a < shell.edges.size and b < shell.edges.size
+  claim (shell.edges[a].from == shell.edges[b].from) == every piles: List<Bool> {
+    if no_seam_joins(shell.edges, piles) { piles[a] == piles[b] }
+  }
+
+  spec at_corner = shell.edges.map(edge => edge.from == shell.edges[a].from)
+  prove no_seam_joins(shell.edges, at_corner)
+}
+
+proof fn loose_corners_need_no_seams(edges: [Edge], more: [Edge]) {
+  require corners_follow_seams(edges) and are_outlines(edges) and are_paired(edges)
+  require edges.size <= more.size
+  require every index, edge in more {
+    if index < edges.size { edge == edges[index] } else { edge.from == index }
+  }
+
+  claim corners_follow_seams(more)
+
+  prove every piles: List<Bool> {
+    if no_seam_joins(more, piles) { no_corner_is_split(more, piles) }
+  } by {
+    prove no_seam_joins(edges, piles)
+    prove no_corner_is_split(edges, piles)
+  }
+}
+
+// What a corner is called once `a` and `b` are mates.
+spec fn corner_after(edges: [Edge], a: Size, b: Size, corner: Size) -> Size {
+  require a < edges.size and b < edges.size
+
+  spec kept = if edges[a].to == edges[b].to { edges[a].from } else { edges[a].to }
+  spec tacked = if corner == edges[b].to { edges[a].from } else { corner }
+  if tacked == edges[b].from { kept } else { tacked }
+}
+
+proof fn seam_explains_corners(edges: [Edge], a: Size, b: Size, sewn: [Edge]) {
+  require a < edges.size and b < edges.size and edges[a].mate is none and edges[b].mate is none
+  require are_outlines(edges) and are_paired(edges)
+  require corners_are_named(edges) and corners_follow_seams(edges)
+  require sewn.size == edges.size and sewn[a].mate == b and sewn[b].mate == a
+  require every index, edge in edges {
+    sewn[index].next == edge.next
+      and sewn[index].from == corner_after(edges, a, b, edge.from)
+      and (index == a or index == b or sewn[index].mate == edge.mate)
+  }
+
+  claim corners_are_named(sewn) and corners_follow_seams(sewn)
+
+  prove every piles: List<Bool> {
+    if no_seam_joins(sewn, piles) { no_corner_is_split(sewn, piles) }
+  } by {
+    prove no_seam_joins(edges, piles)
+    prove no_corner_is_split(edges, piles)
+    prove piles[edges[a].from] == piles[edges[b].to]
+    prove piles[edges[b].from] == piles[edges[a].to]
+  }
+}
