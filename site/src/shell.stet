@@ -55,6 +55,11 @@ pub type Shell {
   // Panels share a corner only where seams have brought them together.
   claim corners_are_named(@edges)
   claim corners_follow_seams(@edges)
+  // A panel can't meet itself, a corner has at most one gap, and it takes three panels to close
+  // one.
+  claim no_panel_meets_itself(@edges)
+  claim have_one_gap_at_most(@edges)
+  claim none_folds_flat(@edges)
   // No corner has more leather than fits round a point.
   claim lie_within_a_turn(@edges)
   // Each panel but the first is sewn to an earlier one, which is why a shell is in one piece.
@@ -139,6 +144,44 @@ spec fn no_corner_is_split(edges: [Edge], piles: [Bool]) -> Bool {
     and every index, edge in edges { edge.from < edges.size and piles[index] == piles[edge.from] }
 }
 
+spec fn no_panel_meets_itself(edges: [Edge]) -> Bool {
+  opaque
+
+  every i, a in edges {
+    every j, b in edges { i == j or a.panel != b.panel or a.from != b.from }
+  }
+}
+
+spec fn have_one_gap_at_most(edges: [Edge]) -> Bool {
+  opaque
+
+  every i, a in edges {
+    every j, b in edges {
+      if i != j and a.mate is none and b.mate is none { a.from != b.from and a.to != b.to }
+    }
+  }
+}
+
+// Going round a corner, it takes more than two seams to get back to where you began.
+spec fn none_folds_flat(edges: [Edge]) -> Bool {
+  opaque
+
+  every first in 0..edges.size {
+    if across_seam(edges, first) is some(second) and across_seam(edges, second) is some(third) {
+      third != first
+    }
+  }
+}
+
+// The edge that starts at the same corner, in the panel that this one is sewn to.
+spec fn across_seam(edges: [Edge], edge: Int) -> Size? {
+  if 0 <= edge < edges.size and edges[edge].mate is some(mate) and mate < edges.size {
+    edges[mate].next
+  } else {
+    none
+  }
+}
+
 spec fn lie_within_a_turn(edges: [Edge]) -> Bool {
   every corner: Size { angle_sum(edges, corner) <= full_turn }
 }
@@ -209,6 +252,7 @@ pub fn Shell.attach(edit self, edge: Size, scrap: Scrap) {
   }
 
   proof loose_corners_need_no_seams(@edges, @edges + loose)
+  proof loose_panel_meets_nothing(@edges, @edges + loose)
   @edges = joined(copy @edges + loose, edge, first_edge)
   @panels.push(Panel { shape: scrap.shape, dye: scrap.dye, first_edge })
   proof runs_are_extended(old @panels, old @edges, @panels, @edges)
@@ -262,8 +306,15 @@ fn joined(edges: [Edge], a: Size, b: Size) -> List<Edge> {
     and edges[b].mate is none
   proved require are_outlines(edges) and are_paired(edges) and are_untwisted(edges)
   proved require corners_are_named(edges) and corners_follow_seams(edges)
+  proved require no_panel_meets_itself(edges)
+    and have_one_gap_at_most(edges)
+    and none_folds_flat(edges)
   claim if succeeds {
     are_outlines(result) and are_paired(result) and are_untwisted(result)
+  }
+
+  claim if succeeds {
+    no_panel_meets_itself(result) and have_one_gap_at_most(result) and none_folds_flat(result)
   }
 
   claim if succeeds { corners_are_named(result) and corners_follow_seams(result) }
@@ -292,7 +343,10 @@ fn joined(edges: [Edge], a: Size, b: Size) -> List<Edge> {
   var sewn = merged(tacked, tacked[a].to, tacked[b].from)
   sewn[a].mate = b
   sewn[b].mate = a
+  prove is_joined(edges, a, b, sewn)
   proof seam_explains_corners(edges, a, b, sewn)
+  proof seam_leaves_one_gap(edges, a, b, sewn)
+  proof seam_folds_nothing(edges, a, b, sewn)
   sewn
 }
 
@@ -304,6 +358,7 @@ fn would_fold_flat(edges: [Edge], a: Size, b: Size) -> Bool {
 // The edges once the corner `lost` has become part of the corner `kept`.
 fn merged(edges: [Edge], kept: Size, lost: Size) -> List<Edge> {
   claim if succeeds and lie_within_a_turn(edges) { lie_within_a_turn(result) }
+  claim if succeeds and no_panel_meets_itself(edges) { no_panel_meets_itself(result) }
 
   if kept == lost { return edges }
   if share_a_panel(edges, kept, lost) { fail Refusal.sewn_to_itself }

@@ -100,6 +100,27 @@ proof fn loose_corners_need_no_seams(edges: [Edge], more: [Edge]) {
   }
 }
 
+proof fn loose_panel_meets_nothing(edges: [Edge], more: [Edge]) {
+  require are_outlines(edges) and are_paired(edges)
+  require no_panel_meets_itself(edges) and have_one_gap_at_most(edges) and none_folds_flat(edges)
+  require edges.size <= more.size
+  require every index, edge in more {
+    if index < edges.size {
+      edge == edges[index]
+    } else {
+      edge.mate is none
+        and edge.from == index
+        and edge.to == if index + 1 == more.size { Int(edges.size) } else { index + 1 }
+    }
+  }
+
+  claim no_panel_meets_itself(more)
+  claim have_one_gap_at_most(more)
+  claim none_folds_flat(more)
+
+  prove every edge in 0..more.size { across_seam(more, edge) == across_seam(edges, edge) }
+}
+
 // What a corner is called once `a` and `b` are mates.
 spec fn corner_after(edges: [Edge], a: Size, b: Size, corner: Size) -> Size {
   require a < edges.size and b < edges.size
@@ -109,17 +130,42 @@ spec fn corner_after(edges: [Edge], a: Size, b: Size, corner: Size) -> Size {
   if tacked == edges[b].from { kept } else { tacked }
 }
 
-proof fn seam_explains_corners(edges: [Edge], a: Size, b: Size, sewn: [Edge]) {
-  require a < edges.size and b < edges.size and edges[a].mate is none and edges[b].mate is none
-  require are_outlines(edges) and are_paired(edges)
-  require corners_are_named(edges) and corners_follow_seams(edges)
-  require sewn.size == edges.size and sewn[a].mate == b and sewn[b].mate == a
-  require every index, edge in edges {
-    sewn[index].next == edge.next
-      and sewn[index].from == corner_after(edges, a, b, edge.from)
-      and (index == a or index == b or sewn[index].mate == edge.mate)
-  }
+spec fn is_joined(edges: [Edge], a: Size, b: Size, sewn: [Edge]) -> Bool {
+  a < edges.size
+    and b < edges.size
+    and edges[a].mate is none
+    and edges[b].mate is none
+    and edges[a].panel != edges[b].panel
+    and sewn.size == edges.size
+    and sewn[a].mate == b
+    and sewn[b].mate == a
+    and every index, edge in edges {
+      sewn[index].next == edge.next
+        and sewn[index].from == corner_after(edges, a, b, edge.from)
+        and sewn[index].to == corner_after(edges, a, b, edge.to)
+        and (index == a or index == b or sewn[index].mate == edge.mate)
+    }
+}
 
+proof fn seam_leaves_one_gap(edges: [Edge], a: Size, b: Size, sewn: [Edge]) {
+  require is_joined(edges, a, b, sewn) and are_outlines(edges) and have_one_gap_at_most(edges)
+  claim have_one_gap_at_most(sewn)
+}
+
+proof fn seam_folds_nothing(edges: [Edge], a: Size, b: Size, sewn: [Edge]) {
+  require is_joined(edges, a, b, sewn) and are_outlines(edges) and are_paired(edges)
+  require across_seam(edges, edges[a].next) != b and across_seam(edges, edges[b].next) != a
+  require none_folds_flat(edges)
+  claim none_folds_flat(sewn)
+
+  prove every edge in 0..edges.size {
+    edge == a or edge == b or across_seam(sewn, edge) == across_seam(edges, edge)
+  }
+}
+
+proof fn seam_explains_corners(edges: [Edge], a: Size, b: Size, sewn: [Edge]) {
+  require is_joined(edges, a, b, sewn) and are_outlines(edges) and are_paired(edges)
+  require corners_are_named(edges) and corners_follow_seams(edges)
   claim corners_are_named(sewn) and corners_follow_seams(sewn)
 
   prove every piles: List<Bool> {
