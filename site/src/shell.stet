@@ -233,8 +233,42 @@ pub fn Shell.missing_at(self, corner: Size) -> Int {
   full_turn - leather_at(@edges, corner)
 }
 
+pub spec fn Shell.has_room_for(self, edge: Size, shape: Shape) -> Bool {
+  @is_open(edge)
+    and @panels.size < max_panels
+    and angle_sum(@edges, @edges[edge].from) + shape.angle <= full_turn
+    and angle_sum(@edges, @edges[edge].to) + shape.angle <= full_turn
+}
+
+pub spec fn Shell.can_join(self, a: Size, b: Size) -> Bool {
+  @is_open(a) and @is_open(b) and is_fair_seam(@edges, a, b)
+}
+
+spec fn is_fair_seam(edges: [Edge], a: Size, b: Size) -> Bool {
+  require a < edges.size and b < edges.size
+
+  edges[a].panel != edges[b].panel
+    and across_seam(edges, edges[a].next) != b
+    and across_seam(edges, edges[b].next) != a
+    and can_meet(edges, edges[a].from, edges[b].to)
+    and can_meet(edges, edges[a].to, edges[b].from)
+}
+
+spec fn can_meet(edges: [Edge], corner: Size, other: Size) -> Bool {
+  corner == other
+    or (angle_sum(edges, corner) + angle_sum(edges, other) <= full_turn
+      and no_panel_has_both(edges, corner, other))
+}
+
+spec fn no_panel_has_both(edges: [Edge], corner: Size, other: Size) -> Bool {
+  every a in edges {
+    every b in edges { a.panel != b.panel or a.from != corner or b.from != other }
+  }
+}
+
 // Sews a new panel to an open edge, by the panel's first edge.
 pub fn Shell.attach(edit self, edge: Size, scrap: Scrap) {
+  claim succeeds == (old self).has_room_for(edge, scrap.shape)
   claim if fails { identical(self, old self) }
   claim if succeeds {
     @panels
@@ -253,6 +287,7 @@ pub fn Shell.attach(edit self, edge: Size, scrap: Scrap) {
 
   proof loose_corners_need_no_seams(@edges, @edges + loose)
   proof loose_panel_meets_nothing(@edges, @edges + loose)
+  proof loose_panel_needs_only_room(@edges, loose, edge, scrap.shape)
   @edges = joined(copy @edges + loose, edge, first_edge)
   @panels.push(Panel { shape: scrap.shape, dye: scrap.dye, first_edge })
   proof runs_are_extended(old @panels, old @edges, @panels, @edges)
@@ -261,6 +296,7 @@ pub fn Shell.attach(edit self, edge: Size, scrap: Scrap) {
 
 // Sews two open edges together, so that the two eyelets meet.
 pub fn Shell.sew(edit self, first: Eyelet, second: Eyelet) {
+  claim succeeds == (first.tip != second.tip and (old self).can_join(first.edge, second.edge))
   claim if fails { identical(self, old self) }
   claim if first.tip == second.tip { fails }
   claim if succeeds {
@@ -309,6 +345,7 @@ fn joined(edges: [Edge], a: Size, b: Size) -> List<Edge> {
   proved require no_panel_meets_itself(edges)
     and have_one_gap_at_most(edges)
     and none_folds_flat(edges)
+  claim succeeds == is_fair_seam(edges, a, b)
   claim if succeeds {
     are_outlines(result) and are_paired(result) and are_untwisted(result)
   }
@@ -340,6 +377,7 @@ fn joined(edges: [Edge], a: Size, b: Size) -> List<Edge> {
   if would_fold_flat(edges, a, b) or would_fold_flat(edges, b, a) { fail Refusal.folded_flat }
 
   tacked = merged(edges, edges[a].from, edges[b].to)
+  proof far_ends_are_unchanged(edges, a, b, tacked)
   var sewn = merged(tacked, tacked[a].to, tacked[b].from)
   sewn[a].mate = b
   sewn[b].mate = a
@@ -357,6 +395,7 @@ fn would_fold_flat(edges: [Edge], a: Size, b: Size) -> Bool {
 
 // The edges once the corner `lost` has become part of the corner `kept`.
 fn merged(edges: [Edge], kept: Size, lost: Size) -> List<Edge> {
+  claim succeeds == can_meet(edges, kept, lost)
   claim if succeeds and lie_within_a_turn(edges) { lie_within_a_turn(result) }
   claim if succeeds and no_panel_meets_itself(edges) { no_panel_meets_itself(result) }
 

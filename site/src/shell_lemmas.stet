@@ -6,8 +6,10 @@ proof fn leather_is_pooled(edges: [Edge], kept: Size, lost: Size, corner: Size) 
   spec after = angle_sum(edges.map(edge => renamed(edge, kept, lost)), corner)
   claim if corner == kept {
     after == angle_sum(edges, kept) + angle_sum(edges, lost)
+  } else if corner == lost {
+    after == 0
   } else {
-    after <= angle_sum(edges, corner)
+    after == angle_sum(edges, corner)
   }
 
   if edges.size > 0 { leather_is_pooled(edges[1..], kept, lost, corner) }
@@ -176,4 +178,53 @@ proof fn seam_explains_corners(edges: [Edge], a: Size, b: Size, sewn: [Edge]) {
     prove piles[edges[a].from] == piles[edges[b].to]
     prove piles[edges[b].from] == piles[edges[a].to]
   }
+}
+
+// Bringing one end of a seam together doesn't change whether its other ends can meet.
+proof fn far_ends_are_unchanged(edges: [Edge], a: Size, b: Size, tacked: [Edge]) {
+  require a < edges.size and b < edges.size and edges[a].mate is none and edges[b].mate is none
+  require a != b and are_outlines(edges) and have_one_gap_at_most(edges)
+  require tacked == edges.map(edge => renamed(edge, edges[a].from, edges[b].to))
+  claim can_meet(tacked, tacked[a].to, tacked[b].from)
+    == can_meet(edges, edges[a].to, edges[b].from)
+
+  prove edges[a].from != edges[b].from and edges[a].to != edges[b].to
+  prove tacked[a].to == edges[a].to and tacked[b].from == edges[b].from
+
+  if edges[a].from == edges[b].to {
+    prove tacked == edges
+  } else {
+    leather_is_pooled(edges, edges[a].from, edges[b].to, edges[a].to)
+    leather_is_pooled(edges, edges[a].from, edges[b].to, edges[b].from)
+    prove no_panel_has_both(tacked, edges[a].to, edges[b].from)
+      == no_panel_has_both(edges, edges[a].to, edges[b].from)
+  }
+}
+
+proof fn loose_panel_needs_only_room(edges: [Edge], loose: [Edge], edge: Size, shape: Shape) {
+  require edge < edges.size and are_outlines(edges) and are_paired(edges)
+  require loose.size == shape.sides
+  require every side, it in loose {
+    it.mate is none
+      and it.angle == shape.angle
+      and it.from == edges.size + side
+      and it.next == it.to
+      and it.to == edges.size + (if side + 1 == loose.size { 0 } else { side + 1 })
+      and every other in edges { other.panel != it.panel }
+  }
+
+  claim is_fair_seam(edges + loose, edge, loose[0].from)
+    == (angle_sum(edges, edges[edge].from) + shape.angle <= full_turn
+      and angle_sum(edges, edges[edge].to) + shape.angle <= full_turn)
+
+  has_no_leather(loose, edges[edge].from)
+  has_no_leather(loose, edges[edge].to)
+  has_no_leather(edges, loose[0].from)
+  has_no_leather(edges, loose[0].to)
+  has_no_leather(loose[1..], loose[0].from)
+  has_no_leather(loose[2..], loose[0].to)
+  prove angle_sum(loose, loose[0].from) == shape.angle
+  prove angle_sum(loose, loose[0].to) == shape.angle
+  prove no_panel_has_both(edges + loose, edges[edge].from, loose[0].to)
+  prove no_panel_has_both(edges + loose, edges[edge].to, loose[0].from)
 }
