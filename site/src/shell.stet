@@ -49,6 +49,7 @@ pub type Shell {
   claim every seam in @seams {
     seam.first < @edges.size and @edges[seam.first].mate == seam.second
   }
+  claim are_listed_once(@edges, @seams)
   claim @edges.count(edge => edge.mate is none) + 2 * @seams.size == @edges.size
   // The surface has no twist.
   claim are_untwisted(@edges)
@@ -101,6 +102,15 @@ spec fn are_paired(edges: [Edge]) -> Bool {
     if edge.mate is some(mate) {
       mate < edges.size and edges[mate].mate == index and edges[mate].panel != edge.panel
     }
+  }
+}
+
+spec fn are_listed_once(edges: [Edge], seams: [Seam]) -> Bool {
+  opaque
+
+  every index, edge in edges {
+    seams.count(seam => seam.first == index or seam.second == index)
+      == if edge.mate is none { 0 } else { 1 }
   }
 }
 
@@ -266,6 +276,22 @@ spec fn no_panel_has_both(edges: [Edge], corner: Size, other: Size) -> Bool {
   }
 }
 
+// `a` and `b` have become mates, and every other edge is as it was, or is new and open.
+pub spec fn Shell.has_one_more_seam(self, before: Shell, a: Size, b: Size) -> Bool {
+  every index, edge in @edges {
+    (if index < before.edges.size { edge.panel == before.edges[index].panel })
+      and if index == a {
+        edge.mate == b
+      } else if index == b {
+        edge.mate == a
+      } else if index < before.edges.size {
+        edge.mate == before.edges[index].mate
+      } else {
+        edge.mate is none
+      }
+  }
+}
+
 // Sews a new panel to an open edge, by the panel's first edge.
 pub fn Shell.attach(edit self, edge: Size, scrap: Scrap) {
   claim succeeds == (old self).has_room_for(edge, scrap.shape)
@@ -275,6 +301,9 @@ pub fn Shell.attach(edit self, edge: Size, scrap: Scrap) {
         == old @panels + [Panel { shape: scrap.shape, dye: scrap.dye, first_edge: old @edges.size }]
       and @seams == old @seams + [Seam { first: edge, second: old @edges.size }]
   }
+
+  claim if succeeds { @has_one_more_seam(old self, edge, old @edges.size) }
+  claim if succeeds { @edges.size == old @edges.size + scrap.shape.sides }
 
   if not @is_open(edge) { fail Refusal.not_open }
   if @panels.size == max_panels { fail Refusal.no_scraps }
@@ -292,6 +321,7 @@ pub fn Shell.attach(edit self, edge: Size, scrap: Scrap) {
   @panels.push(Panel { shape: scrap.shape, dye: scrap.dye, first_edge })
   proof runs_are_extended(old @panels, old @edges, @panels, @edges)
   @seams.push(Seam { first: edge, second: first_edge })
+  proof new_seam_is_listed(old @edges, old @seams, @edges, Seam { first: edge, second: first_edge })
 }
 
 // Sews two open edges together, so that the two eyelets meet.
@@ -305,11 +335,18 @@ pub fn Shell.sew(edit self, first: Eyelet, second: Eyelet) {
       and @seams == old @seams + [Seam { first: first.edge, second: second.edge }]
   }
 
+  claim if succeeds { @has_one_more_seam(old self, first.edge, second.edge) }
+  claim @edges.size == old @edges.size
+
   if not @is_open(first.edge) or not @is_open(second.edge) { fail Refusal.not_open }
   if first.tip == second.tip { fail Refusal.twist }
 
   @edges = joined(@edges, first.edge, second.edge)
   @seams.push(Seam { first: first.edge, second: second.edge })
+  proof new_seam_is_listed(old @edges, old @seams, @edges, Seam {
+    first: first.edge,
+    second: second.edge,
+  })
 }
 
 // Sews two open edges together the one way that has no twist.

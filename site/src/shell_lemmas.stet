@@ -228,3 +228,22 @@ proof fn loose_panel_needs_only_room(edges: [Edge], loose: [Edge], edge: Size, s
   prove no_panel_has_both(edges + loose, edges[edge].from, loose[0].to)
   prove no_panel_has_both(edges + loose, edges[edge].to, loose[0].from)
 }
+
+proof fn new_seam_is_listed(edges: [Edge], seams: [Seam], sewn: [Edge], seam: Seam) {
+  require are_listed_once(edges, seams) and edges.size <= sewn.size
+  require every it in seams { it.first < edges.size and it.second < edges.size }
+  require every index, edge in sewn {
+    was_sewn = index < edges.size and edges[index].mate is not none
+    if index == seam.first or index == seam.second {
+      edge.mate is not none and not was_sewn
+    } else {
+      (edge.mate is not none) == was_sewn
+    }
+  }
+
+  claim are_listed_once(sewn, seams + [seam])
+
+  prove every index in edges.size..sewn.size {
+    seams.count(it => it.first == index or it.second == index) == 0
+  }
+}
