@@ -66,7 +66,7 @@ pub type Shell {
   // Each panel but the first is sewn to an earlier one, which is why a shell is in one piece.
   claim every index, panel in @panels { index == 0 or hangs_by(@edges, index, panel.first_edge) }
 
-spec fn Panel.end(self) -> Int { @first_edge + @shape.sides }
+pub spec fn Panel.end(self) -> Int { @first_edge + @shape.sides }
 
 spec fn are_numbered_in_runs(panels: [Panel], edges: [Edge]) -> Bool {
   (every index, panel in panels { has_its_edges(edges, index, panel) })
@@ -351,6 +351,13 @@ pub fn Shell.sew(edit self, first: Eyelet, second: Eyelet) {
 
 // Sews two open edges together the one way that has no twist.
 pub fn Shell.join(edit self, first: Size, second: Size) {
+  claim succeeds == (old self).can_join(first, second)
+  claim if fails { identical(self, old self) }
+  claim @panels == old @panels and @edges.size == old @edges.size
+  claim if succeeds {
+    @seams == old @seams + [Seam { first, second }] and @has_one_more_seam(old self, first, second)
+  }
+
   @sew(Eyelet { edge: first, tip: :finish }, Eyelet { edge: second, tip: :start })
 }
 

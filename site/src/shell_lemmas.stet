@@ -247,3 +247,11 @@ proof fn new_seam_is_listed(edges: [Edge], seams: [Seam], sewn: [Edge], seam: Se
     seams.count(it => it.first == index or it.second == index) == 0
   }
 }
+
+pub proof fn is_open_or_in_a_seam(shell: Shell, edge: Size) {
+  require edge < shell.edges.size
+  claim shell.is_open(edge) or any seam in shell.seams { seam.first == edge or seam.second == edge }
+
+  prove shell.is_open(edge)
+    or shell.seams.count(seam => seam.first == edge or seam.second == edge) == 1
+}
