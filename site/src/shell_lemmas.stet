@@ -248,9 +248,10 @@ proof fn new_seam_is_listed(edges: [Edge], seams: [Seam], sewn: [Edge], seam: Se
   }
 }
 
+// An edge is open just when no seam names it.
 pub proof fn is_open_or_in_a_seam(shell: Shell, edge: Size) {
   require edge < shell.edges.size
-  claim shell.is_open(edge) or any seam in shell.seams { seam.first == edge or seam.second == edge }
+  claim shell.is_open(edge) != any seam in shell.seams { seam.first == edge or seam.second == edge }
 
   prove shell.is_open(edge)
     or shell.seams.count(seam => seam.first == edge or seam.second == edge) == 1
