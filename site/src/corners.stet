@@ -1,6 +1,6 @@
 // The corners of a shell, where its panels meet.
 import ./leather { Shape }
-import ./shell { Shell }
+import ./shell { Shell, angle_sum }
 
 // The two open edges that meet at a corner on the rim.
 pub data Gap { arriving: Size, leaving: Size }
@@ -10,7 +10,7 @@ pub data Corner { id: Size, missing: Int, edges: List<Size>, gap: Gap? }
 
 // A corner's number is its own missing angle, and its edges and its gap really are at that corner.
 pub spec fn Corner.is_true_of(self, shell: Shell) -> Bool {
-  @missing == shell.missing_at(@id)
+  @missing == 360 - angle_sum(shell.edges, @id)
     and (every edge in @edges { edge < shell.edges.size and shell.edges[edge].from == @id })
     and if @gap is some(gap) {
       is_gap(shell, gap.arriving, gap.leaving) and shell.edges[gap.arriving].to == @id

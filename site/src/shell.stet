@@ -196,7 +196,7 @@ spec fn lie_within_a_turn(edges: [Edge]) -> Bool {
   every corner: Size { angle_sum(edges, corner) <= full_turn }
 }
 
-spec fn angle_sum(edges: [Edge], corner: Size) -> Int {
+pub spec fn angle_sum(edges: [Edge], corner: Size) -> Int {
   edges.sum(edge => if edge.from == corner { Int(edge.angle) } else { 0 })
 }
 
@@ -238,6 +238,7 @@ pub fn Shell.missing_at(self, corner: Size) -> Int {
       if edge.from == corner { 180 - 360 / @panels[edge.panel].shape.sides } else { 0 }
     })
 
+  claim result == 360 - angle_sum(@edges, corner)
   claim 0 <= result <= full_turn
 
   full_turn - leather_at(@edges, corner)
@@ -292,6 +293,17 @@ pub spec fn Shell.has_one_more_seam(self, before: Shell, a: Size, b: Size) -> Bo
   }
 }
 
+// If both ends of `a` and `b` had already met, sewing them together has changed no corner.
+spec fn keeps_corners_of_slit(edges: [Edge], a: Size, b: Size, sewn: [Edge]) -> Bool {
+  require a < edges.size and b < edges.size
+
+  if edges[a].from == edges[b].to and edges[a].to == edges[b].from {
+    sewn.size == edges.size
+      and (every index, edge in sewn { edge.to == edges[index].to })
+      and every corner: Size { angle_sum(sewn, corner) == angle_sum(edges, corner) }
+  }
+}
+
 // Sews a new panel to an open edge, by the panel's first edge.
 pub fn Shell.attach(edit self, edge: Size, scrap: Scrap) {
   claim succeeds == (old self).has_room_for(edge, scrap.shape)
@@ -336,6 +348,10 @@ pub fn Shell.sew(edit self, first: Eyelet, second: Eyelet) {
   }
 
   claim if succeeds { @has_one_more_seam(old self, first.edge, second.edge) }
+  claim if succeeds {
+    keeps_corners_of_slit(old @edges, first.edge, second.edge, @edges)
+  }
+
   claim @edges.size == old @edges.size
 
   if not @is_open(first.edge) or not @is_open(second.edge) { fail Refusal.not_open }
@@ -357,6 +373,8 @@ pub fn Shell.join(edit self, first: Size, second: Size) {
   claim if succeeds {
     @seams == old @seams + [Seam { first, second }] and @has_one_more_seam(old self, first, second)
   }
+
+  claim if succeeds { keeps_corners_of_slit(old @edges, first, second, @edges) }
 
   @sew(Eyelet { edge: first, tip: :finish }, Eyelet { edge: second, tip: :start })
 }
@@ -390,6 +408,7 @@ fn joined(edges: [Edge], a: Size, b: Size) -> List<Edge> {
     and have_one_gap_at_most(edges)
     and none_folds_flat(edges)
   claim succeeds == is_fair_seam(edges, a, b)
+  claim if succeeds { keeps_corners_of_slit(edges, a, b, result) }
   claim if succeeds {
     are_outlines(result) and are_paired(result) and are_untwisted(result)
   }
