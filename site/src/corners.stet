@@ -47,8 +47,6 @@ pub fn closed(shell: Shell) -> List<Corner> {
   rim = Set.of(open_edges(shell).map(edge => shell.edges[edge].from))
   var found = List<Corner>()
   for id, edge in shell.edges {
-    invariant every corner in found { corner.is_true_of(shell) }
-
     if edge.from != id or rim.has(id) { continue }
     found.push(Corner { id, missing: shell.missing_at(id), edges: fan(shell, id), gap: none })
   }
@@ -108,9 +106,6 @@ pub fn open_edges(shell: Shell) -> List<Size> {
   var edges = List<Size>()
   for edge, _ in shell.edges {
     invariant every it in edges { shell.is_open(it) }
-    invariant every it in 0..edge {
-      if shell.is_open(it) { edges.has(it) }
-    }
 
     if shell.is_open(edge) and not edges.has(edge) { edges.extend(opening(shell, edge)) }
   }
@@ -133,11 +128,6 @@ fn fan(shell: Shell, start: Size) -> List<Size> {
 
   var edges: List<Size> = [start]
   loop {
-    invariant edges.size > 0
-    invariant every edge in edges {
-      edge < shell.edges.size and shell.edges[edge].from == shell.edges[start].from
-    }
-
     mate = shell.edges[edges[edges.size - 1]].mate else return edges
     next = shell.edges[mate].next
     if next == start { return edges }

@@ -101,7 +101,6 @@ fn add_forced_seams(edit shell: Shell) {
   claim if has_room_in_every_gap(old shell) { succeeds }
 
   while close_cramped_corner(edit shell) or close_slit(edit shell) {
-    invariant is_sewn_further(old shell, shell)
     invariant if has_room_in_every_gap(old shell) { has_room_in_every_gap(shell) }
   }
 }
@@ -121,8 +120,6 @@ fn as_lid(shell: Shell, opening: [Size]) -> Shell? {
 
   var closed = shell
   for side in 1..opening.size {
-    invariant is_sewn_further(shell, closed)
-
     closed.join(lid.first_edge + side, opening[opening.size - side]) catch _ { return none }
   }
 
@@ -147,11 +144,8 @@ fn close_slit(edit shell: Shell) -> Bool {
   claim if has_room_in_every_gap(old shell) { has_room_in_every_gap(shell) }
 
   for edge in corners.open_edges(shell) {
-    invariant identical(shell, old shell)
-
     other = corners.next_open(shell, edge)
     if corners.next_open(shell, other) != edge { continue }
-    prove corners.is_gap(shell, edge, other) and corners.is_gap(shell, other, edge)
     shell.join(edge, other) catch _ { continue }
     return true
   }

@@ -93,13 +93,6 @@ proof fn loose_corners_need_no_seams(edges: [Edge], more: [Edge]) {
   }
 
   claim corners_follow_seams(more)
-
-  prove every piles: List<Bool> {
-    if no_seam_joins(more, piles) { no_corner_is_split(more, piles) }
-  } by {
-    prove no_seam_joins(edges, piles)
-    prove no_corner_is_split(edges, piles)
-  }
 }
 
 proof fn loose_panel_meets_nothing(edges: [Edge], more: [Edge]) {
@@ -119,8 +112,6 @@ proof fn loose_panel_meets_nothing(edges: [Edge], more: [Edge]) {
   claim no_panel_meets_itself(more)
   claim have_one_gap_at_most(more)
   claim none_folds_flat(more)
-
-  prove every edge in 0..more.size { across_seam(more, edge) == across_seam(edges, edge) }
 }
 
 // What a corner is called once `a` and `b` are mates.
@@ -159,10 +150,6 @@ proof fn seam_folds_nothing(edges: [Edge], a: Size, b: Size, sewn: [Edge]) {
   require across_seam(edges, edges[a].next) != b and across_seam(edges, edges[b].next) != a
   require none_folds_flat(edges)
   claim none_folds_flat(sewn)
-
-  prove every edge in 0..edges.size {
-    edge == a or edge == b or across_seam(sewn, edge) == across_seam(edges, edge)
-  }
 }
 
 proof fn seam_explains_corners(edges: [Edge], a: Size, b: Size, sewn: [Edge]) {
@@ -173,10 +160,9 @@ proof fn seam_explains_corners(edges: [Edge], a: Size, b: Size, sewn: [Edge]) {
   prove every piles: List<Bool> {
     if no_seam_joins(sewn, piles) { no_corner_is_split(sewn, piles) }
   } by {
-    prove no_seam_joins(edges, piles)
+    // The old seams hold each old corner together, and the new one links those that it merges.
     prove no_corner_is_split(edges, piles)
-    prove piles[edges[a].from] == piles[edges[b].to]
-    prove piles[edges[b].from] == piles[edges[a].to]
+    prove piles[edges[a].from] == piles[edges[b].to] and piles[edges[b].from] == piles[edges[a].to]
   }
 }
 
@@ -194,8 +180,6 @@ proof fn far_ends_are_unchanged(edges: [Edge], a: Size, b: Size, tacked: [Edge])
   if edges[a].from == edges[b].to {
     prove tacked == edges
   } else {
-    leather_is_pooled(edges, edges[a].from, edges[b].to, edges[a].to)
-    leather_is_pooled(edges, edges[a].from, edges[b].to, edges[b].from)
     prove no_panel_has_both(tacked, edges[a].to, edges[b].from)
       == no_panel_has_both(edges, edges[a].to, edges[b].from)
   }
@@ -222,7 +206,6 @@ proof fn loose_panel_needs_only_room(edges: [Edge], loose: [Edge], edge: Size, s
   has_no_leather(edges, loose[0].from)
   has_no_leather(edges, loose[0].to)
   has_no_leather(loose[1..], loose[0].from)
-  has_no_leather(loose[2..], loose[0].to)
   prove angle_sum(loose, loose[0].from) == shape.angle
   prove angle_sum(loose, loose[0].to) == shape.angle
   prove no_panel_has_both(edges + loose, edges[edge].from, loose[0].to)
@@ -242,17 +225,10 @@ proof fn new_seam_is_listed(edges: [Edge], seams: [Seam], sewn: [Edge], seam: Se
   }
 
   claim are_listed_once(sewn, seams + [seam])
-
-  prove every index in edges.size..sewn.size {
-    seams.count(it => it.first == index or it.second == index) == 0
-  }
 }
 
 // An edge is open just when no seam names it.
 pub proof fn is_open_or_in_a_seam(shell: Shell, edge: Size) {
   require edge < shell.edges.size
   claim shell.is_open(edge) != any seam in shell.seams { seam.first == edge or seam.second == edge }
-
-  prove shell.is_open(edge)
-    or shell.seams.count(seam => seam.first == edge or seam.second == edge) == 1
 }

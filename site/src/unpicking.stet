@@ -200,7 +200,6 @@ fn round_from(shell: Shell, start: Size) -> List<Size> {
     panel.shape.sides,
     i => panel.first_edge + (start - panel.first_edge + i) % panel.shape.sides,
   )
-  prove every side, edge in edges { edge == turned(shell, start, side) } by { cases panel.shape }
   prove every edge in panel.first_edge..panel.end() {
     edges[if edge < start { edge + panel.shape.sides - start } else { edge - start }] == edge
   }

@@ -66,10 +66,7 @@ proof fn has_another_panel(shell: Shell, removed: Size) {
     any edge in shell.edges { edge.panel != removed }
   }
 
-  if shell.panels.size > 1 {
-    prove shell.edges[shell.panels[0].first_edge].panel == 0
-    prove shell.edges[shell.panels[1].first_edge].panel == 1
-  }
+  if shell.panels.size > 1 { prove shell.edges[shell.panels[1].first_edge].panel == 1 }
 }
 
 proof fn no_panel_is_left_out(shell: Shell, removed: Size, order: [Size]) {
@@ -113,7 +110,6 @@ proof fn copy_grows(
     and adds_no_seam(shell, order, rest)
     and is_numbering(renumbered, shell, order, rest, before.edges.size)
 
-  prove is_copy(shell, order, rest)
   prove every it, _ in before.edges {
     source(shell, order, rest, it) == source(shell, order, before, it)
   }
@@ -140,7 +136,6 @@ proof fn copy_gains_seam(
     and adds_no_seam(shell, order, rest)
     and is_numbering(renumbered, shell, order, rest, rest.edges.size)
 
-  prove is_copy(shell, order, rest)
   prove every it, _ in before.edges {
     source(shell, order, rest, it) == source(shell, order, before, it)
   }
