@@ -1,6 +1,7 @@
 import vectors { vec2, vec3 }
 import ./drape
 import ./patterns { Pattern }
+import ./samples
 
 const size: V2 = vec2(600.0, 400.0)
 
@@ -26,6 +27,23 @@ test "a cube shows three faces and seven corners from a corner" {
     == [false, false, false, true, true, true]
   expect seen.tags.size == 7
   expect seen.lines.count(line => line.is_visible) == 2 * 9
+}
+
+test "each tag is at its own corner, and says what that one is missing" {
+  shell = samples.fan_of([:triangle, :square, :pentagon])
+  hung = drape.grown(shell, [])
+  seen = of(shell, hung, Camera {}.framing(hung.points(shell), 0.5), size)
+  labels = seen.lines.map(line => {
+    seen.tags
+      .filter(tag => (tag.at - line.from).length() < 1.0)
+      .map(tag => tag.label())
+      .join(" and ")
+  })
+
+  expect seen.tags.size == 8
+  expect labels[..3] == ["102°", "300°", "210°"]
+  expect labels[3..7] == ["102°", "210°", "270°", "162°"]
+  expect labels[7..] == ["102°", "162°", "252°", "252°", "252°"]
 }
 
 test "the near side follows a drag" {
