@@ -56,3 +56,12 @@ test "the ball is drawn in its own dyes, and wider once it's pumped" {
   expect tight.size > slack.size
   expect tight.any(brick => brick.r > 2 * brick.b) and tight.count(cream => cream.g > 190) > 10
 }
+
+test "a samosa that closes inside out is as round as any other, once it's pumped" {
+  tab = open_workshop()
+  click_each(tab, ["New ball", "Samosa", "Stitch", "Stitch", "Turn right", "Stitch", "Finish it"])
+  wait(4s)
+  expect player.sum(tab) == "4 6 4 2"
+  pump_up(tab)
+  expect tab.texts(css(".roundness")) == ["71%"] and tab.texts(css(".wishes .met b")) == ["Mina"]
+}
