@@ -17,6 +17,17 @@ test "air makes every pattern rounder, and the football is the roundest" {
   }
 }
 
+test "a pattern is just as round in whatever order it's sewn, and however fast" {
+  set_time_limit(120s)
+  pattern = each(Pattern.all)
+  usual = roundness(pumped(pattern).nodes)
+  first = samples.fan_of([pattern.corner()[0]])
+  for seed, pause in [0.03, 0.03, 0.1, 0.5] {
+    ball = samples.pumped_after(first, samples.net_first(pattern, first, seed), pause)
+    expect roundness(ball.nodes) == usual
+  }
+}
+
 test "the mesh is airtight, and holds as much as a sphere of radius 1" {
   ball = pumped(each(Pattern.samosa, Pattern.lantern, Pattern.carnival))
   facets = ball.patches.flat_map(patch => patch.facets)

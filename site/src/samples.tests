@@ -2,7 +2,7 @@
 import random
 import ./census
 import ./corners
-import ./drape
+import ./drape { Drape }
 import ./inflation { Inflated }
 import ./leather { Dye, Scrap, Shape }
 import ./moves { Move }
@@ -151,9 +151,52 @@ pub fn Start.shells_after(self, tries: [Try]) -> List<Shell> {
   shells
 }
 
+fn pumped_from(shell: Shell, take hung: Drape) -> Inflated {
+  ball = census.as_ball(shell) else panic("only a ball can be pumped")
+  hung.settle(shell, 2.0)
+  inflation.inflate(ball, hung.points(shell))
+}
+
 pub fn pumped(pattern: Pattern) -> Inflated {
-  ball = census.as_ball(pattern.finished()) else panic("a pattern makes a ball")
-  inflation.inflate(ball, drape.wrapped(ball.shell).points(ball.shell))
+  shell = pattern.finished()
+  pumped_from(shell, drape.wrapped(shell))
+}
+
+// Makes the moves that many seconds apart, and pumps up the ball that they end in.
+pub fn pumped_after(take shell: Shell, steps: [Move], pause: F64) -> Inflated {
+  var hung = drape.grown(shell, [])
+  for move in steps {
+    shell = moves.apply(shell, move)
+    hung = drape.grown(shell, hung.poses)
+    hung.settle(shell, pause)
+  }
+
+  pumped_from(shell, hung)
+}
+
+// A pattern's moves, with every panel laid out in a straggling net before the needle joins it up.
+pub fn net_first(pattern: Pattern, take shell: Shell, seed: Size) -> List<Move> {
+  finished = pattern.finished()
+  var rng = random.new(u64(seed)), made = List<Move>()
+  while not census.is_ball(shell) {
+    marks = patterns.marks(shell, finished) else panic("a mark led off the pattern")
+    bare = marks.keys().filter(edge => marks[edge] is :panel(_)).sorted().reversed()
+    edge = if bare.is_empty() {
+      marks.keys()[rng.below(marks.size)]
+    } else {
+      bare[rng.below(min(bare.size, 3))]
+    }
+
+    move = match marks[edge] {
+      :panel(shape) => Move.add(edge, Scrap { shape })
+      :seam(other) => Move.sew(start(edge), finish(other))
+    }
+
+    shell = moves.apply(shell, move)
+    made.push(move)
+  }
+
+  made
 }
 
 // The doodle and then the cobbler's moves, or none if he gives up.
@@ -167,13 +210,5 @@ pub fn pumped_doodle(seed: Size, tries: Size = 12) -> Inflated {
     else with_ending(doodle(seed, tries, is_careful: true))
     else panic("a careful doodle can be finished")
 
-  var shell = strip(1), hung = drape.grown(shell, [])
-  for move in steps {
-    shell = moves.apply(shell, move)
-    hung = drape.grown(shell, hung.poses)
-    hung.settle(shell, 0.3)
-  }
-
-  ball = census.as_ball(shell) else panic("a plan ends in a ball")
-  inflation.inflate(ball, hung.points(shell))
+  pumped_after(strip(1), steps, 0.3)
 }
