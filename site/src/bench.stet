@@ -200,11 +200,9 @@ pub fn step_forward() {
   if @history.redo(edit work) { lay_out(work) }
 }
 
-// The shell with air in it, or none if it isn't a ball.
+// The shell with air in it, or none if it isn't a ball. If it had to be shaken out, it stays so.
 pub fn inflated() -> Inflated? {
-  ball = try census.as_ball(@shell)
-
-  // The last seams may not have drawn tight yet.
-  settle(2.0)
-  inflation.inflate(ball, @hung.points(@shell))
+  ball = inflation.inflate(try census.as_ball(@shell), @hung)
+  @hung = Drape(@shell, ball.poses)
+  ball
 }

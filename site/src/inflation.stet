@@ -1,7 +1,8 @@
 // Pumps up a ball. Air pushes out on every facet, until the leather's fibers hold it back.
 import math { pi }
 import ./census { Ball }
-import ./geometry { V3, origin }
+import ./drape { Drape }
+import ./geometry { Pose, V3, origin }
 import ./mesh { Facet, Mesh, Patch }
 import ./shell { Panel }
 
@@ -19,14 +20,29 @@ const stretch = 0.04
 // holds as much air as a sphere whose radius is 1, and `edge_length` is in those units.
 pub data Inflated {
   panels: List<Panel>,
+  // How the panels hung before the air went in.
+  poses: List<Pose>,
   patches: List<Patch>,
   slack_nodes: List<V3>,
   nodes: List<V3>,
   edge_length: F64,
 }
 
-pub fn inflate(ball: Ball, take points: List<V3>) -> Inflated {
-  cut = mesh.of(ball, points)
+// Leather passes through itself, so a shell can close inside out or in a knot that air won't undo.
+// It's therefore also pumped as if hung afresh, and that's kept if it clearly holds more air.
+pub fn inflate(ball: Ball, take hung: Drape) -> Inflated {
+  as_sewn = pumped_from(ball, hung)
+  afresh = pumped_from(ball, drape.wrapped(ball.shell))
+  if afresh.radius_in_edges() > 1.01 * as_sewn.radius_in_edges() { afresh } else { as_sewn }
+}
+
+// The radius of a sphere that holds as much air. It's negative for a ball that's inside out.
+fn Inflated.radius_in_edges(self) -> F64 { 1.0 / @edge_length }
+
+fn pumped_from(ball: Ball, take hung: Drape) -> Inflated {
+  // The last seams may not have drawn tight yet.
+  hung.settle(ball.shell, 2.0)
+  cut = mesh.of(ball, hung.points(ball.shell))
   facets = cut.patches.flat_map(patch => patch.facets)
   radius = geometry.sphere_radius(ball.shell.panels.map(panel => panel.shape))
   nodes = blown_up(cut, facets, 2.0 * 3.0.sqrt() * stiffness * stretch / radius)
@@ -35,6 +51,7 @@ pub fn inflate(ball: Ball, take points: List<V3>) -> Inflated {
   scale = 1.0 / (volume * 0.75 / pi).cbrt()
   Inflated {
     panels: ball.shell.panels,
+    poses: hung.poses,
     patches: cut.patches,
     slack_nodes: cut.nodes.map(node => (node - center) * scale),
     nodes: nodes.map(node => (node - center) * scale),

@@ -152,9 +152,7 @@ pub fn Start.shells_after(self, tries: [Try]) -> List<Shell> {
 }
 
 fn pumped_from(shell: Shell, take hung: Drape) -> Inflated {
-  ball = census.as_ball(shell) else panic("only a ball can be pumped")
-  hung.settle(shell, 2.0)
-  inflation.inflate(ball, hung.points(shell))
+  inflation.inflate(census.as_ball(shell) else panic("only a ball can be pumped"), hung)
 }
 
 pub fn pumped(pattern: Pattern) -> Inflated {
