@@ -11,9 +11,11 @@ import ./pump { Pump }
 import ./shelf { Shelf }
 import ./sound { SoundButton }
 import ./street { Street }
+import ./work { SavedWork }
 import ./workshop { Workshop }
 
-type Place = at_bench | at_pump(Inflated) | in_street(Inflated)
+// A ball takes its work along, since another tab may change the bench while it's away.
+type Place = at_bench | at_pump(Inflated, SavedWork) | in_street(Inflated, SavedWork)
 type Popup = pattern_book | shelf | help
 
 var place = Place.at_bench
@@ -32,7 +34,7 @@ fn go_to_bench() {
 }
 
 fn go_to_pump() {
-  if bench.inflated() is some(ball) { @place = :at_pump(ball) }
+  if bench.inflated() is some(ball) { @place = :at_pump(ball, bench.current_work().saved()) }
 }
 
 view Page() {
@@ -49,12 +51,13 @@ view Page() {
     </header>
     match @place {
       :at_bench => <Workshop on.pump={go_to_pump()}/>
-      :at_pump(ball) => <Pump
+      :at_pump(ball, work) => <Pump
         ball={ball}
-        on.roll={@place = :in_street(ball)}
+        work={work}
+        on.roll={@place = :in_street(ball, work)}
         on.back={go_to_bench()}
       />
-      :in_street(ball) => <Street ball={ball} on.back={go_to_bench()}/>
+      :in_street(ball, work) => <Street ball={ball} work={work} on.back={go_to_bench()}/>
     }
     if @popup == :pattern_book {
       <PatternBook on.begin={go_to_bench()} on.close={@popup = none}/>

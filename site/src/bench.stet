@@ -17,7 +17,8 @@ import ./work { SavedWork, Work, head_start }
 
 pub type Outcome = allowed(Shell) | refused(Refusal)
 
-live saved = storage.slot("bench", SavedWork {})
+// Every tab shows the same bench, since only one is kept.
+live saved = storage.slot("bench", SavedWork {}, on.outside_change: follow_other_tab())
 var found = @saved.value.restored() else head_start()
 
 pub var shell = @found.shell
@@ -67,10 +68,26 @@ pub live pinchable = corners.open_edges(@shell).filter(edge => aiming.can_pinch(
 pub live pattern_ball = @pattern?.finished()
 pub live marks = if @pattern_ball is some(ball) { patterns.marks(@shell, ball) } else { none }
 
+// A tab that has only caught up saves nothing, as the other tab may have moved on since.
 task save {
-  restart on @shell, @pattern, @is_still
+  restart on @shell, @pattern
 
-  @saved.set(current_work().saved())
+  if not is_saved() { @saved.set(current_work().saved()) }
+}
+
+task save_settled_poses {
+  run while @is_still
+
+  settled = current_work().saved()
+  @saved.change(it => if it.is_sewn_like(settled) { it.poses = settled.poses })
+}
+
+fn is_saved() -> Bool {
+  @saved.value.is_sewn_like(current_work().saved()) and @saved.value.pattern == @pattern
+}
+
+fn follow_other_tab() {
+  if not is_saved() and @saved.value.restored() is some(work) { take_up(work) }
 }
 
 pub fn take_up(take work: Work) {

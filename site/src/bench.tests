@@ -50,3 +50,42 @@ test "work that's shared out between two tabs comes to the same as in one" {
 
   expect sum(open_workshop()) == "6 1 2 7"
 }
+
+test "Undo takes back another tab's stitch by itself, and Redo restores it" {
+  (first, second) = (open_workshop(), open_workshop())
+  click_each(first, ["New ball", "Lantern"])
+  second.click("Stitch")
+  first.click("Undo")
+  expect sum(second) == "4 0 1 5"
+  first.click("Redo")
+  expect sum(second) == "8 1 2 9"
+}
+
+test "a tab that never heard of another's work doesn't save over it as its leather settles" {
+  set_time_limit(120s)
+  tab = open_workshop()
+  click_each(tab, ["New ball", "Lantern", "Stitch"])
+  later = tab.stored(:local, "bench")
+  tab.click("Undo")
+  tab.hide()
+  tab.store(:local, "bench", later, is_heard: false)
+  tab.show()
+  wait(6s)
+  expect tab.stored(:local, "bench") == later
+}
+
+test "a stitch that can't be saved stays on the bench, and is saved with the next" {
+  set_time_limit(120s)
+  tab = open_workshop()
+  click_each(tab, ["New ball", "Lantern"])
+  tab.set_storage_full(true)
+  tab.press("s")
+  wait(6s)
+  tab.hide()
+  tab.show()
+  expect sum(tab) == "8 1 2 9"
+  tab.set_storage_full(false)
+  tab.press("s")
+  tab.reload()
+  expect sum(tab) == "11 3 3 11"
+}

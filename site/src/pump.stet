@@ -4,7 +4,6 @@ import icons { Icon }
 import math
 import vectors { vec2, vec3 }
 import extra/gestures
-import ./bench
 import ./canvas { Pen }
 import ./geometry { V2, spun }
 import ./inflation { Inflated }
@@ -12,10 +11,11 @@ import ./paint_ball { Placing }
 import ./rating
 import ./shelf { Wishes }
 import ./sound
+import ./work { SavedWork }
 
 const strokes_needed = 4
 
-pub view Pump(ball: Inflated, on.roll, on.back) {
+pub view Pump(ball: Inflated, work: SavedWork, on.roll, on.back) {
   var strokes = 0
 
   // This catches up with `strokes`, and its fraction is how far the handle is through a stroke.
@@ -30,7 +30,7 @@ pub view Pump(ball: Inflated, on.roll, on.back) {
   task keep_on_shelf {
     run while @is_full
 
-    shelf.keep(bench.current_work().saved(), @roundness)
+    shelf.keep(work, @roundness)
   }
 
   fn stroke() {

@@ -22,9 +22,7 @@ live balls = @contents.value.balls
 
 // Returns the ball's place on the shelf, having put it there if it wasn't already.
 fn Contents.place_for(edit self, work: SavedWork, roundness: Int) -> Size {
-  found =
-    @balls.find_where(ball => ball.work.scraps == work.scraps and ball.work.seams == work.seams)
-  if found is some(place) { return place }
+  if @balls.find_where(ball => ball.work.is_sewn_like(work)) is some(place) { return place }
 
   @balls.push(KeptBall { id: @next_id, work, roundness })
   @next_id += 1

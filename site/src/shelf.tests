@@ -43,12 +43,14 @@ test "two tabs that pump at the same time both get their ball onto the shelf" {
   set_time_limit(120s)
   (first, second) = (open_workshop(), open_workshop())
   sew_pattern(first, "Samosa")
+  first.click("Pump it up")
   sew_pattern(second, "Dice")
-  for tab in [first, second] {
-    click_each(tab, ["Pump it up", "Pump", "Pump", "Pump", "Pump"])
-  }
+  second.click("Pump it up")
+  for tab in [first, second] { click_each(tab, ["Pump", "Pump", "Pump", "Pump"]) }
 
   wait(2s)
   first.click("Shelf")
   expect first.texts(css(".kept b")) == ["85% round", "71% round"]
+  expect first.has_text(css(".kept:first-child"), "6 panels")
+  expect first.has_text(css(".kept:last-child"), "4 panels")
 }

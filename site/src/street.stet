@@ -1,7 +1,6 @@
 // The screen on which the children try the ball.
 import browser
 import vectors { vec3 }
-import ./bench
 import ./canvas
 import ./geometry
 import ./inflation { Inflated }
@@ -10,6 +9,7 @@ import ./pump { Rating }
 import ./rolling { Ending, Roll }
 import ./shelf
 import ./sound
+import ./work { SavedWork }
 
 type Phase = waiting | rolling | at_rest
 
@@ -19,7 +19,7 @@ table verdict(ending: Ending) -> Str {
   :short => "It wobbled to a stop short of the goal. A rounder ball rolls farther."
 }
 
-pub view Street(ball: Inflated, on.back) {
+pub view Street(ball: Inflated, work: SavedWork, on.back) {
   var roll = fresh_roll(ball)
   var phase = Phase.waiting
   var seconds = 0.0
@@ -42,7 +42,7 @@ pub view Street(ball: Inflated, on.back) {
 
   fn come_to_rest() {
     @phase = :at_rest
-    shelf.keep(bench.current_work().saved(), @roundness, paces: @roll.paces_at(@seconds))
+    shelf.keep(work, @roundness, paces: @roll.paces_at(@seconds))
   }
 
   fn show_frame(frame: canvas.Frame) {

@@ -39,6 +39,10 @@ pub fn Work.saved(self) -> SavedWork {
   }
 }
 
+pub fn SavedWork.is_sewn_like(self, other: SavedWork) -> Bool {
+  @scraps == other.scraps and @seams == other.seams
+}
+
 // Sews the shell again. It's none if the rules refuse any of it.
 pub fn SavedWork.restored(self) -> Work? {
   var shell = Shell(try @scraps.first())
