@@ -74,3 +74,12 @@ test "the page starts afresh from a damaged save" with test_tabs {
   tab.reload()
   expect sum(tab) == "18 7 5 16"
 }
+
+test "a save that the rules refuse is set aside before the page starts afresh" with test_tabs {
+  damaged = each("nonsense", `{"scraps":[{"shape":"square"}],"seams":[{"first":3,"second":99}]}`)
+  tab = open_workshop()
+  tab.store(:local, "bench", damaged)
+  tab.reload()
+  tab.click("Stitch")
+  expect tab.stored(:local, "bench.unread") == damaged
+}
