@@ -18,7 +18,13 @@ import ./work { SavedWork, Work, head_start }
 pub type Outcome = allowed(Shell) | refused(Refusal)
 
 // Every tab shows the same bench, since only one is kept.
-live saved = storage.slot("bench", SavedWork {}, on.outside_change: follow_other_tab())
+live saved = storage.slot(
+  "bench",
+  SavedWork {},
+  from_text: work.from_text,
+  on.outside_change: follow_other_tab(),
+)
+
 var found = @saved.value.restored() else head_start()
 
 pub var shell = @found.shell

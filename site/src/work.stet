@@ -58,6 +58,12 @@ pub fn SavedWork.restored(self) -> Work? {
   Work { shell, poses: @poses, pattern: @pattern }
 }
 
+// A save that the rules refuse counts as unreadable, so that the browser sets a copy aside.
+pub fn from_text(text: Str) -> SavedWork? {
+  saved = try json.try_decode<SavedWork>(text)
+  if saved.restored() is none { none } else { saved }
+}
+
 fn is_sound(pose: Pose) -> Bool {
   pose.at.length() < 1_000_000.0 and pose.turn.parts.sum(part => part * part).is_near(1.0, 0.01)
 }
