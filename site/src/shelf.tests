@@ -54,3 +54,15 @@ test "two tabs that pump at the same time both get their ball onto the shelf" {
   expect first.has_text(css(".kept:first-child"), "6 panels")
   expect first.has_text(css(".kept:last-child"), "4 panels")
 }
+
+test "a goal is remembered even if the player leaves while the ball is still rolling" {
+  set_time_limit(120s)
+  tab = open_workshop()
+  sew_pattern(tab, "Football")
+  pump_up(tab)
+  click_each(tab, ["Take it to the street", "Kick"])
+  wait(6s)
+  expect player.advice(tab).starts_with("Goal!")
+  click_each(tab, ["Back to the bench", "Shelf"])
+  expect tab.has_text(css(".kept"), "Best: 2")
+}
