@@ -66,3 +66,21 @@ test "a goal is remembered even if the player leaves while the ball is still rol
   click_each(tab, ["Back to the bench", "Shelf"])
   expect tab.has_text(css(".kept"), "Best: 2")
 }
+
+test "what the player has done is on the shelf, however soon and by whatever way they leave" {
+  set_time_limit(120s)
+  (is_kicked, way_out) = (each(false, true), each("Back to the bench", "New ball", "reload"))
+  tab = open_workshop()
+  sew_pattern(tab, "Samosa")
+  click_each(tab, ["Pump it up", "Pump", "Pump", "Pump", "Pump"])
+  if is_kicked {
+    wait(2s)
+    click_each(tab, ["Take it to the street", "Kick"])
+  }
+
+  if way_out == "reload" { tab.reload() } else { tab.click(way_out) }
+  if way_out == "New ball" { tab.click("Dice") }
+  tab.click("Shelf")
+  expect tab.texts(css(".kept b")) == ["71% round"]
+  expect tab.has_text(css(".kept"), if is_kicked { "Best: " } else { "Not kicked yet" })
+}
