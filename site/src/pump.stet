@@ -27,15 +27,10 @@ pub view Pump(ball: Inflated, work: SavedWork, on.roll, on.back) {
   live roundness = inflation.roundness(@nodes)
   live is_full = @strokes_shown == F64(strokes_needed)
 
-  task keep_on_shelf {
-    run while @is_full
-
-    shelf.keep(work, @roundness)
-  }
-
   fn stroke() {
     if @strokes == strokes_needed { return }
     @strokes += 1
+    if @strokes == strokes_needed { shelf.keep(work, inflation.roundness(ball.nodes)) }
     sound.play(:puff)
   }
 

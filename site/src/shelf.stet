@@ -29,7 +29,7 @@ fn Contents.place_for(edit self, work: SavedWork, roundness: Int) -> Size {
   @balls.size - 1
 }
 
-// Keeps a ball, and how far it has just rolled if that's its best.
+// Keeps a ball, and how far it has been kicked if that's its best.
 pub fn keep(work: SavedWork, roundness: Int, paces: F64? = none) {
   @contents.change(it => {
     place = it.place_for(work, roundness)

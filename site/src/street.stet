@@ -31,6 +31,9 @@ pub view Street(ball: Inflated, work: SavedWork, on.back) {
     if @phase != :waiting { @roll = fresh_roll(ball) }
     @seconds = 0.0
     @phase = :rolling
+
+    // The roll is already worked out, and the player may not stay to see it end.
+    shelf.keep(work, @roundness, paces: @roll.paces_at(@roll.seconds()))
     sound.play(:kick)
   }
 
@@ -40,15 +43,10 @@ pub view Street(ball: Inflated, work: SavedWork, on.back) {
     sound.play(:cheer)
   }
 
-  fn come_to_rest() {
-    @phase = :at_rest
-    shelf.keep(work, @roundness, paces: @roll.paces_at(@seconds))
-  }
-
   fn show_frame(frame: canvas.Frame) {
     if @phase == :rolling {
       @seconds += frame.seconds
-      if @seconds >= @roll.seconds() { come_to_rest() }
+      if @seconds >= @roll.seconds() { @phase = :at_rest }
     } else if not frame.was_wiped {
       return
     }
