@@ -84,3 +84,17 @@ test "what the player has done is on the shelf, however soon and by whatever way
   expect tab.texts(css(".kept b")) == ["71% round"]
   expect tab.has_text(css(".kept"), if is_kicked { "Best: " } else { "Not kicked yet" })
 }
+
+test "a ball that was shelved inside out gets its new rating when it's pumped again" {
+  tab = open_workshop()
+  sew_pattern(tab, "Samosa")
+  pump_up(tab)
+  shelved = tab.stored(:local, "shelf") else panic("the ball wasn't kept")
+  tab.store(:local, "shelf", shelved.replace(`"roundness":71`, `"roundness":15`))
+  expect tab.texts(css(".wishes .met b")) == ["Mina", "Lu"]
+
+  tab.click("Back to the bench")
+  pump_up(tab)
+  tab.click("Shelf")
+  expect tab.texts(css(".kept b")) == ["71% round"]
+}
