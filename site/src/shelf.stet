@@ -22,6 +22,17 @@ live balls = @contents.value.balls
 
 // Returns the ball's place on the shelf, having put it there if it wasn't already.
 fn Contents.place_for(edit self, work: SavedWork, roundness: Int) -> Size {
+  claim result < @balls.size
+    and identical(@balls[result].work, work)
+    and @balls[result].roundness == roundness
+
+  // No ball is lost or written over by a different one, and none loses its best kick.
+  claim every place, ball in old @balls {
+    place < @balls.size
+      and identical(@balls[place].best_paces, ball.best_paces)
+      and (identical(@balls[place], ball) or (place == result and ball.work.is_sewn_like(work)))
+  }
+
   if @balls.find_where(ball => ball.work.is_sewn_like(work)) is some(place) { return place }
 
   @balls.push(KeptBall { id: @next_id, work, roundness })
