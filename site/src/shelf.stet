@@ -20,7 +20,7 @@ Contents is Json
 live contents = storage.slot("shelf", Contents {})
 live balls = @contents.value.balls
 
-// Returns the ball's place on the shelf, having put it there if it wasn't already.
+// Returns the ball's place on the shelf, having put it there or brought it up to date.
 fn Contents.place_for(edit self, work: SavedWork, roundness: Int) -> Size {
   claim result < @balls.size
     and identical(@balls[result].work, work)
@@ -33,7 +33,10 @@ fn Contents.place_for(edit self, work: SavedWork, roundness: Int) -> Size {
       and (identical(@balls[place], ball) or (place == result and ball.work.is_sewn_like(work)))
   }
 
-  if @balls.find_where(ball => ball.work.is_sewn_like(work)) is some(place) { return place }
+  if @balls.find_where(ball => ball.work.is_sewn_like(work)) is some(place) {
+    @balls[place] = KeptBall { ..@balls[place], work, roundness }
+    return place
+  }
 
   @balls.push(KeptBall { id: @next_id, work, roundness })
   @next_id += 1
