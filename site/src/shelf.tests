@@ -1,5 +1,7 @@
-import test_tabs { css, wait }
+import test_tabs { BrowserTab, css, wait }
 import ./player { click_each, kick_pattern, open_workshop, paces, pump_up, sew_pattern, sum }
+import ./patterns { Pattern }
+import ./work { Work }
 
 with test_tabs
 
@@ -97,4 +99,31 @@ test "a ball that was shelved inside out gets its new rating when it's pumped ag
   pump_up(tab)
   tab.click("Shelf")
   expect tab.texts(css(".kept b")) == ["71% round"]
+}
+
+// Opens a shelf of three balls, and points at the first one's button for giving it away.
+fn point_at_give_away() -> BrowserTab {
+  var kept = Contents {}
+  for pattern in [Pattern.samosa, Pattern.dice, Pattern.diamond] {
+    shell = pattern.finished()
+    _ = kept.place_for(Work { poses: drape.wrapped(shell).poses, shell, pattern }.saved(), 80)
+  }
+
+  tab = open_workshop()
+  tab.store(:local, "shelf", json.encode(kept))
+  tab.click("Shelf")
+  wait(1s)
+  tab.hover(css(".kept:first-child .icon"))
+  tab
+}
+
+test "a double click gives away one ball" {
+  tab = point_at_give_away()
+  for _ in 0..2 {
+    tab.pointer_down()
+    tab.pointer_up()
+    wait(120ms)
+  }
+
+  expect tab.count(css(".kept")) == 2
 }
