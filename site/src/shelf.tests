@@ -117,13 +117,14 @@ fn point_at_give_away() -> BrowserTab {
   tab
 }
 
-test "a double click gives away one ball" {
+test "a double click gives away one ball, however slow it is, and two clicks give away two" {
+  (pause, left) = each((50ms, 2), (120ms, 2), (450ms, 2), (700ms, 1))
   tab = point_at_give_away()
   for _ in 0..2 {
     tab.pointer_down()
     tab.pointer_up()
-    wait(120ms)
+    wait(pause)
   }
 
-  expect tab.count(css(".kept")) == 2
+  expect tab.count(css(".kept")) == left
 }
