@@ -52,6 +52,14 @@ pub fn keep(work: SavedWork, roundness: Int, paces: F64? = none) {
   })
 }
 
+// The second half of a double click would land on the next ball, which has slid into its place.
+action give_away_once(ball: KeptBall) {
+  skip if running
+
+  give_away(ball)
+  await sleep(500ms)
+}
+
 action give_away(ball: KeptBall) {
   overlap if running
 
@@ -105,7 +113,7 @@ view BallTile(ball: KeptBall, on.take_down) {
         }
       </small>
     </button>
-    <IconButton label="Give away" icon={icons.x} on.click={give_away(ball)}/>
+    <IconButton label="Give away" icon={icons.x} on.click={give_away_once(ball)}/>
   </div>
 }
 
