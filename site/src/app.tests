@@ -32,3 +32,12 @@ test "nothing breaks under random clicks and reloads" {
   set_time_limit(120s)
   open_workshop().run_random_steps(80)
 }
+
+test "a ball can be sewn and pumped while the page is saying that it can't save" {
+  tab = open_workshop()
+  tab.set_storage_full(true)
+  player.sew_pattern(tab, "Samosa")
+  expect tab.has_text(test_tabs.role(:alert), "couldn't be saved")
+  player.pump_up(tab)
+  expect tab.texts(css(".roundness")) == ["71%"]
+}
