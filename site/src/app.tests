@@ -41,3 +41,15 @@ test "a ball can be sewn and pumped while the page is saying that it can't save"
   player.pump_up(tab)
   expect tab.texts(css(".roundness")) == ["71%"]
 }
+
+test "a notice covers nothing that the player needs, on any screen" {
+  (width, height) = each((1280, 800), (800, 600), (390, 800))
+  tab = open_workshop()
+  tab.resize(width, height)
+  tab.set_storage_full(true)
+  tab.press("s")
+  notice = tab.bounding_box(test_tabs.role(:alert))
+  for box in tab.bounding_boxes(css("header button, main button, .advice, .mat")) {
+    expect not notice.overlaps(box)
+  }
+}
