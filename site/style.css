@@ -15,7 +15,7 @@
 
 .page {
   display: grid;
-  grid-template: auto minmax(0, 1fr) / minmax(0, 1fr);
+  grid-template: auto auto minmax(0, 1fr) / minmax(0, 1fr);
   height: 100dvh;
   color: var(--ink);
   background: var(--paper);
@@ -31,6 +31,9 @@
   outline: 1.5px dashed #c59a63;
   outline-offset: -6px;
 }
+
+.notices { padding: 0.4rem 1.2rem; text-align: center; background: #ffe3a3 }
+.notices p { margin: 0 }
 
 .page hgroup { display: flex; align-items: baseline; gap: 1rem; margin: 0 auto 0 0 }
 .page hgroup h1 { margin: 0; font-size: 1.55rem }

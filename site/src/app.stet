@@ -1,5 +1,6 @@
 // Stitch a Street Football: the page's frame.
 import icons { Icon }
+import notices { Notices }
 import widgets/toasts
 import widgets/tooltips
 import ./bench
@@ -49,6 +50,9 @@ view Page() {
       <PopupButton opens={:help} icon={icons.circle_question_mark} label="Help"/>
       <SoundButton/>
     </header>
+
+    // At the foot of the window, where they'd otherwise go, they would cover the main button.
+    <div><Notices class="notices"/><Notices status class="notices"/></div>
     match @place {
       :at_bench => <Workshop on.pump={go_to_pump()}/>
       :at_pump(ball, work) => <Pump
