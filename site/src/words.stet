@@ -30,17 +30,18 @@ pub fn for_move(move: Move, before: Shell, after: Shell) -> Text {
 }
 
 // A warning to put after `for_move`, if the move isn't what the pattern has marked.
-pub fn for_straying(move: Move, marks: Map<Size, Mark>) -> Text {
-  edge = match move {
-    :add(edge, _) | :pinch(edge) => edge
-    :sew(_, second) => second.edge
+pub fn for_straying(move: Move, shell: Shell, marks: Map<Size, Mark>) -> Text {
+  (edge, made) = match move {
+    :add(edge, scrap) => (edge, Mark.panel(scrap.shape))
+    :pinch(edge) => (edge, Mark.seam(corners.next_open(shell, edge)))
+    :sew(first, second) => (second.edge, Mark.seam(first.edge))
     :unpick(_) | :dye(_, _) => return ""
   }
 
-  match (marks.get(edge), move) {
-    (some(:panel(shape)), :add(_, scrap)) if scrap.shape == shape => ""
-    (some(:panel(shape)), _) => " The pattern has a {shape.name} here."
-    (some(:seam(_)), :add(_, _)) => " The pattern sews this edge to another."
-    else => ""
+  marked = marks.get(edge) else return ""
+  if marked == made { return "" }
+  match marked {
+    :panel(shape) => " The pattern has a {shape.name} here."
+    :seam(_) => " The pattern sews this edge to another."
   }
 }

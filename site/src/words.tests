@@ -9,7 +9,7 @@ test "the needle warns before it joins two edges that the pattern sews to others
   marks = patterns.marks(shell, Pattern.dice.finished()) else panic("it's part of a cube")
   move = Move.sew(start(14), finish(18))
   expect patterns.marks(moves.apply(shell, move), Pattern.dice.finished()) is none
-  expect for_straying(move, marks) == " The pattern sews this edge to another."
+  expect for_straying(move, shell, marks) == " The pattern sews this edge to another."
 }
 
 fn every_stitch(shell: Shell) -> List<Move> {
@@ -28,10 +28,11 @@ test "any stitch that would leave the pattern is warned of, and the marked ones 
     marks = patterns.marks(shell, finished) else panic("a mark led off the pattern")
     for move in every_stitch(shell) {
       sewn = moves.try_apply(shell, move) else continue
-      expect for_straying(move, marks).is_empty() == (patterns.marks(sewn, finished) is not none)
+      expect for_straying(move, shell, marks).is_empty()
+        == (patterns.marks(sewn, finished) is not none)
     }
 
-    expect for_straying(marked, marks) == ""
+    expect for_straying(marked, shell, marks) == ""
     shell = moves.apply(shell, marked)
   }
 }
