@@ -1,5 +1,5 @@
-import test_tabs
-import ./player { open_three_squares, open_workshop, pump_up, sew_pattern, sum }
+import test_tabs { BrowserTab, TestColor, css, wait }
+import ./player { color_on_mat, open_three_squares, open_workshop, pump_up, sew_pattern, sum }
 
 with test_tabs
 
@@ -23,4 +23,17 @@ test "the keys leave the shell alone while the help is open, or the ball is on t
   tab.press("ctrl+z")
   tab.click("Back to the bench")
   expect sum(tab) == "4 6 4 2"
+}
+
+fn colors_across(tab: BrowserTab) -> List<TestColor> {
+  List.filled_by(12, i => color_on_mat(tab, -0.55 + 0.1 * F64(i), -0.2))
+}
+
+test "the keyboard can zoom in on the shell" {
+  tab = open_workshop()
+  wait(3s)
+  expect color_on_mat(tab, 0.0, -0.7).a == 0
+  for _ in 0..5 { tab.press("+") }
+  wait(1s)
+  expect color_on_mat(tab, 0.0, -0.7).a == 255
 }
