@@ -1,5 +1,9 @@
+import json
 import test_tabs { BrowserTab, TestColor, css, wait }
+import ./drape
+import ./patterns
 import ./player { color_on_mat, open_three_squares, open_workshop, pump_up, sew_pattern, sum }
+import ./work
 
 with test_tabs
 
@@ -36,4 +40,36 @@ test "the keyboard can zoom in on the shell" {
   for _ in 0..5 { tab.press("+") }
   wait(1s)
   expect color_on_mat(tab, 0.0, -0.7).a == 255
+}
+
+// A cube that's hanging still, on the bench or on the pump.
+fn open_still_cube(browser: Str, is_pumped: Bool) -> BrowserTab {
+  tab = test_tabs.open_tab("/", browser: browser)
+  tab.set_frame_rate(10)
+  tab.set_reduced_motion(true)
+  shell = patterns.Pattern.dice.finished()
+  saved = work.Work { poses: drape.wrapped(shell).poses, shell, pattern: none }.saved()
+  tab.store(:local, "bench", json.encode(saved))
+  if is_pumped { tab.click("Pump it up") }
+  wait(3s)
+  tab
+}
+
+test "a key shows whatever a drag in that direction does, on the bench and on the pump" {
+  set_time_limit(120s)
+  is_pumped = each(false, true)
+  (keyed, dragged) = (open_still_cube("keyed", is_pumped), open_still_cube("dragged", is_pumped))
+  drags: List<(Text, F64, F64)> = [
+    ("left", -40.0, 0.0), ("up", 0.0, -40.0), ("right", 40.0, 0.0), ("down", 0.0, 40.0),
+  ]
+  for (key, across, down) in drags {
+    before = colors_across(keyed)
+    keyed.press("shift+{key}")
+    dragged.point_at(css(".mat"), 100.0, 100.0)
+    dragged.pointer_down()
+    dragged.point_at(css(".mat"), 100.0 + across, 100.0 + down)
+    dragged.pointer_up()
+    wait(300ms)
+    expect colors_across(keyed) == colors_across(dragged) and colors_across(keyed) != before
+  }
 }
