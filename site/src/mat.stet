@@ -47,15 +47,21 @@ pub view Mat() {
     on.pointerup={if @pointers.lift(event) { tap(event) }}
     on.pointerleave={bench.hover_over(none)}
     on.pointercancel={@pointers.cancel(event)}
-    on.wheel.prevent={@camera.zoom_by(gestures.wheel(event, always_zooms: true).scale)}
+    on.wheel.prevent={zoom_by(gestures.wheel(event, always_zooms: true).scale)}
   ></canvas>
+}
+
+pub fn zoom_by(factor: F64) { @camera.zoom_by(factor) }
+
+pub fn drag(by: V2) {
+  bench.stop_watching()
+  @camera.drag(by.x, by.y)
 }
 
 fn follow_pointer(event: PointerEvent) {
   if @pointers.move(event) is some(motion) {
-    bench.stop_watching()
-    @camera.drag(motion.dx, motion.dy)
-    @camera.zoom_by(motion.scale)
+    drag(vec2(motion.dx, motion.dy))
+    zoom_by(motion.scale)
   } else if @pointers.count() == 0 and target_of(event) is some(target) {
     bench.hover_over(target)
   }

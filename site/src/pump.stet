@@ -3,10 +3,12 @@ import browser
 import icons { Icon }
 import math
 import vectors { vec2, vec3 }
+import widgets/shortcuts
 import extra/gestures
 import ./canvas { Pen }
 import ./geometry { V2, spun }
 import ./inflation { Inflated }
+import ./keys
 import ./paint_ball { Placing }
 import ./rating
 import ./shelf { Wishes }
@@ -22,6 +24,7 @@ pub view Pump(ball: Inflated, work: SavedWork, on.roll, on.back) {
   var strokes_shown = 0.0
   var turn = spun(geometry.no_turn, vec3(0.4, 0.5, 0.0))
   var pointers = gestures.Pointers.new()
+  var listener = shortcuts.Listener()
 
   live nodes = ball.nodes_at(@strokes_shown / F64(strokes_needed))
   live roundness = inflation.roundness(@nodes)
@@ -33,6 +36,8 @@ pub view Pump(ball: Inflated, work: SavedWork, on.roll, on.back) {
     if @strokes == strokes_needed { shelf.keep(work, inflation.roundness(ball.nodes)) }
     sound.play(:puff)
   }
+
+  fn drag(by: V2) { @turn = spun(@turn, vec3(by.y, by.x, 0.0) * 0.008) }
 
   fn show_frame(frame: canvas.Frame) {
     @strokes_shown = min(@strokes_shown + 2.5 * frame.seconds, F64(@strokes))
@@ -47,7 +52,10 @@ pub view Pump(ball: Inflated, work: SavedWork, on.roll, on.back) {
     paint_ball.ball(frame.pen, ball, @nodes, placing)
   }
 
-  <main class="outing">
+  <main
+    class="outing"
+    on.keydown={if @listener.press(event, keys.drags) is some(:drag(by)) { drag(by) }}
+  >
     <section class="stage" aria-label="Pump">
       <p class="advice" role="status">
         if @is_full {
@@ -62,11 +70,7 @@ pub view Pump(ball: Inflated, work: SavedWork, on.roll, on.back) {
         aria-label="The ball on the pump"
         on.mount={await canvas.animate(element, frame => show_frame(frame))}
         on.pointerdown={if event.button == 0 { @pointers.press(event) }}
-        on.pointermove={
-          if @pointers.move(event) is some(drag) {
-            @turn = spun(@turn, vec3(drag.dy, drag.dx, 0.0) * 0.008)
-          }
-        }
+        on.pointermove={if @pointers.move(event) is some(motion) { drag(vec2(motion.dx, motion.dy)) }}
         on.pointerup={if @pointers.lift(event) { stroke() }}
         on.pointercancel={@pointers.cancel(event)}
       ></canvas>
