@@ -4,6 +4,8 @@ import ./shell { Shell }
 pub data Census { corners: Size, seams: Size, panels: Size, open_edges: Size }
 
 pub fn of(shell: Shell) -> Census {
+  claim result.corners == Set.of(shell.edges.map(edge => edge.from)).size
+  claim result.panels == shell.panels.size
   claim result.open_edges == shell.edges.count(edge => edge.mate is none)
   claim 2 * result.seams == shell.edges.size - result.open_edges
 

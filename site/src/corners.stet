@@ -23,9 +23,12 @@ pub spec fn is_gap(shell: Shell, arriving: Size, leaving: Size) -> Bool {
     and shell.edges[arriving].to == shell.edges[leaving].from
 }
 
-// That each corner is here once, with all of its edges, is only tested.
+// No corner is left out. That none is here twice, and that each has all its edges, is only tested.
 pub fn all(shell: Shell) -> List<Corner> {
   claim every corner in result { corner.is_true_of(shell) }
+  claim every edge in shell.edges {
+    any corner in result { corner.id == edge.from }
+  }
 
   on_rim(shell) + closed(shell)
 }
@@ -43,8 +46,14 @@ pub fn on_rim(shell: Shell) -> List<Corner> {
 
 pub fn closed(shell: Shell) -> List<Corner> {
   claim every corner in result { corner.is_true_of(shell) }
+  claim every id, edge in shell.edges {
+    if edge.from == id {
+      (any open in shell.edges { open.mate is none and open.to == id })
+        or any corner in result { corner.id == id }
+    }
+  }
 
-  rim = Set.of(open_edges(shell).map(edge => shell.edges[edge].from))
+  rim = Set.of(open_edges(shell).map(edge => shell.edges[edge].to))
   var found = List<Corner>()
   for id, edge in shell.edges {
     if edge.from != id or rim.has(id) { continue }

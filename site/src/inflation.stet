@@ -18,14 +18,14 @@ const stretch = 0.04
 
 // Both lists of nodes are centered on the ball's middle. They're scaled so that every pumped ball
 // holds as much air as a sphere whose radius is 1, and `edge_length` is in those units.
-pub data Inflated {
-  panels: List<Panel>,
+pub type Inflated {
+  pub readonly panels: List<Panel>,
   // How the panels hung before the air went in.
-  poses: List<Pose>,
-  patches: List<Patch>,
+  pub readonly poses: List<Pose>,
+  pub readonly patches: List<Patch>,
   slack_nodes: List<V3>,
-  nodes: List<V3>,
-  edge_length: F64,
+  pub readonly nodes: List<V3>,
+  pub readonly edge_length: F64,
 }
 
 // Leather passes through itself, so a shell can close inside out or in a knot that air won't undo.

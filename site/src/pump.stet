@@ -3,8 +3,8 @@ import browser
 import icons { Icon }
 import math
 import vectors { vec2, vec3 }
-import widgets/shortcuts
 import extra/gestures
+import widgets/shortcuts
 import ./canvas { Pen }
 import ./geometry { V2, spun }
 import ./inflation { Inflated }
@@ -70,7 +70,9 @@ pub view Pump(ball: Inflated, work: SavedWork, on.roll, on.back) {
         aria-label="The ball on the pump"
         on.mount={await canvas.animate(element, frame => show_frame(frame))}
         on.pointerdown={if event.button == 0 { @pointers.press(event) }}
-        on.pointermove={if @pointers.move(event) is some(motion) { drag(vec2(motion.dx, motion.dy)) }}
+        on.pointermove={
+          if @pointers.move(event) is some(motion) { drag(vec2(motion.dx, motion.dy)) }
+        }
         on.pointerup={if @pointers.lift(event) { stroke() }}
         on.pointercancel={@pointers.cancel(event)}
       ></canvas>

@@ -8,9 +8,8 @@ import ./toolbox { Toolbox }
 import ./words
 
 live advice = match (bench.move, bench.outcome) {
-  (some(move), some(:allowed(sewn))) =>
-    words.for_move(move, bench.shell, sewn)
-      + words.for_straying(move, bench.shell, bench.marks else Map())
+  (some(move), some(:allowed(sewn))) => words.for_move(move, bench.shell, sewn)
+    + words.for_straying(move, bench.shell, bench.marks else Map())
   (_, some(:refused(refusal))) => words.for_refusal(refusal)
   _ if bench.threaded is not none =>
     "Pick the eyelet that should meet this one. Pick this edge again to pull the thread out."
