@@ -89,3 +89,13 @@ test "a stitch that can't be saved stays on the bench, and is saved with the nex
   tab.reload()
   expect sum(tab) == "11 3 3 11"
 }
+
+test "the leather is saved again once it has settled" {
+  set_time_limit(120s)
+  tab = open_workshop()
+  click_each(tab, ["New ball", "Dice", "Stitch", "Stitch", "Turn left", "Pinch"])
+  just_sewn = tab.stored(:local, "bench")
+  wait(6s)
+  expect tab.stored(:local, "bench") != just_sewn
+  expect sum(open_workshop()) == "7 3 3 7"
+}

@@ -30,7 +30,8 @@ fn Contents.place_for(edit self, work: SavedWork, roundness: Int) -> Size {
   claim every place, ball in old @balls {
     place < @balls.size
       and identical(@balls[place].best_paces, ball.best_paces)
-      and (identical(@balls[place], ball) or (place == result and ball.work.is_sewn_like(work)))
+      and (identical(@balls[place], ball)
+        or (place == result and ball.work.scraps == work.scraps and ball.work.seams == work.seams))
   }
 
   if @balls.find_where(ball => ball.work.is_sewn_like(work)) is some(place) {
