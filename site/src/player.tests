@@ -70,3 +70,17 @@ pub fn kick_pattern(tab: BrowserTab, pattern: Str) {
 pub fn paces(tab: BrowserTab) -> F64 {
   tab.texts(css(".paces"))[0].to_float() else panic("the distance isn't a number")
 }
+
+// What the tiles under "Unfinished" say, in order.
+pub fn unfinished(tab: BrowserTab) -> List<Text> {
+  tab.click("Shelf")
+  tiles = tab.texts(css(".unfinished"))
+  tab.click("Close")
+  tiles
+}
+
+// Picks a tile under "Unfinished", counting from 0.
+pub fn pick_unfinished(tab: BrowserTab, place: Size) {
+  tab.click("Shelf")
+  tab.click(css(".unfinished:nth-child({place + 1}) .tile"))
+}
