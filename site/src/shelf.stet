@@ -1,48 +1,19 @@
 // The shelf, which keeps each ball that has been pumped up.
 import icons
-import json { Json }
 import storage
 import widgets/dialog
 import widgets/toasts
 import ./bench
 import ./drape { Drape }
 import ./icon_button { IconButton }
+import ./keeping { Contents, KeptBall }
 import ./ledger { Check }
 import ./thumbnail { Thumbnail }
 import ./wishes { Wish }
 import ./work { SavedWork }
 
-data KeptBall { key id: Int, work: SavedWork, roundness: Int, best_paces: F64? = none }
-
-data Contents { balls: List<KeptBall> = [], next_id: Int = 0 }
-Contents is Json
-
 live contents = storage.slot("shelf", Contents {})
 live balls = @contents.value.balls
-
-// Returns the ball's place on the shelf, having put it there or brought it up to date.
-fn Contents.place_for(edit self, work: SavedWork, roundness: Int) -> Size {
-  claim result < @balls.size
-    and identical(@balls[result].work, work)
-    and @balls[result].roundness == roundness
-
-  // No ball is lost or written over by a different one, and none loses its best kick.
-  claim every place, ball in old @balls {
-    place < @balls.size
-      and identical(@balls[place].best_paces, ball.best_paces)
-      and (identical(@balls[place], ball)
-        or (place == result and ball.work.scraps == work.scraps and ball.work.seams == work.seams))
-  }
-
-  if @balls.find_where(ball => ball.work.is_sewn_like(work)) is some(place) {
-    @balls[place] = KeptBall { ..@balls[place], work, roundness }
-    return place
-  }
-
-  @balls.push(KeptBall { id: @next_id, work, roundness })
-  @next_id += 1
-  @balls.size - 1
-}
 
 // Keeps a ball, and how far it has been kicked if that's its best.
 pub fn keep(work: SavedWork, roundness: Int, paces: F64? = none) {

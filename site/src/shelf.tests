@@ -1,3 +1,4 @@
+import json
 import test_tabs { BrowserTab, css, wait }
 import ./player { click_each, kick_pattern, open_workshop, paces, pump_up, sew_pattern, sum }
 import ./patterns { Pattern }
