@@ -1,6 +1,11 @@
 // What becomes of the shell on the bench when another takes its place.
-import test_tabs
-import ./player { click_each, open_three_squares, pick_unfinished, sum, unfinished }
+import json { Json }
+import random
+import test_tabs { BrowserTab, css, wait }
+import ./leather { Scrap }
+import ./patterns { Pattern }
+import ./player { click_each, open_three_squares, open_workshop, pick_unfinished, sum, unfinished }
+import ./shell { Seam }
 
 with test_tabs
 
@@ -12,4 +17,130 @@ test "a shell that New ball replaces outlasts a reload, and comes off the shelf 
   expect sum(tab) == "4 0 1 5" and unfinished(tab) == ["3 panels"]
   pick_unfinished(tab, 0)
   expect sum(tab) == "8 2 3 9" and unfinished(tab).is_empty()
+}
+
+// A model of the bench, the shelf and two tabs' Undo, written from the rules in README.md.
+
+data Sewing { scraps: List<Scrap>, seams: List<Seam>, pattern: Pattern? }
+data Piece { sewing: Sewing, is_pumped: Bool = false, is_head_start: Bool = false }
+data Change { other: Piece, is_swap: Bool }
+data Changes { back: List<Change> = [], forward: List<Change> = [] }
+
+data Model {
+  bench: Piece,
+  changes: List<Changes> = [Changes {}, Changes {}],
+  unfinished: List<Sewing> = [],
+  balls: List<Sewing> = [],
+}
+
+// Makes a change, which is a new step for each tab but the one whose Undo or Redo it is.
+fn Model.change_to(edit self, take next: Piece, is_swap: Bool, retraced_in: Size? = none) {
+  for tab in 0..2 {
+    if retraced_in == tab { continue }
+    @changes[tab].back.push(Change { other: @bench, is_swap })
+    @changes[tab].forward.clear()
+  }
+
+  last = replace(edit @bench, next)
+  if not is_swap { return }
+  is_spare = last.sewing.scraps.size == 1 or last.is_head_start or last.is_pumped
+  if not is_spare and not @balls.has(last.sewing) {
+    @unfinished = [last.sewing] + @unfinished.filter(it => it != last.sewing)
+  }
+
+  if not @bench.is_pumped and not @bench.is_head_start {
+    @unfinished = @unfinished.filter(it => it != @bench.sewing)
+  }
+}
+
+fn Model.retrace(edit self, tab: Size, is_undo: Bool) {
+  edit changes = @changes[tab]
+  change = (if is_undo { changes.back.pop() } else { changes.forward.pop() }) else return
+  reversed = Change { ..change, other: @bench }
+  if is_undo { changes.forward.push(reversed) } else { changes.back.push(reversed) }
+  @change_to(change.other, change.is_swap, retraced_in: tab)
+}
+
+// Reading the saves is much quicker than opening the shelf, and shows what a reload would find.
+data StoredShell { id: Int, work: Sewing }
+data StoredShelf { unfinished: List<StoredShell> = [] }
+StoredShelf is Json
+Sewing is Json
+
+fn on_bench(tab: BrowserTab) -> Sewing {
+  json.decode<Sewing>(tab.stored(:local, "bench") else panic("nothing is saved"))
+}
+
+fn on_shelf(tab: BrowserTab) -> List<Sewing> {
+  stored = json.decode<StoredShelf>(tab.stored(:local, "shelf") else `{}`)
+  stored.unfinished.sorted_by(it => -it.id).map(it => it.work)
+}
+
+fn Model.sew(edit self, tab: BrowserTab, keys: [Str]) {
+  for key in keys { tab.press(key) }
+  if on_bench(tab) != @bench.sewing { @change_to(Piece { sewing: on_bench(tab) }, false) }
+}
+
+type Deed = sew | close | dye | pump | begin | pick | pick_ball | give_away | undo | redo | reload
+
+// Every ball that's sewn here is a Samosa, so the shelf lists them in the order they were pumped.
+fn Model.act(edit self, deed: Deed, tab: BrowserTab, number: Size, choice: Size) {
+  is_small = @bench.sewing.pattern == Pattern.samosa
+  match deed {
+    :sew => if is_small or @bench.sewing.scraps.size < 3 { @sew(tab, ["h", "s"]) }
+    :close => while is_small and not tab.is_visible("Pump it up") { @sew(tab, ["h", "s"]) }
+    :dye => @sew(tab, ["b", "s"])
+    :pump => if is_small and tab.is_visible("Pump it up") {
+      click_each(tab, ["Pump it up", "Pump", "Pump", "Pump", "Pump", "Back to the bench"])
+      @bench.is_pumped = true
+      @unfinished = @unfinished.filter(it => it != @bench.sewing)
+      if not @balls.has(@bench.sewing) { @balls.push(@bench.sewing) }
+    }
+    :begin => {
+      click_each(tab, ["New ball", ["Samosa", "Samosa", "Dice", "Begin with a square"][choice % 4]])
+      @change_to(Piece { sewing: on_bench(tab) }, true)
+    }
+    :pick => if @unfinished.size > 0 {
+      pick_unfinished(tab, choice % @unfinished.size)
+      @change_to(Piece { sewing: @unfinished[choice % @unfinished.size] }, true)
+    }
+    :pick_ball => if @balls.size > 0 {
+      click_each(tab, ["Shelf", css(".kept:first-child .tile")])
+      @change_to(Piece { sewing: @balls[0], is_pumped: true }, true)
+    }
+    :give_away => if @balls.size > 0 {
+      click_each(tab, ["Shelf", css(".kept:first-child .icon"), "Close"])
+      wait(11s)
+      _ = @balls.remove(0)
+    }
+    :undo | :redo => {
+      tab.press(if deed == :undo { "ctrl+z" } else { "ctrl+shift+z" })
+      @retrace(number, deed == :undo)
+    }
+    :reload => {
+      tab.reload()
+      @changes[number] = Changes {}
+    }
+  }
+}
+
+fn tile_for(sewing: Sewing) -> Text {
+  "{sewing.scraps.size} panels {sewing.pattern?.label else ""}".trim()
+}
+
+test "whatever is done in two tabs, no shell is lost or doubled" {
+  set_time_limit(480s)
+  var rng = random.new(u64(each(0..4)))
+  tabs = [open_workshop(), open_workshop()]
+  for tab in tabs { tab.set_frame_rate(1) }
+  var model = Model { bench: Piece { sewing: on_bench(tabs[0]), is_head_start: true } }
+  deeds = Deed.all[..] + [Deed.sew, Deed.close, Deed.pump, Deed.begin, Deed.undo, Deed.undo]
+  for _ in 0..80 {
+    number = rng.below(2)
+    model.act(deeds[rng.below(deeds.size)], tabs[number], number, rng.below(12))
+    expect on_bench(tabs[0]) == model.bench.sewing and on_shelf(tabs[0]) == model.unfinished
+  }
+
+  expect sum(tabs[0]) == sum(tabs[1])
+  for tab in tabs { expect unfinished(tab) == model.unfinished.map(tile_for) }
 }
