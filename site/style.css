@@ -213,7 +213,7 @@ dl.shortcuts { display: grid; grid-template-columns: repeat(auto-fill, minmax(12
 dialog li { margin-bottom: 0.5rem }
 dialog h2:focus-visible { outline: none }
 
-.kept { position: relative; display: grid }
+.kept, .unfinished { position: relative; display: grid }
 .kept .icon { position: absolute; top: 2px; right: 2px; width: 1.6rem; min-height: 1.6rem; padding: 0; background: none }
 
 /* Smaller screens */

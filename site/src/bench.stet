@@ -10,6 +10,7 @@ import ./inflation { Inflated }
 import ./leather { Dye, Scrap, Shape }
 import ./moves { Move }
 import ./patterns { Pattern }
+import ./shelf
 import ./shell { Eyelet, Refusal, Shell }
 import ./sound
 import ./unpicking
@@ -25,11 +26,13 @@ live saved = storage.slot(
   on.outside_change: follow_other_tab(),
 )
 
-var found = @saved.value.restored() else head_start()
+var found = saved_work() else head_start()
 
 pub var shell = @found.shell
 pub var hung = drape.grown(@shell, @found.poses)
 pub var pattern = @found.pattern
+var work_id = @found.id
+var is_pumped = @found.is_pumped
 pub var history = undo.History<Work>.new(max_steps: 300)
 
 pub var tool = Tool.scrap
@@ -74,11 +77,19 @@ pub live pinchable = corners.open_edges(@shell).filter(edge => aiming.can_pinch(
 pub live pattern_ball = @pattern?.finished()
 pub live marks = if @pattern_ball is some(ball) { patterns.marks(@shell, ball) } else { none }
 
-// A tab that has only caught up saves nothing, as the other tab may have moved on since.
-task save {
-  restart on @shell, @pattern
+task save_changes {
+  restart on @shell, @pattern, @is_pumped, shelf.is_unsaved
 
-  if not is_saved() { @saved.set(current_work().saved()) }
+  save()
+}
+
+// A tab that has only caught up saves nothing, as the other tab may have moved on since.
+fn save() {
+  if is_saved() { return }
+
+  // Until the shelf is saved, the bench's save may be the only copy of a shell that was set aside.
+  shelf.save_again()
+  if not shelf.is_unsaved { @saved.set(current_work().saved()) }
 }
 
 task save_settled_poses {
@@ -89,16 +100,52 @@ task save_settled_poses {
 }
 
 fn is_saved() -> Bool {
-  @saved.value.is_sewn_like(current_work().saved()) and @saved.value.pattern == @pattern
+  is_same_work(@saved.value) and @saved.value.is_pumped == @is_pumped
 }
 
+fn is_same_work(other: SavedWork) -> Bool {
+  other.id == @work_id and other.is_twin_of(current_work().saved())
+}
+
+// If a save is too old to say whether its ball was pumped, the shelf can tell.
+fn saved_work() -> Work? {
+  work = try @saved.value.restored()
+  Work { ..work, is_pumped: @saved.value.is_pumped else shelf.has_ball(@saved.value) }
+}
+
+// The other tab has already seen to the shelf.
 fn follow_other_tab() {
-  if not is_saved() and @saved.value.restored() is some(work) { take_up(work) }
+  if is_saved() { return }
+  work = saved_work() else return
+  if is_same_work(@saved.value) {
+    @is_pumped = work.is_pumped
+  } else {
+    @history.record(current_work())
+    lay_out(work)
+  }
 }
 
 pub fn take_up(take work: Work) {
+  // A tab that was asleep may have missed another's sewing, which is what has to be kept.
+  @saved.read_again()
   @history.record(current_work())
+
+  // The leap is random so that two tabs don't come to the same id.
+  swap_for(Work { ..work, id: @work_id + 1 + Random.below(1_000_000) })
+}
+
+// Each shell is saved in its new place before it leaves its old one, since any save may fail.
+fn swap_for(take work: Work) {
+  (leaving, arriving) = (current_work().saved(), work.saved())
+  if leaving.is_unfinished() { shelf.set_aside(leaving) }
   lay_out(work)
+  save()
+  if arriving.is_unfinished() and is_saved() and not @saved.has_failed { shelf.take_down(arriving) }
+}
+
+// Another tab may have changed the bench while this ball was on the pump.
+pub fn note_pumped(ball: SavedWork) {
+  if ball.is_sewn_like(current_work().saved()) { @is_pumped = true }
 }
 
 pub fn begin(first: Shape, chosen: Pattern?) {
@@ -190,11 +237,12 @@ pub action refuse() {
 
 // Takes on the shell that the aimed move has made.
 fn change_to(take next: Shell) {
+  @is_pumped = false
   match @move {
     some(:dye(_, _)) => @shell = next
     some(:unpick(panel)) => {
       poses = unpicking.hinges(@shell, panel).map(edge => @hung.pose_from(@shell, edge))
-      lay_out(Work { shell: next, poses, pattern: @pattern })
+      lay_out(Work { ..current_work(), shell: next, poses })
       stop_watching()
     }
     else => lay_out(Work { ..current_work(), shell: next }, @shell.seams.size)
@@ -205,22 +253,28 @@ fn lay_out(take work: Work, first_new_seam: Size = 0) {
   @hung = drape.grown(work.shell, work.poses)
   @shell = work.shell
   @pattern = work.pattern
+  @work_id = work.id
+  @is_pumped = work.is_pumped
   @threaded = none
   aim_and_watch(aiming.near(@shell, @tool, aiming.after_sewing(@shell, first_new_seam)))
 }
 
 pub fn current_work() -> Work {
-  Work { shell: @shell, poses: @hung.poses, pattern: @pattern }
+  Work { shell: @shell, poses: @hung.poses, pattern: @pattern, id: @work_id, is_pumped: @is_pumped }
 }
 
 pub fn step_back() {
   var work = current_work()
-  if @history.undo(edit work) { lay_out(work) }
+  if @history.undo(edit work) { return_to(work) }
 }
 
 pub fn step_forward() {
   var work = current_work()
-  if @history.redo(edit work) { lay_out(work) }
+  if @history.redo(edit work) { return_to(work) }
+}
+
+fn return_to(take work: Work) {
+  if work.id == @work_id { lay_out(work) } else { swap_for(work) }
 }
 
 // The shell with air in it, or none if it isn't a ball. If it had to be shaken out, it stays so.

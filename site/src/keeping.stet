@@ -4,11 +4,77 @@ import ./work { SavedWork }
 
 pub data KeptBall { key id: Int, work: SavedWork, roundness: Int, best_paces: F64? = none }
 
-pub data Contents { balls: List<KeptBall> = [], next_id: Int = 0 }
+// The higher its id, the later it was put on the shelf.
+pub data KeptShell { key id: Int, work: SavedWork }
+
+pub type Contents {
+  pub readonly balls: List<KeptBall> = [],
+  pub readonly unfinished: List<KeptShell> = [],
+  next_id: Int = 0,
+}
+  // Unfinished work only leaves the shelf when it's taken down.
+  claim every method except [take_down] {
+    every shell in old @unfinished { @holds(shell.work) }
+  }
+  // No shell is kept twice.
+  claim every method {
+    if are_all_different(old @unfinished) { are_all_different(@unfinished) }
+  }
+
 pub Contents is Json
 
+spec fn are_all_different(shells: [KeptShell]) -> Bool {
+  every i, a in shells {
+    every j, b in shells { i == j or not a.work.is_twin_of(b.work) }
+  }
+}
+
+pub fn Contents.new() -> Contents { Contents {} }
+
+pub fn Contents.has_ball(self, work: SavedWork) -> Bool {
+  @balls.any(ball => ball.work.is_twin_of(work))
+}
+
+fn Contents.holds(self, work: SavedWork) -> Bool {
+  @has_ball(work) or @unfinished.any(shell => shell.work.is_twin_of(work))
+}
+
+// Keeps a shell as the newest of the unfinished ones, unless it's here as a ball.
+pub fn Contents.set_aside(edit self, work: SavedWork) {
+  claim @holds(work) and identical(@balls, old @balls)
+
+  @take_down(work)
+  @put_back(KeptShell { id: @next_id, work })
+  @next_id += 1
+}
+
+// Gives a shell its old place, unless it's here already.
+pub fn Contents.put_back(edit self, shell: KeptShell) {
+  claim @holds(shell.work) and identical(@balls, old @balls)
+
+  if not @holds(shell.work) { @unfinished.push(shell) }
+}
+
+// Takes away that unfinished shell, and nothing else.
+pub fn Contents.take_down(edit self, work: SavedWork) {
+  claim identical(@unfinished, (old @unfinished).filter(shell => not shell.work.is_twin_of(work)))
+  claim identical(@balls, old @balls)
+
+  @unfinished.retain(shell => not shell.work.is_twin_of(work))
+}
+
+// Keeps a ball, and how far it has been kicked if that's its best.
+pub fn Contents.keep(edit self, work: SavedWork, roundness: Int, paces: F64? = none) {
+  place = @place_for(work, roundness)
+  edit ball = @balls[place]
+  if paces is some(latest) { ball.best_paces = max(ball.best_paces else latest, latest) }
+  @take_down(work)
+}
+
+pub fn Contents.give_away(edit self, id: Int) { @balls.retain(ball => ball.id != id) }
+
 // Returns the ball's place on the shelf, having put it there or brought it up to date.
-pub fn Contents.place_for(edit self, work: SavedWork, roundness: Int) -> Size {
+fn Contents.place_for(edit self, work: SavedWork, roundness: Int) -> Size {
   claim result < @balls.size
     and identical(@balls[result].work, work)
     and @balls[result].roundness == roundness

@@ -30,7 +30,7 @@ pub view PatternBook(on.begin, on.close) {
       }
     </div>
     <footer>
-      <p class="note">"Undo brings back the shell that’s on the mat now."</p>
+      <p class="note">"Any unfinished sewing on the mat goes on your shelf."</p>
       <button on.click={on.close()}>"Cancel"</button>
     </footer>
   </dialog.Dialog>

@@ -5,6 +5,7 @@ import math
 import vectors { vec2, vec3 }
 import extra/gestures
 import widgets/shortcuts
+import ./bench
 import ./canvas { Pen }
 import ./geometry { V2, spun }
 import ./inflation { Inflated }
@@ -33,7 +34,11 @@ pub view Pump(ball: Inflated, work: SavedWork, on.roll, on.back) {
   fn stroke() {
     if @strokes == strokes_needed { return }
     @strokes += 1
-    if @strokes == strokes_needed { shelf.keep(work, inflation.roundness(ball.nodes)) }
+    if @strokes == strokes_needed {
+      shelf.keep(work, inflation.roundness(ball.nodes))
+      bench.note_pumped(work)
+    }
+
     sound.play(:puff)
   }
 

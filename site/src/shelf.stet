@@ -1,4 +1,4 @@
-// The shelf, which keeps each ball that has been pumped up.
+// The shelf, which keeps each ball that has been pumped up, and work that was left unfinished.
 import icons
 import storage
 import widgets/dialog
@@ -6,22 +6,32 @@ import widgets/toasts
 import ./bench
 import ./drape { Drape }
 import ./icon_button { IconButton }
-import ./keeping { Contents, KeptBall }
+import ./keeping { Contents, KeptBall, KeptShell }
 import ./ledger { Check }
 import ./thumbnail { Thumbnail }
 import ./wishes { Wish }
-import ./work { SavedWork }
+import ./work { SavedWork, Work }
 
-live contents = storage.slot("shelf", Contents {})
+live contents = storage.slot("shelf", Contents())
 live balls = @contents.value.balls
+live unfinished = @contents.value.unfinished
+pub live is_unsaved = @contents.has_failed
 
-// Keeps a ball, and how far it has been kicked if that's its best.
 pub fn keep(work: SavedWork, roundness: Int, paces: F64? = none) {
-  @contents.change(it => {
-    place = it.place_for(work, roundness)
-    edit ball = it.balls[place]
-    if paces is some(latest) { ball.best_paces = max(ball.best_paces else latest, latest) }
-  })
+  @contents.change(it => it.keep(work, roundness, paces: paces))
+}
+
+pub fn has_ball(work: SavedWork) -> Bool { @contents.value.has_ball(work) }
+
+pub fn set_aside(work: SavedWork) { @contents.change(it => it.set_aside(work)) }
+
+pub fn take_down(work: SavedWork) { @contents.change(it => it.take_down(work)) }
+
+// Tries again to save whatever the browser has refused.
+pub fn save_again() {
+  if @is_unsaved {
+    @contents.change(_ => {})
+  }
 }
 
 // The second half of a double click would land on the next ball, which has slid into its place.
@@ -35,7 +45,7 @@ action give_away_once(ball: KeptBall) {
 action give_away(ball: KeptBall) {
   overlap if running
 
-  @contents.change(it => it.balls.retain(other => other.id != ball.id))
+  @contents.change(it => it.give_away(ball.id))
   if await toasts.show_with_button("The ball has gone to a good home.", "Get it back") {
     keep(ball.work, ball.roundness, paces: ball.best_paces)
   }
@@ -45,10 +55,12 @@ pub view Shelf(on.take_down, on.close) {
   <dialog.Dialog class="wide-dialog" aria-label="Your shelf" on.close={on.close()}>
     <h2>"Your shelf"</h2>
     <p class="note">
-      if @balls.is_empty() {
+      if not @balls.is_empty() {
+        "Pick a ball to put it back on the bench."
+      } else if @unfinished.is_empty() {
         "There’s nothing here yet. Each ball that you pump up is kept here."
       } else {
-        "Pick a ball to put it back on the bench."
+        "Each ball that you pump up is kept here."
       }
     </p>
     <div class="gallery" tabindex="-1">
@@ -56,6 +68,15 @@ pub view Shelf(on.take_down, on.close) {
         <BallTile ball={ball} on.take_down={on.take_down()}/>
       }
     </div>
+    if not @unfinished.is_empty() {
+      <h2>"Unfinished"</h2>
+      <p class="note">"Pick a shell to carry on with it."</p>
+      <div class="gallery">
+        for shell in @unfinished.sorted_by(it => -it.id) {
+          <ShellTile shell={shell} on.take_down={on.take_down()}/>
+        }
+      </div>
+    }
     <Wishes/>
     <footer><button on.click={on.close()}>"Close"</button></footer>
   </dialog.Dialog>
@@ -70,7 +91,7 @@ view BallTile(ball: KeptBall, on.take_down) {
     <button
       class="plain tile"
       on.click={
-        bench.take_up(work)
+        bench.take_up(Work { ..work, is_pumped: true })
         on.take_down()
       }
     >
@@ -86,6 +107,26 @@ view BallTile(ball: KeptBall, on.take_down) {
       </small>
     </button>
     <IconButton label="Give away" icon={icons.x} on.click={give_away_once(ball)}/>
+  </div>
+}
+
+view ShellTile(shell: KeptShell, on.take_down) {
+  live restored = shell.work.restored()
+
+  work = @restored else return
+
+  <div class="unfinished">
+    <button
+      class="plain tile"
+      on.click={
+        bench.take_up(work)
+        on.take_down()
+      }
+    >
+      <Thumbnail shell={work.shell} hung={Drape(work.shell, work.poses)}/>
+      <b>"{work.shell.panels.size} panels"</b>
+      if work.pattern is some(pattern) { <small>{pattern.label}</small> }
+    </button>
   </div>
 }
 

@@ -104,10 +104,10 @@ test "a ball that was shelved inside out gets its new rating when it's pumped ag
 
 // Opens a shelf of three balls, and points at the first one's button for giving it away.
 fn point_at_give_away() -> BrowserTab {
-  var kept = Contents {}
+  var kept = Contents()
   for pattern in [Pattern.samosa, Pattern.dice, Pattern.diamond] {
     shell = pattern.finished()
-    _ = kept.place_for(Work { poses: drape.wrapped(shell).poses, shell, pattern }.saved(), 80)
+    kept.keep(Work { poses: drape.wrapped(shell).poses, shell, pattern }.saved(), 80)
   }
 
   tab = open_workshop()

@@ -4,12 +4,16 @@ import random
 import test_tabs { BrowserTab, css, wait }
 import ./leather { Scrap }
 import ./patterns { Pattern }
-import ./player { click_each, open_three_squares, open_workshop, pick_unfinished, sum, unfinished }
+import ./player {
+  click_each, open_three_squares, open_workshop, pick_unfinished, pump_up, sew_pattern, sum,
+  unfinished,
+}
 import ./shell { Seam }
 
 with test_tabs
 
 test "a shell that New ball replaces outlasts a reload, and comes off the shelf when it's picked" {
+  set_time_limit(120s)
   tab = open_three_squares()
   expect sum(tab) == "8 2 3 9" and unfinished(tab).is_empty()
   click_each(tab, ["New ball", "Dice"])
@@ -17,6 +21,99 @@ test "a shell that New ball replaces outlasts a reload, and comes off the shelf 
   expect sum(tab) == "4 0 1 5" and unfinished(tab) == ["3 panels"]
   pick_unfinished(tab, 0)
   expect sum(tab) == "8 2 3 9" and unfinished(tab).is_empty()
+}
+
+test "a pick swaps two unfinished shells, and so do Undo and Redo" {
+  set_time_limit(120s)
+  tab = open_workshop()
+  click_each(tab, ["New ball", "Dice", "Stitch", "Stitch"])
+  click_each(tab, ["New ball", "Begin with a triangle", "Stitch"])
+  tab.reload()
+  pick_unfinished(tab, 0)
+  expect unfinished(tab) == ["2 panels"]
+  expect sum(tab) == "8 2 3 9" and tab.texts(css(".pattern")) == ["Dice"]
+  tab.click("Undo")
+  expect sum(tab) == "4 1 2 5" and unfinished(tab) == ["3 panels Dice"]
+  click_each(tab, ["Redo", "Finish it"])
+  wait(3s)
+  expect sum(tab) == "8 12 6 2"
+  pump_up(tab)
+  expect tab.texts(css(".roundness")) == ["85%"]
+}
+
+test "two tabs show one bench, and the shell that it replaced just once" {
+  set_time_limit(120s)
+  (second, first) = (open_workshop(), open_three_squares())
+  click_each(first, ["New ball", "Dice"])
+  for tab in [first, second] {
+    expect sum(tab) == "4 0 1 5" and unfinished(tab) == ["3 panels"]
+  }
+}
+
+test "the shell of a first visit is only kept once it has been touched" {
+  set_time_limit(120s)
+  tab = open_workshop()
+  tab.reload()
+  click_each(tab, ["New ball", "Dice"])
+  expect unfinished(tab).is_empty()
+  click_each(tab, ["Undo", "Brush", "Dye it", "New ball", "Dice"])
+  expect unfinished(tab) == ["5 panels Football"]
+}
+
+test "a ball that's given away isn't kept as unfinished, but another that's sewn like it is" {
+  set_time_limit(120s)
+  is_old_save = each(false, true)
+  tab = open_workshop()
+  sew_pattern(tab, "Samosa")
+  pump_up(tab)
+  if is_old_save {
+    saved = tab.stored(:local, "bench") else panic("nothing is saved")
+    tab.store(:local, "bench", "{saved.cut_text(`,"id":`).0}\}", is_heard: false)
+    tab.reload()
+  }
+
+  click_each(tab, ["Shelf", "Give away"])
+  tab.reload()
+  sew_pattern(tab, "Samosa")
+  expect unfinished(tab).is_empty()
+  click_each(tab, ["New ball", "Dice"])
+  expect unfinished(tab) == ["4 panels Samosa"]
+}
+
+test "a ball that another tab sets aside while it's on the pump ends up on the shelf once" {
+  set_time_limit(120s)
+  (first, second) = (open_workshop(), open_workshop())
+  sew_pattern(first, "Samosa")
+  first.click("Pump it up")
+  click_each(second, ["New ball", "Dice", "Stitch"])
+  expect unfinished(second) == ["4 panels Samosa"]
+  click_each(first, ["Pump", "Pump", "Pump", "Pump", "New ball", "Gem"])
+  expect unfinished(second) == ["2 panels Dice"]
+}
+
+test "New ball in a tab that missed another's stitch keeps that stitch" {
+  set_time_limit(120s)
+  tab = open_three_squares()
+  later = tab.stored(:local, "bench")
+  tab.click("Undo")
+  tab.store(:local, "bench", later, is_heard: false)
+  click_each(tab, ["New ball", "Dice"])
+  expect unfinished(tab) == ["3 panels"]
+}
+
+test "a swap that the browser won't save loses neither shell, whether or not it relents" {
+  set_time_limit(120s)
+  (is_pick, relents) = (each(false, true), each(false, true))
+  tab = open_three_squares()
+  click_each(tab, ["New ball", "Lantern", "Stitch"])
+  tab.set_storage_full(true)
+  if is_pick { pick_unfinished(tab, 0) } else { click_each(tab, ["New ball", "Dice"]) }
+  tab.set_storage_full(false)
+  if relents { click_each(tab, ["Brush", "Dye it"]) }
+  tab.reload()
+  kept = on_shelf(tab) + [on_bench(tab)]
+  expect kept.any(it => it.scraps.size == 3) and kept.any(it => it.pattern == Pattern.lantern)
+  expect (on_bench(tab).pattern != Pattern.lantern) == relents
 }
 
 // A model of the bench, the shelf and two tabs' Undo, written from the rules in README.md.

@@ -7,7 +7,15 @@ import ./moves
 import ./patterns { Pattern }
 import ./shell { Seam, Shell }
 
-pub data Work { shell: Shell, poses: List<Pose>, pattern: Pattern? }
+pub data Work {
+  shell: Shell,
+  poses: List<Pose>,
+  pattern: Pattern?,
+  // Sewing keeps this, and whatever takes the work's place on the bench has another.
+  id: Int = 0,
+  // It's a ball that hasn't changed since it was pumped.
+  is_pumped: Bool = false,
+}
 
 // A shell is saved as the stitches that made it, so what's read back has to pass the same rules.
 pub data SavedWork {
@@ -15,6 +23,9 @@ pub data SavedWork {
   seams: List<Seam> = [],
   poses: List<Pose> = [],
   pattern: Pattern? = none,
+  id: Int = 0,
+  // Older saves don't say.
+  is_pumped: Bool? = none,
 }
 
 pub SavedWork is Json
@@ -36,11 +47,26 @@ pub fn Work.saved(self) -> SavedWork {
     seams: @shell.seams,
     poses: @poses,
     pattern: @pattern,
+    id: @id,
+    is_pumped: @is_pumped,
   }
 }
 
 pub fn SavedWork.is_sewn_like(self, other: SavedWork) -> Bool {
   @scraps == other.scraps and @seams == other.seams
+}
+
+// The shelf counts two such shells as one.
+pub fn SavedWork.is_twin_of(self, other: SavedWork) -> Bool {
+  claim result == (@scraps == other.scraps and @seams == other.seams and @pattern == other.pattern)
+
+  @is_sewn_like(other) and @pattern == other.pattern
+}
+
+// Whether it has sewing that belongs on the shelf while the bench is wanted for something else.
+pub fn SavedWork.is_unfinished(self) -> Bool {
+  is_untouched = @id == 0 and @is_twin_of(head_start().saved())
+  @scraps.size > 1 and not is_untouched and @is_pumped != true
 }
 
 // Sews the shell again. It's none if the rules refuse any of it.
@@ -55,7 +81,7 @@ pub fn SavedWork.restored(self) -> Work? {
   }
 
   if @poses.size != shell.panels.size or not @poses.all(is_sound) { return none }
-  Work { shell, poses: @poses, pattern: @pattern }
+  Work { shell, poses: @poses, pattern: @pattern, id: @id, is_pumped: @is_pumped == true }
 }
 
 // A save that the rules refuse counts as unreadable, so that the browser sets a copy aside.
