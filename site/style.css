@@ -214,7 +214,7 @@ dialog li { margin-bottom: 0.5rem }
 dialog h2:focus-visible { outline: none }
 
 .kept, .unfinished { position: relative; display: grid }
-.kept .icon { position: absolute; top: 2px; right: 2px; width: 1.6rem; min-height: 1.6rem; padding: 0; background: none }
+:is(.kept, .unfinished) .icon { position: absolute; top: 2px; right: 2px; width: 1.6rem; min-height: 1.6rem; padding: 0; background: none }
 
 /* Smaller screens */
 

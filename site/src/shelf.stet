@@ -34,11 +34,17 @@ pub fn save_again() {
   }
 }
 
-// The second half of a double click would land on the next ball, which has slid into its place.
-action give_away_once(ball: KeptBall) {
+type Kept = ball(KeptBall) | shell(KeptShell)
+
+// The second half of a double click would land on the next tile, which has slid into its place.
+action remove_once(kept: Kept) {
   skip if running
 
-  give_away(ball)
+  match kept {
+    :ball(ball) => give_away(ball)
+    :shell(shell) => throw_away(shell)
+  }
+
   await sleep(500ms)
 }
 
@@ -48,6 +54,15 @@ action give_away(ball: KeptBall) {
   @contents.change(it => it.give_away(ball.id))
   if await toasts.show_with_button("The ball has gone to a good home.", "Get it back") {
     keep(ball.work, ball.roundness, paces: ball.best_paces)
+  }
+}
+
+action throw_away(shell: KeptShell) {
+  overlap if running
+
+  take_down(shell.work)
+  if await toasts.show_with_button("The shell has been thrown away.", "Get it back") {
+    @contents.change(it => it.put_back(shell))
   }
 }
 
@@ -71,7 +86,7 @@ pub view Shelf(on.take_down, on.close) {
     if not @unfinished.is_empty() {
       <h2>"Unfinished"</h2>
       <p class="note">"Pick a shell to carry on with it."</p>
-      <div class="gallery">
+      <div class="gallery" tabindex="-1">
         for shell in @unfinished.sorted_by(it => -it.id) {
           <ShellTile shell={shell} on.take_down={on.take_down()}/>
         }
@@ -106,7 +121,7 @@ view BallTile(ball: KeptBall, on.take_down) {
         }
       </small>
     </button>
-    <IconButton label="Give away" icon={icons.x} on.click={give_away_once(ball)}/>
+    <IconButton label="Give away" icon={icons.x} on.click={remove_once(:ball(ball))}/>
   </div>
 }
 
@@ -127,6 +142,7 @@ view ShellTile(shell: KeptShell, on.take_down) {
       <b>"{work.shell.panels.size} panels"</b>
       if work.pattern is some(pattern) { <small>{pattern.label}</small> }
     </button>
+    <IconButton label="Throw away" icon={icons.x} on.click={remove_once(:shell(shell))}/>
   </div>
 }
 

@@ -2,6 +2,7 @@ import json
 import test_tabs { BrowserTab, css, wait }
 import ./player { click_each, kick_pattern, open_workshop, paces, pump_up, sew_pattern, sum }
 import ./patterns { Pattern }
+import ./samples
 import ./work { Work }
 
 with test_tabs
@@ -128,4 +129,53 @@ test "a double click gives away one ball, however slow it is, and two clicks giv
   }
 
   expect tab.count(css(".kept")) == left
+}
+
+test "a ball that isn't pumped has no rating and grants no wish, and can be thrown away and got back" {
+  set_time_limit(120s)
+  tab = open_workshop()
+  sew_pattern(tab, "Gem")
+  click_each(tab, ["New ball", "Samosa", "Shelf"])
+  expect tab.texts(css(".unfinished")) == ["20 panels Gem"] and tab.count(css(".kept")) == 0
+  expect tab.count(css(".wishes .met")) == 0 and not tab.has_text(css("dialog"), "nothing here yet")
+  wait(200ms)
+  expect tab.color_at(css(".unfinished canvas"), 48.0, 48.0).a == 255
+  tab.click("Throw away")
+  expect tab.count(css(".unfinished")) == 0 and tab.has_text(css("dialog"), "nothing here yet")
+  tab.click("Get it back")
+  expect tab.texts(css(".unfinished")) == ["20 panels Gem"]
+}
+
+// Opens a shelf of strips with 4, 3 and 2 panels, in that order.
+fn open_unfinished_strips() -> BrowserTab {
+  var kept = Contents()
+  for length in 2..=4 {
+    shell = samples.strip(length)
+    kept.set_aside(Work { poses: drape.grown(shell, []).poses, shell, pattern: none }.saved())
+  }
+
+  tab = open_workshop()
+  tab.store(:local, "shelf", json.encode(kept))
+  tab.click("Shelf")
+  wait(1s)
+  tab
+}
+
+test "a shell that's got back has its old place" {
+  tab = open_unfinished_strips()
+  click_each(tab, [css(".unfinished:nth-child(2) .icon"), "Get it back"])
+  expect tab.texts(css(".unfinished")) == ["4 panels", "3 panels", "2 panels"]
+}
+
+test "a double click throws away one shell, however slow it is, and two clicks throw away two" {
+  (pause, left) = each((50ms, 2), (450ms, 2), (700ms, 1))
+  tab = open_unfinished_strips()
+  tab.hover(css(".unfinished:first-child .icon"))
+  for _ in 0..2 {
+    tab.pointer_down()
+    tab.pointer_up()
+    wait(pause)
+  }
+
+  expect tab.count(css(".unfinished")) == left
 }
