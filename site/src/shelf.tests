@@ -179,3 +179,36 @@ test "a double click throws away one shell, however slow it is, and two clicks t
 
   expect tab.count(css(".unfinished")) == left
 }
+
+test "a Gem's wishes stay granted once it's given away, even one shelved before wishes were saved" {
+  set_time_limit(120s)
+  is_old_save = each(false, true)
+  tab = open_workshop()
+  if is_old_save {
+    shell = Pattern.gem.finished()
+    gem = Work { poses: drape.wrapped(shell).poses, shell, pattern: Pattern.gem }.saved()
+    old_gem = "{json.encode(gem).cut_text(`,"id":`).0}\}"
+    tab.store(:local, "bench", old_gem, is_heard: false)
+    tab.store(
+      :local,
+      "shelf",
+      `{"balls":[{"id":0,"work":` + old_gem + `,"roundness":92}],"next_id":1}`,
+      is_heard: false,
+    )
+    tab.reload()
+  } else {
+    sew_pattern(tab, "Gem")
+    pump_up(tab)
+    expect tab.texts(css(".roundness")) == ["92%"]
+    tab.click("Back to the bench")
+  }
+
+  other = open_workshop()
+  click_each(tab, ["Shelf", "Give away", "Close", "New ball", "Dice"])
+  tab.reload()
+  for each_tab in [tab, other] {
+    each_tab.click("Shelf")
+    expect each_tab.count(css(".kept, .unfinished")) == 0
+    expect each_tab.texts(css(".wishes .met b")) == ["Mina", "Tomás"]
+  }
+}
