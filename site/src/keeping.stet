@@ -1,5 +1,6 @@
 // What the shelf holds, and the rules by which that changes.
 import json { Json }
+import ./wishes { Wish }
 import ./work { SavedWork }
 
 pub data KeptBall { key id: Int, work: SavedWork, roundness: Int, best_paces: F64? = none }
@@ -15,6 +16,18 @@ pub type Contents {
   // Unfinished work only leaves the shelf when it's taken down.
   claim every method except [take_down] {
     every shell in old @unfinished { @holds(shell.work) }
+  }
+  // A granted wish is never taken back.
+  claim every method {
+    every wish: Wish {
+      if (old self).has_granted(wish) { @has_granted(wish) }
+    }
+  }
+  // Only a pumped ball grants one.
+  claim every method except [keep, place_for] {
+    every wish: Wish {
+      if @has_granted(wish) { (old self).has_granted(wish) }
+    }
   }
   // No shell is kept twice.
   claim every method {
@@ -33,6 +46,14 @@ pub fn Contents.new() -> Contents { Contents {} }
 
 pub fn Contents.has_ball(self, work: SavedWork) -> Bool {
   @balls.any(ball => ball.work.is_twin_of(work))
+}
+
+pub fn Contents.has_granted(self, wish: Wish) -> Bool {
+  @balls.any(ball => grants(ball.work, ball.roundness, wish))
+}
+
+fn grants(ball: SavedWork, roundness: Int, wish: Wish) -> Bool {
+  wish.is_granted_by(ball.scraps.map(scrap => scrap.shape), roundness)
 }
 
 fn Contents.holds(self, work: SavedWork) -> Bool {
@@ -65,6 +86,10 @@ pub fn Contents.take_down(edit self, work: SavedWork) {
 
 // Keeps a ball, and how far it has been kicked if that's its best.
 pub fn Contents.keep(edit self, work: SavedWork, roundness: Int, paces: F64? = none) {
+  claim every wish: Wish {
+    @has_granted(wish) == ((old self).has_granted(wish) or grants(work, roundness, wish))
+  }
+
   place = @place_for(work, roundness)
   edit ball = @balls[place]
   if paces is some(latest) { ball.best_paces = max(ball.best_paces else latest, latest) }

@@ -150,8 +150,7 @@ pub view Wishes() {
   <h2>"The children’s wishes"</h2>
   <ul class="checks wishes">
     for wish in Wish.all {
-      is_granted =
-        @balls.any(ball => wish.is_granted_by(ball.work.scraps.map(it => it.shape), ball.roundness))
+      is_granted = @contents.value.has_granted(wish)
       <Check is_met={is_granted}><span><b>{wish.child}</b>": {wish.words}"</span></Check>
     }
   </ul>
