@@ -11,6 +11,8 @@ pub data KeptShell { key id: Int, work: SavedWork }
 pub type Contents {
   pub readonly balls: List<KeptBall> = [],
   pub readonly unfinished: List<KeptShell> = [],
+  // What was granted before a ball last left or was rated again. The balls here may grant more.
+  granted: List<Wish> = [],
   next_id: Int = 0,
 }
   // Unfinished work only leaves the shelf when it's taken down.
@@ -49,8 +51,10 @@ pub fn Contents.has_ball(self, work: SavedWork) -> Bool {
 }
 
 pub fn Contents.has_granted(self, wish: Wish) -> Bool {
-  @balls.any(ball => grants(ball.work, ball.roundness, wish))
+  @granted.has(wish) or @balls.any(ball => grants(ball.work, ball.roundness, wish))
 }
+
+fn Contents.remember_wishes(edit self) { @granted = Wish.all.filter(wish => @has_granted(wish)) }
 
 fn grants(ball: SavedWork, roundness: Int, wish: Wish) -> Bool {
   wish.is_granted_by(ball.scraps.map(scrap => scrap.shape), roundness)
@@ -96,7 +100,10 @@ pub fn Contents.keep(edit self, work: SavedWork, roundness: Int, paces: F64? = n
   @take_down(work)
 }
 
-pub fn Contents.give_away(edit self, id: Int) { @balls.retain(ball => ball.id != id) }
+pub fn Contents.give_away(edit self, id: Int) {
+  @remember_wishes()
+  @balls.retain(ball => ball.id != id)
+}
 
 // Returns the ball's place on the shelf, having put it there or brought it up to date.
 fn Contents.place_for(edit self, work: SavedWork, roundness: Int) -> Size {
@@ -113,6 +120,7 @@ fn Contents.place_for(edit self, work: SavedWork, roundness: Int) -> Size {
   }
 
   if @balls.find_where(ball => ball.work.is_sewn_like(work)) is some(place) {
+    @remember_wishes()
     @balls[place] = KeptBall { ..@balls[place], work, roundness }
     return place
   }

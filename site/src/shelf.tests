@@ -101,6 +101,7 @@ test "a ball that was shelved inside out gets its new rating when it's pumped ag
   pump_up(tab)
   tab.click("Shelf")
   expect tab.texts(css(".kept b")) == ["71% round"]
+  expect tab.texts(css("dialog .wishes .met b")) == ["Mina", "Lu"]
 }
 
 // Opens a shelf of three balls, and points at the first one's button for giving it away.
