@@ -3,6 +3,7 @@ import random
 import ./census
 import ./corners
 import ./drape { Drape }
+import ./geometry
 import ./inflation { Inflated }
 import ./leather { Dye, Scrap, Shape }
 import ./moves { Move }
@@ -209,4 +210,10 @@ pub fn pumped_doodle(seed: Size, tries: Size = 12) -> Inflated {
     else panic("a careful doodle can be finished")
 
   pumped_after(strip(1), steps, 0.3)
+}
+
+// How many panels of a ball with no hollows have their outside toward its middle.
+pub fn facing_in(poses: [geometry.Pose]) -> Int {
+  middle = geometry.mean(poses.map(pose => pose.at))
+  poses.count(pose => pose.turn.rotate(geometry.forward).dot(pose.at - middle) <= 0.0)
 }
