@@ -29,7 +29,7 @@ live saved = storage.slot(
 var found = saved_work() else head_start()
 
 pub var shell = @found.shell
-pub var hung = drape.grown(@shell, @found.poses)
+pub var hung = @found.hung()
 pub var pattern = @found.pattern
 var work_id = @found.id
 var is_pumped = @found.is_pumped
@@ -250,7 +250,7 @@ fn change_to(take next: Shell) {
 }
 
 fn lay_out(take work: Work, first_new_seam: Size = 0) {
-  @hung = drape.grown(work.shell, work.poses)
+  @hung = work.hung()
   @shell = work.shell
   @pattern = work.pattern
   @work_id = work.id

@@ -10,6 +10,7 @@ import ./moves { Move }
 import ./patterns { Pattern }
 import ./planner
 import ./shell { Eyelet, Shell }
+import ./work { Work }
 
 pub fn start(edge: Size) -> Eyelet { Eyelet { edge, tip: :start } }
 pub fn finish(edge: Size) -> Eyelet { Eyelet { edge, tip: :finish } }
@@ -152,7 +153,7 @@ pub fn Start.shells_after(self, tries: [Try]) -> List<Shell> {
   shells
 }
 
-fn pumped_from(shell: Shell, take hung: Drape) -> Inflated {
+pub fn pumped_from(shell: Shell, take hung: Drape) -> Inflated {
   inflation.inflate(census.as_ball(shell) else panic("only a ball can be pumped"), hung)
 }
 
@@ -161,16 +162,24 @@ pub fn pumped(pattern: Pattern) -> Inflated {
   pumped_from(shell, drape.wrapped(shell))
 }
 
-// Makes the moves that many seconds apart, and pumps up the ball that they end in.
-pub fn pumped_after(take shell: Shell, steps: [Move], pause: F64) -> Inflated {
+// Makes the moves that many seconds apart, and stops the moment that the last is made.
+pub fn sewn(take shell: Shell, steps: [Move], pause: F64) -> Work {
   var hung = drape.grown(shell, [])
   for move in steps {
+    hung.settle(shell, pause)
     shell = moves.apply(shell, move)
     hung = drape.grown(shell, hung.poses)
-    hung.settle(shell, pause)
   }
 
-  pumped_from(shell, hung)
+  Work { shell, poses: hung.poses, pattern: none }
+}
+
+// Makes the moves that many seconds apart, and pumps up the ball that they end in.
+pub fn pumped_after(take shell: Shell, steps: [Move], pause: F64) -> Inflated {
+  work = sewn(shell, steps, pause)
+  var hung = Drape(work.shell, work.poses)
+  hung.settle(work.shell, pause)
+  pumped_from(work.shell, hung)
 }
 
 // A pattern's moves, with every panel laid out in a straggling net before the needle joins it up.
@@ -204,12 +213,14 @@ fn with_ending(begun: [Move]) -> List<Move>? {
 }
 
 // Every seed gives a ball, since a doodle that the cobbler gives up on is sewn again with care.
-pub fn pumped_doodle(seed: Size, tries: Size = 12) -> Inflated {
-  steps = with_ending(doodle(seed, tries))
+pub fn closed_doodle(seed: Size, tries: Size) -> List<Move> {
+  with_ending(doodle(seed, tries))
     else with_ending(doodle(seed, tries, is_careful: true))
     else panic("a careful doodle can be finished")
+}
 
-  pumped_after(strip(1), steps, 0.3)
+pub fn pumped_doodle(seed: Size, tries: Size = 12) -> Inflated {
+  pumped_after(strip(1), closed_doodle(seed, tries), 0.3)
 }
 
 // How many panels of a ball with no hollows have their outside toward its middle.

@@ -1,6 +1,6 @@
 // A piece of work: what Undo brings back, and what the browser keeps.
 import json { Json }
-import ./drape
+import ./drape { Drape }
 import ./geometry { Pose }
 import ./leather { Scrap }
 import ./moves
@@ -40,6 +40,9 @@ pub fn head_start() -> Work {
 
   Work { poses: drape.grown(shell, []).poses, shell, pattern: Pattern.football }
 }
+
+// How it hangs when it's put on the bench.
+pub fn Work.hung(self) -> Drape { drape.grown(@shell, @poses) }
 
 pub fn Work.saved(self) -> SavedWork {
   SavedWork {

@@ -1,4 +1,7 @@
+import math
 import test_tabs { css }
+import ./inflation
+import ./planner
 import ./player { click_each, open_three_squares, open_workshop, sum }
 import ./samples { Start, Try }
 
@@ -82,4 +85,65 @@ test "a save that the rules refuse is set aside before the page starts afresh" w
   tab.reload()
   tab.click("Stitch")
   expect tab.stored(:local, "bench.unread") == damaged
+}
+
+fn hung_for(work: Work, seconds: F64) -> Drape {
+  var hung = work.hung()
+  hung.settle(work.shell, seconds)
+  hung
+}
+
+test "a pattern hangs right side out within three seconds, in whatever order it's sewn" {
+  set_time_limit(240s)
+  pattern = each(Pattern.all)
+  first = samples.fan_of([pattern.corner()[0]])
+  for seed in 0..8 {
+    pause = [0.01, 0.03, 0.1, 0.5][seed % 4]
+    work = samples.sewn(first, samples.net_first(pattern, first, seed), pause)
+    for seconds in [2.9, 5.0] { expect samples.facing_in(hung_for(work, seconds).poses) == 0 }
+  }
+}
+
+// Each panel is where it belongs, but has been turned over.
+fn turned_inside_out(work: Work) -> Work {
+  over = geometry.spun(geometry.no_turn, geometry.forward * math.pi)
+  poses = work.poses.map(pose => Pose { turn: pose.turn.times(over), at: pose.at * -1.0 })
+  Work { ..work, poses }
+}
+
+test "a ball that was saved inside out hangs right side out" {
+  set_time_limit(120s)
+  shell = each(Pattern.all).finished()
+  work = turned_inside_out(Work { shell, poses: drape.wrapped(shell).poses, pattern: none })
+  expect samples.facing_in(work.poses) == shell.panels.size
+  expect samples.facing_in(hung_for(work, 2.9).poses) == 0
+}
+
+test "a pattern that closed well doesn't jump" {
+  set_time_limit(120s)
+  pattern = each(Pattern.all)
+  first = samples.fan_of([pattern.corner()[0]])
+  steps = planner.plan(first, pattern.finished()) else panic("the cobbler knows every pattern")
+  work = samples.sewn(first, steps, 0.32)
+  expect work.hung().poses == work.poses
+}
+
+test "a tangle hangs as the pump would take it, and only jumps if it closed badly" {
+  set_time_limit(240s)
+  seed = each(0..24)
+  work = samples.sewn(samples.strip(1), samples.closed_doodle(seed, 4 + seed), 0.3)
+  expect work.hung().poses == work.poses
+
+  knotted = turned_inside_out(work)
+  taken = samples.pumped_from(work.shell, Drape(work.shell, knotted.poses))
+  hung = hung_for(knotted, 2.9)
+  expect reach_of(hung.poses).is_near(reach_of(taken.poses), 0.05)
+  expect samples.facing_in(hung.poses) == samples.facing_in(taken.poses)
+  expect inflation.roundness(samples.pumped_from(work.shell, hung).nodes)
+    == inflation.roundness(taken.nodes)
+}
+
+fn reach_of(poses: [Pose]) -> F64 {
+  centers = poses.map(pose => pose.at)
+  geometry.reach(centers, geometry.mean(centers))
 }
