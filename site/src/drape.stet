@@ -128,6 +128,21 @@ pub fn Drape.is_still(self) -> Bool { @steps_left <= 0 }
 
 pub fn Drape.normal(self, panel: Size) -> V3 { @poses[panel].turn.rotate(forward) }
 
+// Whether a closed shell's panels all face away from its middle, and go round that just once. One
+// with deep hollows may hang as well as it can, and still not pass.
+pub fn Drape.is_right_side_out(self, shell: Shell) -> Bool {
+  center = mean(@poses.map(pose => pose.at))
+  points = @points(shell)
+  var covered = 0.0
+  for i, edge in shell.edges {
+    outward = @poses[edge.panel].at - center
+    if @normal(edge.panel).dot(outward) <= 0.0 { return false }
+    covered += geometry.solid_angle(outward, points[i] - center, points[edge.next] - center)
+  }
+
+  (covered / (4.0 * pi)).is_near(1.0, 0.05)
+}
+
 // The direction from which to see both an edge's panel and one that's sewn to it.
 pub fn Drape.best_view_of(self, shell: Shell, edge: Size) -> V3 {
   @pose_from(shell, edge).turn.rotate(vec3(0.0, -0.4, 1.0))

@@ -51,6 +51,20 @@ pub fn spun(turn: Turn, spin: V3) -> Turn {
   space.Quat.from_rotation_vector(spin).times(turn).normalize() else turn
 }
 
+// Moves the poses as one, so that they have the others' middle, and the first faces as theirs does.
+pub fn moved_onto(poses: [Pose], others: [Pose]) -> List<Pose> {
+  turn = others[0].turn.times(poses[0].turn.inverse())
+  at = mean(others.map(pose => pose.at)) - turn.rotate(mean(poses.map(pose => pose.at)))
+  poses.map(pose => space.Pose { turn, at }.times(pose))
+}
+
+// How much of the view from the origin a triangle fills, out of 4π. It's negative if the side on
+// which the corners run counterclockwise is toward the origin.
+pub fn solid_angle(first: V3, second: V3, third: V3) -> F64 {
+  (a, b, c) = (first.normalize_or_zero(), second.normalize_or_zero(), third.normalize_or_zero())
+  2.0 * a.dot(b.cross(c)).atan2(1.0 + a.dot(b) + b.dot(c) + c.dot(a))
+}
+
 // Whether the two are too close to tell apart on a screen.
 pub fn are_close(a: Pose, b: Pose) -> Bool {
   (a.at - b.at).length() + a.turn.inverse().times(b.turn).to_rotation_vector().length() < 0.003

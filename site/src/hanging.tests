@@ -1,9 +1,11 @@
 // How a ball hangs on the bench once it has closed.
 import json
 import test_tabs { BrowserTab, css, wait }
+import ./drape
+import ./patterns { Pattern }
 import ./player { click_each, open_workshop, pump_up, sum }
 import ./samples { facing_in }
-import ./work { SavedWork }
+import ./work { SavedWork, Work }
 
 with test_tabs
 
@@ -11,23 +13,39 @@ fn expect_right_side_out(tab: BrowserTab) {
   saved = json.decode<SavedWork>(tab.stored(:local, "bench") else panic("nothing is saved"))
   expect facing_in(saved.poses) == 0
 
-  // The outside is mustard, which has much less blue in it than the suede inside.
-  for across in [-0.15, 0.0, 0.15] {
-    color = player.color_on_mat(tab, across, 0.1)
-    expect color.a == 255 and color.r > 3 * color.b
-  }
+  // The outside is mustard, which has less blue in it than the suede inside. A seam may cross here.
+  colors = List.filled_by(7, i => player.color_on_mat(tab, -0.18 + 0.06 * F64(i), 0.1))
+  expect colors.count(color => color.a == 255 and color.r > 3 * color.b) >= 5
 }
 
 test "a samosa that closes inside out soon hangs right side out, and stays so" {
   set_time_limit(120s)
   tab = open_workshop()
-  click_each(tab, ["New ball", "Samosa", "Stitch", "Stitch", "Turn right", "Stitch", "Finish it"])
+  click_each(tab, ["New ball", "Samosa", "Stitch", "Stitch", "Turn right", "Stitch"])
+  before = sum(tab)
+  tab.click("Finish it")
   expect test_tabs.becomes_true(5s, () => sum(tab) == "4 6 4 2")
   wait(3s)
   expect_right_side_out(tab)
+  tab.click("Undo")
+  expect sum(tab) == before
+  tab.click("Redo")
   tab.reload()
   wait(1s)
   expect_right_side_out(tab)
   pump_up(tab)
   expect tab.texts(css(".roundness")) == ["71%"]
+}
+
+test "a samosa that was saved inside out hangs right side out when the page opens" {
+  set_time_limit(120s)
+  shell = Pattern.samosa.finished()
+  work = Work { shell, poses: drape.wrapped(shell).poses, pattern: none }
+  tab = test_tabs.open_blank_tab()
+  tab.store(:local, "bench", json.encode(samples.turned_inside_out(work).saved()))
+  tab.set_frame_rate(10)
+  tab.visit("/")
+  wait(3s)
+  expect_right_side_out(tab)
+  expect tab.is_disabled("Undo")
 }

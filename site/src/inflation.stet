@@ -9,6 +9,7 @@ import ./shell { Panel }
 const steps = 260
 const momentum = 0.9
 const stiffness = 0.3
+const seconds_to_draw_tight = 2.0
 
 // Leather that's squeezed can wrinkle, so it pushes back less.
 const stiffness_when_slack = 0.2
@@ -33,7 +34,25 @@ pub type Inflated {
 pub fn inflate(ball: Ball, take hung: Drape) -> Inflated {
   as_sewn = pumped_from(ball, hung)
   afresh = pumped_from(ball, drape.wrapped(ball.shell))
-  if afresh.radius_in_edges() > 1.01 * as_sewn.radius_in_edges() { afresh } else { as_sewn }
+  if afresh.holds_more_than(as_sewn) { afresh } else { as_sewn }
+}
+
+// A ball that won't soon be right side out by itself is hung afresh, if the pump would do that, or
+// if that mends it and costs it no air.
+pub fn shaken_out(ball: Ball, take hung: Drape) -> Drape {
+  var soon = copy hung
+  soon.settle(ball.shell, seconds_to_draw_tight)
+  if soon.is_right_side_out(ball.shell) { return hung }
+
+  as_sewn = pumped_from(ball, hung)
+  afresh = pumped_from(ball, drape.wrapped(ball.shell))
+  rehung = Drape(ball.shell, geometry.moved_onto(afresh.poses, soon.poses))
+  is_mended = rehung.is_right_side_out(ball.shell) and not as_sewn.holds_more_than(afresh)
+  if is_mended or afresh.holds_more_than(as_sewn) { rehung } else { hung }
+}
+
+fn Inflated.holds_more_than(self, other: Inflated) -> Bool {
+  @radius_in_edges() > 1.01 * other.radius_in_edges()
 }
 
 // The radius of a sphere that holds as much air. It's negative for a ball that's inside out.
@@ -41,7 +60,7 @@ fn Inflated.radius_in_edges(self) -> F64 { 1.0 / @edge_length }
 
 fn pumped_from(ball: Ball, take hung: Drape) -> Inflated {
   // The last seams may not have drawn tight yet.
-  hung.settle(ball.shell, 2.0)
+  hung.settle(ball.shell, seconds_to_draw_tight)
   cut = mesh.of(ball, hung.points(ball.shell))
   facets = cut.patches.flat_map(patch => patch.facets)
   radius = geometry.sphere_radius(ball.shell.panels.map(panel => panel.shape))

@@ -1,4 +1,5 @@
 // Shells for the tests, sewn a seam at a time.
+import math
 import random
 import ./census
 import ./corners
@@ -227,4 +228,11 @@ pub fn pumped_doodle(seed: Size, tries: Size = 12) -> Inflated {
 pub fn facing_in(poses: [geometry.Pose]) -> Int {
   middle = geometry.mean(poses.map(pose => pose.at))
   poses.count(pose => pose.turn.rotate(geometry.forward).dot(pose.at - middle) <= 0.0)
+}
+
+// Each panel is where it belongs, but has been turned over.
+pub fn turned_inside_out(work: Work) -> Work {
+  over = geometry.spun(geometry.no_turn, geometry.forward * math.pi)
+  poses = work.poses.map(pose => geometry.Pose { turn: pose.turn.times(over), at: pose.at * -1.0 })
+  Work { ..work, poses }
 }

@@ -1,7 +1,9 @@
 // A piece of work: what Undo brings back, and what the browser keeps.
 import json { Json }
+import ./census
 import ./drape { Drape }
 import ./geometry { Pose }
+import ./inflation
 import ./leather { Scrap }
 import ./moves
 import ./patterns { Pattern }
@@ -42,7 +44,10 @@ pub fn head_start() -> Work {
 }
 
 // How it hangs when it's put on the bench.
-pub fn Work.hung(self) -> Drape { drape.grown(@shell, @poses) }
+pub fn Work.hung(self) -> Drape {
+  hung = drape.grown(@shell, @poses)
+  if census.as_ball(@shell) is some(ball) { inflation.shaken_out(ball, hung) } else { hung }
+}
 
 pub fn Work.saved(self) -> SavedWork {
   SavedWork {

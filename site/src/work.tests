@@ -1,6 +1,4 @@
-import math
 import test_tabs { css }
-import ./inflation
 import ./planner
 import ./player { click_each, open_three_squares, open_workshop, sum }
 import ./samples { Start, Try }
@@ -104,17 +102,10 @@ test "a pattern hangs right side out within three seconds, in whatever order it'
   }
 }
 
-// Each panel is where it belongs, but has been turned over.
-fn turned_inside_out(work: Work) -> Work {
-  over = geometry.spun(geometry.no_turn, geometry.forward * math.pi)
-  poses = work.poses.map(pose => Pose { turn: pose.turn.times(over), at: pose.at * -1.0 })
-  Work { ..work, poses }
-}
-
 test "a ball that was saved inside out hangs right side out" {
   set_time_limit(120s)
   shell = each(Pattern.all).finished()
-  work = turned_inside_out(Work { shell, poses: drape.wrapped(shell).poses, pattern: none })
+  work = samples.turned_inside_out(Work { shell, poses: drape.wrapped(shell).poses, pattern: none })
   expect samples.facing_in(work.poses) == shell.panels.size
   expect samples.facing_in(hung_for(work, 2.9).poses) == 0
 }
@@ -134,7 +125,7 @@ test "a tangle hangs as the pump would take it, and only jumps if it closed badl
   work = samples.sewn(samples.strip(1), samples.closed_doodle(seed, 4 + seed), 0.3)
   expect work.hung().poses == work.poses
 
-  knotted = turned_inside_out(work)
+  knotted = samples.turned_inside_out(work)
   taken = samples.pumped_from(work.shell, Drape(work.shell, knotted.poses))
   hung = hung_for(knotted, 2.9)
   expect reach_of(hung.poses).is_near(reach_of(taken.poses), 0.05)
