@@ -1,5 +1,9 @@
+import random
 import vectors { vec2, vec3 }
+import ./aiming { Aim, Tool }
+import ./census
 import ./drape
+import ./moves
 import ./patterns { Pattern }
 import ./samples
 
@@ -51,4 +55,74 @@ test "the near side follows a drag" {
   camera.drag(30.0, 10.0)
   moved = camera.project(geometry.forward, size)
   expect moved.x - 300.0 > moved.y - 200.0 > 0.0
+}
+
+// A shell of that many panels, sewn with no plan and never closed.
+fn tangle(panels: Size, seed: Size) -> Shell {
+  var rng = random.new(u64(seed)), shell = samples.strip(1)
+  for _ in 0..20_000 {
+    if shell.panels.size == panels { return shell }
+    rim = corners.open_edges(shell)
+    move = patterns.choices_at(rim[rng.below(rim.size)])[rng.below(5)]
+    next = moves.try_apply(shell, move) else continue
+    if corners.open_edges(next).size > 8 or next.panels.size < 4 { shell = next }
+  }
+
+  panic("the tangle has stopped growing")
+}
+
+fn seen_aiming(shell: Shell, hung: Drape, camera: Camera, mat: V2, _aim: Aim) -> Scene {
+  of(shell, hung, camera, mat)
+}
+
+fn corners_aimed_at(shell: Shell, aim: Aim) -> List<Size> {
+  edge = shell.edges[aim.nearby_edge()]
+  match aim {
+    :edge(_) | :eyelet(_) => [edge.from, edge.to]
+    :corner(_) => [edge.to]
+    :panel(_) => shell.edges.filter(it => it.panel == edge.panel).map(it => it.from)
+  }
+}
+
+// The corner has one tag, which has the right angle, is all on the mat, and touches no other.
+fn expect_readable(shell: Shell, seen: Scene, mat: V2, corner: Size) {
+  own = seen.tags.filter(tag => tag.corner.id == corner)
+  expect own.size == 1
+  tag = own[0]
+  leather = shell.edges.filter(it => it.from == corner).sum(it => Int(it.angle))
+  expect tag.label() == "{360 - leather}°"
+  expect tag.radius <= tag.at.x <= mat.x - tag.radius
+  expect tag.radius <= tag.at.y <= mat.y - tag.radius
+  expect seen.tags.count(it => (it.at - tag.at).length() < it.radius + tag.radius) == 1
+}
+
+// The mat's size on a desktop, and on a small phone.
+const mats: List<V2> = [vec2(776.0, 626.0), vec2(360.0, 300.0)]
+
+test "whatever any tool is aimed at shows its tags, from any side and at any zoom" {
+  set_time_limit(240s)
+  (panels, tool) = (each(1, 6, 30, 54, 85, 120), each(Tool.all))
+  shell = tangle(panels, panels + Int(tool))
+  var hung = drape.grown(shell, []), rng = random.new(u64(panels))
+  hung.settle(shell, 2.0)
+  var camera = Camera {}.framing(hung.points(shell), 0.9), shown = Set<Size>()
+  first = aiming.near(shell, tool, none) else panic("there's nothing to aim at")
+  var aim = first
+  loop {
+    camera.drag(800.0 * rng.float(), 800.0 * rng.float())
+    camera.zoom = [0.6, 1.0, 1.0, 3.0][rng.below(4)]
+    for mat in mats {
+      seen = seen_aiming(shell, hung, camera, mat, aim)
+      for corner in corners_aimed_at(shell, aim) {
+        expect_readable(shell, seen, mat, corner)
+        shown.add(corner)
+      }
+    }
+
+    aim = aiming.stepped(shell, tool, aim, -1) else panic("the aim is lost")
+    if aim == first { break }
+  }
+
+  // Turning the scissors once for each panel has shown every corner.
+  if tool == :scissors { expect shown.size == census.of(shell).corners }
 }
