@@ -18,6 +18,16 @@ pub fn Aim.nearby_edge(self) -> Size {
   }
 }
 
+// Both ends of an edge, the corner that's to be pinched, or every corner of a panel.
+pub fn Aim.corners(self, shell: Shell) -> List<Size> {
+  edge = shell.edges[@nearby_edge()]
+  match self {
+    :edge(_) | :eyelet(_) => [edge.to, edge.from]
+    :corner(_) => [edge.to]
+    :panel(_) => shell.edges.filter(side => side.panel == edge.panel).map(side => side.from)
+  }
+}
+
 pub fn under_pointer(shell: Shell, scene: Scene, tool: Tool, pointer: V2) -> Aim? {
   match tool {
     :scrap => {

@@ -13,6 +13,7 @@ import ./moves { Move }
 import ./paint_shell
 import ./paint_tools
 import ./scene
+import ./shell { Eyelet }
 
 var camera = Camera { turn: geometry.spun(geometry.no_turn, vec3(-0.25, -0.3, 0.0)) }
 var size: V2 = vec2(800.0, 600.0)
@@ -22,7 +23,17 @@ var pointers = gestures.Pointers.new()
 var held: Pose? = none
 var is_stale = true
 
-live seen = scene.of(bench.shell, bench.hung, @camera, @size)
+live aimed_corners = bench.aim?.corners(bench.shell) else []
+
+live needled: List<Eyelet> = match (bench.aim, bench.threaded) {
+  (some(:eyelet(aimed)), some(threaded)) => [aimed, threaded]
+  (some(:eyelet(aimed)), none) => [aimed]
+  else => []
+}
+
+live seen =
+  scene.of(bench.shell, bench.hung, @camera, @size, aimed: @aimed_corners, needled: @needled)
+
 live points = bench.hung.points(bench.shell)
 
 // An open shell needs room round it for the next panel.

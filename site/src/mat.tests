@@ -1,5 +1,6 @@
 import json
-import test_tabs { BrowserTab, css, wait }
+import math
+import test_tabs { BrowserTab, TestColor, css, wait }
 import vectors { vec2, vec3 }
 import ./camera { Camera }
 import ./drape
@@ -54,41 +55,36 @@ test "a doughnut is closed, but can't be pumped or finished" {
   expect tab.has_text(css(".toast"), "can’t see how")
 }
 
-// How red the mat is at each corner of a panel, just clear of the digits and of the panel's
-// outline.
-fn reds_at_corners(tab: BrowserTab, tips: [geometry.V3], eye: Camera) -> List<Int> {
+// The mat's color at each of these corners, just clear of a tag's digits and of a panel's outline.
+fn colors_at(tab: BrowserTab, tips: [geometry.V3], eye: Camera) -> List<TestColor> {
   box = tab.bounding_box(css(".mat"))
-  tips.map(point => {
-    at = eye.project(point, vec2(box.width, box.height))
-    tab.color_at(css(".mat"), at.x, at.y + if at.y < box.height / 2.0 { -10.0 } else { 10.0 }).r
+  tips.map(tip => {
+    at = eye.project(tip, vec2(box.width, box.height))
+    tab.color_at(css(".mat"), at.x, at.y + if at.y < box.height / 2.0 { -10.0 } else { 10.0 })
   })
 }
 
 test "a panel under the scissors shows its tags from behind the cube, but fainter" {
   set_time_limit(120s)
-  shell = Pattern.dice.finished()
-  upright = Pose { turn: geometry.no_turn, at: geometry.origin }
-  hung = drape.Drape(shell, geometry.moved_onto(drape.wrapped(shell).poses, [upright]))
   tab = open_workshop()
-  tab.store(:local, "bench", json.encode(Work { poses: hung.poses, shell, pattern: none }.saved()))
   var eye = Camera { turn: geometry.spun(geometry.no_turn, vec3(-0.25, -0.3, 0.0)) }
-  tab.press("shift+down")
-  eye.drag(0.0, 40.0)
-  for _ in 0..11 {
-    tab.press("shift+right")
-    eye.drag(40.0, 0.0)
-  }
+  for _ in 0..10 { eye.drag(40.0, 0.0) }
 
+  // The first panel will face straight away once the cube has been rolled that far.
+  shell = Pattern.dice.finished()
+  about_face = geometry.spun(geometry.no_turn, vec3(0.0, math.pi, 0.0))
+  away = Pose { turn: eye.turn.inverse().times(about_face), at: geometry.origin }
+  hung = drape.Drape(shell, geometry.moved_onto(drape.wrapped(shell).poses, [away]))
+  tab.store(:local, "bench", json.encode(Work { poses: hung.poses, shell, pattern: none }.saved()))
+  for _ in 0..10 { tab.press("shift+right") }
   wait(3s)
   tips = hung.points(shell)
   eye = eye.framing(tips, 0.4)
-  expect eye.turn.rotate(hung.normal(0)).z < -0.99
-  bare = reds_at_corners(tab, tips[..4], eye)
+  expect colors_at(tab, tips[..4], eye).all(leather => leather.r > 150)
+
   tab.click("Scissors")
   wait(300ms)
-  for i, red in reds_at_corners(tab, tips[..4], eye) {
-    // A tag that's in full view hides 82% of the leather.
-    share_hidden = F64(bare[i] - red) / F64(bare[i] - 43)
-    expect 0.3 < share_hidden < 0.7
-  }
+  near_tips = tips.filter(tip => eye.turn.rotate(tip - eye.focus).z > 0.0)
+  expect colors_at(tab, near_tips, eye).all(tag => tag.r < 80 and tag.g < 50)
+  expect colors_at(tab, tips[..4], eye).all(tag => 80 < tag.r < 120 and 60 < tag.g < 110)
 }

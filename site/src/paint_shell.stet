@@ -76,12 +76,31 @@ fn add_stitches(pen: Pen, face: Face, edge: Line, mate: Line) {
 // `pinchable` has the edges that finish at a corner that can be sewn shut.
 pub fn tags(pen: Pen, scene: Scene, pinchable: [Size]) {
   for tag in scene.tags {
+    if (tag.points_to - tag.at).length() > tag.radius { leader(pen, tag) }
+  }
+
+  for tag in scene.tags {
+    // A faint tag has a plain backing, or the stitches would show through its digits.
+    if tag.is_behind {
+      canvas.disc(pen, tag.at, tag.radius, "rgb(150 155 148 / 0.9)")
+      pen.global_alpha = 0.68
+    }
+
     if tag.corner.gap is some(gap) {
       open_tag(pen, tag, pinchable.has(gap.arriving))
     } else {
       closed_tag(pen, tag)
     }
+
+    pen.global_alpha = 1
   }
+}
+
+// The line to its corner, from a tag that has had to move aside.
+fn leader(pen: Pen, tag: Tag) {
+  start = tag.at + (tag.points_to - tag.at).normalize_or_zero() * tag.radius
+  canvas.line(pen, start, tag.points_to, canvas.ink, 3.0)
+  canvas.line(pen, start, tag.points_to, canvas.thread, 1.2)
 }
 
 fn closed_tag(pen: Pen, tag: Tag) {

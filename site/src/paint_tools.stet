@@ -7,7 +7,7 @@ import ./geometry { V2 }
 import ./leather { Shape }
 import ./paint_shell { amber }
 import ./patterns { Mark }
-import ./scene { Face, Line, Scene }
+import ./scene { Face, Line, Scene, eyelet_place, eyelet_radius, line_from }
 import ./shell { Eyelet, Shell, Tip }
 
 const chalk = "rgb(214 240 255 / 0.85)"
@@ -44,21 +44,18 @@ pub fn pinch(pen: Pen, shell: Shell, scene: Scene, edge: Size, is_refused: Bool)
   loose_threads(pen, scene, Eyelet { edge, tip: :finish }, leaving, is_refused)
 }
 
-// An eyelet's edge, as a line that starts at the eyelet's tip.
-fn line_from(scene: Scene, eyelet: Eyelet) -> Line {
-  if eyelet.tip == :start { scene.lines[eyelet.edge] } else { scene.lines[eyelet.edge].reversed() }
-}
-
 pub fn eyelets(pen: Pen, shell: Shell, scene: Scene, aimed: Eyelet, threaded: Eyelet?) {
   for edge in corners.open_edges(shell) {
     for tip in Tip.all {
       eyelet = Eyelet { edge, tip }
       is_chosen = eyelet == aimed or threaded == eyelet
-      at = line_from(scene, eyelet).at(0.33)
-      is_under_tag = scene.tags.any(tag => (tag.at - at).length() < tag.radius)
+      at = eyelet_place(scene.lines, eyelet)
+      is_under_tag = scene.tags.any(
+        tag => (tag.at - at).length() < tag.radius + if tag.is_aimed { 5.0 } else { 0.0 }
+      )
       if not is_chosen and (is_under_tag or not scene.lines[edge].is_visible) { continue }
 
-      canvas.disc(pen, at, if is_chosen { 9.0 } else { 5.0 }, canvas.ink)
+      canvas.disc(pen, at, if is_chosen { eyelet_radius } else { 5.0 }, canvas.ink)
       canvas.disc(
         pen,
         at,
@@ -71,7 +68,7 @@ pub fn eyelets(pen: Pen, shell: Shell, scene: Scene, aimed: Eyelet, threaded: Ey
 
 // The threads of a seam that isn't drawn tight yet. They cross if it has a twist.
 pub fn loose_threads(pen: Pen, scene: Scene, from: Eyelet, to: Eyelet, is_refused: Bool) {
-  (first, second) = (line_from(scene, from), line_from(scene, to))
+  (first, second) = (line_from(scene.lines, from), line_from(scene.lines, to))
   color = signal(is_refused)
   canvas.line(pen, first.from, first.to, color, 5.0)
   canvas.line(pen, second.from, second.to, color, 5.0)

@@ -1,10 +1,12 @@
 // A shell as it appears on the canvas. Painting and pointing both go by this, so they agree.
+import math { pi }
+import vectors { vec2 }
 import ./camera { Camera }
 import ./corners { Corner }
 import ./drape { Drape }
 import ./geometry { Pose, V2, V3 }
 import ./leather { Dye }
-import ./shell { Shell }
+import ./shell { Eyelet, Shell, angle_sum }
 
 // A panel. `normal` points out of whichever side is toward the viewer.
 pub data Face {
@@ -20,13 +22,44 @@ pub data Face {
 
 pub data Line { from: V2, to: V2, is_visible: Bool }
 
-// The label that says what a corner is missing.
-pub data Tag { corner: Corner, at: V2, radius: F64, nearness: F64 }
+// The label that says what a corner is missing. Only an aimed one is ever behind leather, or away
+// from the corner that it points to.
+pub data Tag {
+  corner: Corner,
+  at: V2,
+  points_to: V2,
+  radius: F64,
+  nearness: F64,
+  is_aimed: Bool,
+  is_behind: Bool,
+}
 
-// There's a face for each panel and a line for each edge, but a tag only for a corner in view.
+data Spot { at: V2, radius: F64 }
+
+// The size of an eyelet that the needle is at.
+pub const eyelet_radius = 9.0
+
+// There's a face for each panel and a line for each edge, but a tag only for a corner that's in
+// view or aimed at.
 pub data Scene { faces: List<Face>, lines: List<Line>, tags: List<Tag>, scale: F64 }
 
-pub fn of(shell: Shell, drape: Drape, camera: Camera, size: V2) -> Scene {
+// The `aimed` corners always get their tags, which keep clear of the `needled` eyelets.
+pub fn of(
+  shell: Shell,
+  drape: Drape,
+  camera: Camera,
+  size: V2,
+  aimed: [Size] = [],
+  needled: [Eyelet] = [],
+) -> Scene {
+  claim every edge in shell.edges {
+    if aimed.has(edge.from) {
+      any tag in result.tags {
+        tag.corner.id == edge.from and tag.corner.missing == 360 - angle_sum(shell.edges, edge.from)
+      }
+    }
+  }
+
   points = drape.points(shell)
   scale = camera.scale(size)
   faces = List.filled_by(shell.panels.size, i => {
@@ -46,32 +79,95 @@ pub fn of(shell: Shell, drape: Drape, camera: Camera, size: V2) -> Scene {
     Line { from: camera.project(from, size).xy(), to: camera.project(to, size).xy(), is_visible }
   })
 
-  var tags = List<Tag>()
-  for corner in corners.all(shell) {
+  tags = corners.all(shell).map(corner => {
     point = geometry.mean(corner.edges.map(edge => points[edge]))
-    if is_hidden(point, corner.edges.map(edge => shell.edges[edge].panel), faces, camera, size) {
-      continue
-    }
-
-    radius = (scale * 0.19).clamp(12.0, 19.0) * if corner.gap is none { 0.75 } else { 1.0 }
+    own_panels = corner.edges.map(edge => shell.edges[edge].panel)
     seen = camera.project(point, size)
-    tags.push(Tag { corner, at: seen.xy(), radius, nearness: seen.z })
-  }
+    Tag {
+      corner,
+      at: seen.xy(),
+      points_to: seen.xy(),
+      radius: (scale * 0.19).clamp(12.0, 19.0) * if corner.gap is none { 0.75 } else { 1.0 },
+      nearness: seen.z,
+      is_aimed: aimed.has(corner.id),
+      is_behind: is_hidden(point, own_panels, faces, camera, size),
+    }
+  })
 
-  Scene { faces, lines, tags: uncluttered(tags), scale }
+  eyelets = needled.map(eyelet => Spot { at: eyelet_place(lines, eyelet), radius: eyelet_radius })
+  Scene { faces, lines, tags: shown(tags, eyelets, size), scale }
 }
 
-// Where tags would cover each other, keeps the one on the rim, or else the nearer.
-fn uncluttered(take tags: List<Tag>) -> List<Tag> {
-  tags.sort_by(tag => (tag.corner.gap is none, (-tag.nearness).ordered_bits()))
-  var kept = List<Tag>()
-  for tag in take tags {
-    if kept.all(other => (other.at - tag.at).length() > 0.8 * (other.radius + tag.radius)) {
-      kept.push(tag)
-    }
+spec fn has_tag_for(tags: [Tag], corner: Corner) -> Bool {
+  any tag in tags {
+    tag.corner.id == corner.id and tag.corner.missing == corner.missing
+  }
+}
+
+// The aimed tags, and then the others that are in view. Where those would cover each other, it
+// keeps the one on the rim, or else the nearer.
+fn shown(tags: [Tag], taken: [Spot], size: V2) -> List<Tag> {
+  claim every tag in tags {
+    if tag.is_aimed { has_tag_for(result, tag.corner) }
+  }
+
+  var others = tags.filter(tag => not tag.is_aimed and not tag.is_behind)
+  others.sort_by(tag => (tag.corner.gap is none, (-tag.nearness).ordered_bits()))
+  var kept = spread(tags.filter(tag => tag.is_aimed), taken, size)
+  for tag in take others {
+    if kept.all(other => other.has_room_for(tag)) { kept.push(tag) }
   }
 
   kept
+}
+
+// Moves each tag just far enough to be on the canvas, and clear of the others and of what's taken.
+fn spread(tags: [Tag], take taken: List<Spot>, size: V2) -> List<Tag> {
+  claim every tag in tags { has_tag_for(result, tag.corner) }
+
+  var middle = vec2(0.0, 0.0)
+  for tag in tags { middle += tag.at / F64(tags.size) }
+  var moved = List<Tag>()
+  for tag in tags {
+    at = free_place(tag.spot(), tag.at - middle, taken, size)
+    taken.push(Spot { at, radius: tag.radius })
+    moved.push(Tag { ..tag, at })
+  }
+
+  moved
+}
+
+// Of the places that are equally near, it takes the one that's most nearly `outward`.
+fn free_place(wanted: Spot, outward: V2, taken: [Spot], size: V2) -> V2 {
+  start = wanted.within(size)
+  for distance in 0..min(size.x, size.y).to_int_clamped(1, 16384) by 2 {
+    for turn in [0.0, 0.5, -0.5, 1.0, -1.0, 1.6, -1.6, 2.3, -2.3, pi] {
+      angle = outward.y.atan2(outward.x) + turn
+      at = start.at + vec2(angle.cos(), angle.sin()) * F64(distance)
+      spot = Spot { ..start, at }.within(size)
+      if taken.all(other => other.is_clear_of(spot)) { return spot.at }
+    }
+  }
+
+  // The canvas is only a few tags wide.
+  start.at
+}
+
+fn Spot.within(self, size: V2) -> Spot {
+  margin = vec2(@radius + 1.0, @radius + 1.0)
+  Spot { ..self, at: @at.min(size - margin).max(margin) }
+}
+
+fn Spot.is_clear_of(self, other: Spot) -> Bool {
+  (@at - other.at).length() > @radius + other.radius + 1.0
+}
+
+fn Tag.spot(self) -> Spot { Spot { at: @at, radius: @radius } }
+
+// Tags may overlap a little, but nothing touches one that's aimed at.
+fn Tag.has_room_for(self, other: Tag) -> Bool {
+  if @is_aimed { return @spot().is_clear_of(other.spot()) }
+  (@at - other.at).length() > 0.8 * (@radius + other.radius)
 }
 
 pub fn face(points: [V3], pose: Pose, dye: Dye, camera: Camera, size: V2) -> Face {
@@ -113,6 +209,13 @@ pub fn Face.covers(self, point: V2) -> Bool {
 }
 
 pub fn Tag.label(self) -> Text { "{@corner.missing}°" }
+
+// An eyelet's edge, as a line that starts at the eyelet's tip.
+pub fn line_from(lines: [Line], eyelet: Eyelet) -> Line {
+  if eyelet.tip == :start { lines[eyelet.edge] } else { lines[eyelet.edge].reversed() }
+}
+
+pub fn eyelet_place(lines: [Line], eyelet: Eyelet) -> V2 { line_from(lines, eyelet).at(0.33) }
 
 pub fn Line.at(self, fraction: F64) -> V2 { @from.mix(@to, fraction) }
 

@@ -57,6 +57,21 @@ test "the near side follows a drag" {
   expect moved.x - 300.0 > moved.y - 200.0 > 0.0
 }
 
+test "aiming at a cube's far face adds its four tags, from behind, and leaves the others be" {
+  shell = Pattern.dice.finished()
+  hung = drape.wrapped(shell)
+  turn = Camera {}.turn_toward(hung.normal(0) * -1.0, 0.0)
+  camera = Camera { turn }.framing(hung.points(shell), 0.5)
+  seen = seen_aiming(shell, hung, camera, vec2(900.0, 900.0), :panel(0))
+  behind = seen.tags.filter(tag => tag.is_behind)
+  expect behind.map(tag => tag.label()) == ["90°", "90°", "90°", "90°"]
+  expect behind.all(
+    tag => tag.at == tag.points_to and seen.faces[0].outline.any(it => (it - tag.at).length() < 1.0)
+  )
+  expect seen.tags.filter(tag => not tag.is_behind)
+    == of(shell, hung, camera, vec2(900.0, 900.0)).tags
+}
+
 // A shell of that many panels, sewn with no plan and never closed.
 fn tangle(panels: Size, seed: Size) -> Shell {
   var rng = random.new(u64(seed)), shell = samples.strip(1)
@@ -71,8 +86,9 @@ fn tangle(panels: Size, seed: Size) -> Shell {
   panic("the tangle has stopped growing")
 }
 
-fn seen_aiming(shell: Shell, hung: Drape, camera: Camera, mat: V2, _aim: Aim) -> Scene {
-  of(shell, hung, camera, mat)
+fn seen_aiming(shell: Shell, hung: Drape, camera: Camera, mat: V2, aim: Aim) -> Scene {
+  needled: List<Eyelet> = if aim is :eyelet(eyelet) { [eyelet] } else { [] }
+  of(shell, hung, camera, mat, aimed: aim.corners(shell), needled: needled)
 }
 
 fn corners_aimed_at(shell: Shell, aim: Aim) -> List<Size> {
@@ -116,6 +132,11 @@ test "whatever any tool is aimed at shows its tags, from any side and at any zoo
       for corner in corners_aimed_at(shell, aim) {
         expect_readable(shell, seen, mat, corner)
         shown.add(corner)
+      }
+
+      if aim is :eyelet(eyelet) {
+        at = eyelet_place(seen.lines, eyelet)
+        expect seen.tags.all(tag => not tag.is_aimed or (tag.at - at).length() > tag.radius + 9.0)
       }
     }
 
