@@ -215,6 +215,7 @@ dialog h2:focus-visible { outline: none }
 
 .kept, .unfinished { position: relative; display: grid }
 :is(.kept, .unfinished) .icon { position: absolute; top: 2px; right: 2px; width: 1.6rem; min-height: 1.6rem; padding: 0; background: none }
+.unfinished .tile { align-content: start }
 
 /* Smaller screens */
 
