@@ -40,6 +40,9 @@ pub view Ledger() {
       "="
       <b>"{@counts.euler_number()}"</b>
     </p>
+    if @counts.open_edges > 0 {
+      <p class="note open-edges">"Open edges aren’t seams yet, so the sum leaves them out."</p>
+    }
     <h2>"Curl" <span class="curl">"{@curl}° of 720°"</span></h2>
     <progress aria-label="Curl" max="720" value={min(@curl, 720)}></progress>
     <p class="note">

@@ -1,6 +1,7 @@
 // Shells for the tests, sewn a seam at a time.
 import math
 import random
+import ./aiming
 import ./census
 import ./corners
 import ./drape { Drape }
@@ -73,6 +74,32 @@ pub fn doodle(seed: Size, tries: Size, is_careful: Bool = false) -> List<Move> {
   }
 
   made
+}
+
+// A shell of that many panels, sewn with no plan and never closed.
+pub fn tangle(panels: Size, seed: Size) -> Shell {
+  var rng = random.new(u64(seed)), shell = strip(1)
+  for _ in 0..20_000 {
+    if shell.panels.size == panels { return shell }
+    rim = corners.open_edges(shell)
+    move = patterns.choices_at(rim[rng.below(rim.size)])[rng.below(5)]
+    next = moves.try_apply(shell, move) else continue
+    if corners.open_edges(next).size > 8 or next.panels.size < 4 { shell = next }
+  }
+
+  panic("the tangle has stopped growing")
+}
+
+// What comes of pressing Stitch again and again, with one shape in hand.
+pub fn sheet(shape: Shape, panels: Size) -> Shell {
+  var shell = Shell(Scrap { shape }), first_new_seam = 0
+  while shell.panels.size < panels {
+    edge = aiming.after_sewing(shell, first_new_seam) else panic("the sheet has closed")
+    first_new_seam = shell.seams.size
+    shell = moves.apply(shell, :add(edge, Scrap { shape }))
+  }
+
+  shell
 }
 
 pub fn followed(take shell: Shell, steps: [Move]) -> Shell {

@@ -104,7 +104,7 @@ spec fn has_tag_for(tags: [Tag], corner: Corner) -> Bool {
   }
 }
 
-// The aimed tags, and then the others that are in view. Where those would cover each other, it
+// The aimed tags, and then the others that are in view. Where those would touch each other, it
 // keeps the one on the rim, or else the nearer.
 fn shown(tags: [Tag], taken: [Spot], size: V2) -> List<Tag> {
   claim every tag in tags {
@@ -115,7 +115,7 @@ fn shown(tags: [Tag], taken: [Spot], size: V2) -> List<Tag> {
   others.sort_by(tag => (tag.corner.gap is none, (-tag.nearness).ordered_bits()))
   var kept = spread(tags.filter(tag => tag.is_aimed), taken, size)
   for tag in take others {
-    if kept.all(other => other.has_room_for(tag)) { kept.push(tag) }
+    if kept.all(other => other.spot().is_clear_of(tag.spot())) { kept.push(tag) }
   }
 
   kept
@@ -163,12 +163,6 @@ fn Spot.is_clear_of(self, other: Spot) -> Bool {
 }
 
 fn Tag.spot(self) -> Spot { Spot { at: @at, radius: @radius } }
-
-// Tags may overlap a little, but nothing touches one that's aimed at.
-fn Tag.has_room_for(self, other: Tag) -> Bool {
-  if @is_aimed { return @spot().is_clear_of(other.spot()) }
-  (@at - other.at).length() > 0.8 * (@radius + other.radius)
-}
 
 pub fn face(points: [V3], pose: Pose, dye: Dye, camera: Camera, size: V2) -> Face {
   outward = pose.turn.rotate(geometry.forward)

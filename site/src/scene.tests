@@ -3,9 +3,8 @@ import vectors { vec2, vec3 }
 import ./aiming { Aim, Tool }
 import ./census
 import ./drape
-import ./moves
 import ./patterns { Pattern }
-import ./samples
+import ./samples { tangle }
 
 const size: V2 = vec2(600.0, 400.0)
 
@@ -72,20 +71,6 @@ test "aiming at a cube's far face adds its four tags, from behind, and leaves th
     == of(shell, hung, camera, vec2(900.0, 900.0)).tags
 }
 
-// A shell of that many panels, sewn with no plan and never closed.
-fn tangle(panels: Size, seed: Size) -> Shell {
-  var rng = random.new(u64(seed)), shell = samples.strip(1)
-  for _ in 0..20_000 {
-    if shell.panels.size == panels { return shell }
-    rim = corners.open_edges(shell)
-    move = patterns.choices_at(rim[rng.below(rim.size)])[rng.below(5)]
-    next = moves.try_apply(shell, move) else continue
-    if corners.open_edges(next).size > 8 or next.panels.size < 4 { shell = next }
-  }
-
-  panic("the tangle has stopped growing")
-}
-
 fn seen_aiming(shell: Shell, hung: Drape, camera: Camera, mat: V2, aim: Aim) -> Scene {
   needled: List<Eyelet> = if aim is :eyelet(eyelet) { [eyelet] } else { [] }
   of(shell, hung, camera, mat, aimed: aim.corners(shell), needled: needled)
@@ -146,4 +131,24 @@ test "whatever any tool is aimed at shows its tags, from any side and at any zoo
 
   // Turning the scissors once for each panel has shown every corner.
   if tool == :scissors { expect shown.size == census.of(shell).corners }
+}
+
+test "no tag touches another, on a sheet of 120 hexagons or a tangle, from any side and at any zoom" {
+  set_time_limit(120s)
+  shell = each(samples.sheet(:hexagon, 120), tangle(30, 1), tangle(85, 2))
+  var hung = drape.grown(shell, []), rng = random.new(1)
+  hung.settle(shell, 2.0)
+  var camera = Camera {}.framing(hung.points(shell), 0.9)
+  for zoom in [1.0, 0.6, 3.0, 1.0, 1.0] {
+    camera.zoom = zoom
+    for mat in mats {
+      tags = seen_aiming(shell, hung, camera, mat, :edge(corners.open_edges(shell)[0])).tags
+      expect tags.size > 4
+      for tag in tags {
+        expect tags.count(it => (it.at - tag.at).length() < it.radius + tag.radius) == 1
+      }
+    }
+
+    camera.drag(800.0 * rng.float(), 800.0 * rng.float())
+  }
 }

@@ -67,7 +67,7 @@ test "four triangles make a ball, with one pinch" {
   tab = open_workshop()
   tab.click("New ball")
   tab.click("Begin with a triangle")
-  expect sum(tab) == "3 0 1 4"
+  expect sum(tab) == "3 0 1 4" and tab.has_text(css(".open-edges"), "aren’t seams yet")
   tab.click("Stitch")
   tab.click("Stitch")
   tab.click("Turn left")
@@ -76,7 +76,7 @@ test "four triangles make a ball, with one pinch" {
   expect advice(tab) == "Stitch a triangle on here, with 3 seams."
   tab.click("Stitch")
   expect sum(tab) == "4 6 4 2" and tab.count(css(".met")) == 3
-  expect tab.texts(css(".curl")) == ["720° of 720°"]
+  expect tab.texts(css(".curl")) == ["720° of 720°"] and tab.count(css(".open-edges")) == 0
 }
 
 test "a panel that's too wide is refused, and the page says by how much" {
