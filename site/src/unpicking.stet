@@ -187,7 +187,7 @@ fn renumber_newest(edit renumbered: Map<Size, Size>, shell: Shell, order: [Size]
 }
 
 // The edges of one panel, beginning with `start`.
-fn round_from(shell: Shell, start: Size) -> List<Size> {
+pub fn round_from(shell: Shell, start: Size) -> List<Size> {
   proved require start < shell.edges.size
   claim result.size == shell.panel_at(start).shape.sides
   claim every side, edge in result { edge == turned(shell, start, side) }
