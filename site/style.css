@@ -155,6 +155,8 @@ aside > h2:first-child { margin-top: 0 }
 
 .note { margin: 0.5rem 0; font-size: 0.85rem; line-height: 1.4; color: #5f4a38 }
 
+.plan { font-size: 0.95rem; color: var(--ink) }
+
 .pair { display: grid; grid-template-columns: 1fr 1fr; gap: 0.5rem }
 .pair button, .quiet, dialog footer button { background: #fffaf0; border: 1px solid var(--rule) }
 

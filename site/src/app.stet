@@ -1,6 +1,7 @@
 // Stitch a Street Football: the page's frame.
 import icons { Icon }
 import notices { Notices }
+import site
 import widgets/toasts
 import widgets/tooltips
 import ./bench
@@ -14,6 +15,8 @@ import ./sound { SoundButton }
 import ./street { Street }
 import ./work { SavedWork }
 import ./workshop { Workshop }
+
+const config = site.Config { wasm: ["site/src/thinking"] }
 
 // A ball takes its work along, since another tab may change the bench while it's away.
 type Place = at_bench | at_pump(Inflated, SavedWork) | in_street(Inflated, SavedWork)

@@ -35,6 +35,12 @@ var work_id = @found.id
 var is_pumped = @found.is_pumped
 pub var history = undo.History<Work>.new(max_steps: 300)
 
+// This counts every change to the shell, from any tab, even one that a later change takes back.
+pub var changes = 0
+
+// The last change was made with this tab's scissors.
+pub var was_just_cut = false
+
 pub var tool = Tool.scrap
 pub var shape = Shape.hexagon
 
@@ -206,7 +212,11 @@ pub fn prepare(planned: Move) {
       @threaded = first
       aim_and_watch(Aim.eyelet(second))
     }
-    :unpick(_) | :dye(_, _) => panic("a plan only sews")
+    :unpick(panel) => {
+      pick_tool(:scissors)
+      aim_and_watch(Aim.panel(@shell.panels[panel].first_edge))
+    }
+    :dye(_, _) => panic("a plan doesn't dye")
   }
 }
 
@@ -239,19 +249,26 @@ pub action refuse() {
 fn change_to(take next: Shell) {
   @is_pumped = false
   match @move {
-    some(:dye(_, _)) => @shell = next
+    some(:dye(_, _)) => set_shell(next)
     some(:unpick(panel)) => {
       poses = unpicking.hinges(@shell, panel).map(edge => @hung.pose_from(@shell, edge))
       lay_out(Work { ..current_work(), shell: next, poses })
       stop_watching()
+      @was_just_cut = true
     }
     else => lay_out(Work { ..current_work(), shell: next }, @shell.seams.size)
   }
 }
 
+fn set_shell(take next: Shell) {
+  @shell = next
+  @changes += 1
+  @was_just_cut = false
+}
+
 fn lay_out(take work: Work, first_new_seam: Size = 0) {
   @hung = work.hung()
-  @shell = work.shell
+  set_shell(work.shell)
   @pattern = work.pattern
   @work_id = work.id
   @is_pumped = work.is_pumped

@@ -1,88 +1,105 @@
-// The cobbler next door, who gives hints and will finish a shell if he's asked.
-import widgets/toasts
+// The cobbler next door, who has a plan for any shell, gives hints, and will finish it if he's
+// asked.
+import worker
 import ./bench
-import ./moves { Move }
+import ./plan { Plan }
 import ./planner
-import ./shell { Edge }
+import ./thinking
 
-// A move of the plan, and the edges of the shell that it's for.
-data Step { edges: List<Edge>, move: Move }
+pub type Errand = hint | finish
 
-// He keeps to one plan while it's followed. Planning afresh each time might never close the shell.
-var route = List<Step>()
+// He keeps to one plan once he's been asked for it. Planning afresh might never close the shell.
+var followed: Plan? = none
 
-task forget_route {
+// His plan for the shell as it is, if that's not on the way of the one that he's following.
+var fresh: Plan? = none
+
+// What he was asked while he was thinking.
+var errand: Errand? = none
+var is_chalked = false
+
+// His worker couldn't be loaded, or had no plan.
+pub var has_no_answer = false
+
+live followed_outlook = @followed?.outlook(bench.shell)
+
+pub live outlook = if @followed_outlook is none {
+  @fresh?.outlook(bench.shell)
+} else {
+  @followed_outlook
+}
+
+pub live crosses: List<Size> = if @is_chalked { @followed_outlook?.crosses else [] } else { [] }
+
+// Dyes make no difference to a plan.
+live edges = bench.shell.edges
+
+task forget_plan {
   restart on bench.pattern
 
-  @route = []
+  @followed = none
 }
 
-pub view Cobbler() {
-  <h2>"Ask the cobbler"</h2>
+task notice_changes {
+  restart on bench.changes
 
-  // On a phone these buttons are below the mat, and his work should be seen.
-  <div class="pair">
-    <button
-      disabled={finish.running}
-      on.click={
-        Window.scroll_into_view("top")
-        _ = hint()
-      }
-    >
-      "Hint"
-    </button>
-    <button
-      on.click={
-        Window.scroll_into_view("top")
-        if finish.running { finish.stop() } else { finish() }
-      }
-    >
-      if finish.running { "Stop" } else { "Finish it" }
-    </button>
-  </div>
+  @errand = none
+  @has_no_answer = false
+  if not bench.was_just_cut or @followed_outlook is none { @is_chalked = false }
 }
 
-// Puts the next move in the player's hand. Returns false if there's none.
-pub fn hint() -> Bool {
-  if bench.is_ball { return false }
-  if planned_move() is none { plan_route() }
-  move = planned_move() else {
-    toasts.show(
-      "The cobbler can’t see how to make a ball of this. Undo, or cut a panel out.",
-      kind: :warning,
-    )
-    return false
+task think {
+  run while not bench.is_ball and @followed_outlook is none and not @has_no_answer
+  restart on @edges, bench.pattern
+
+  // A pattern needs no search.
+  @fresh = by_pattern()
+  if @fresh is not none { return }
+
+  // A worker that's stopped has to be started again, so he lets a run of stitches go by.
+  await sleep(100ms)
+  (shell, saved) = (bench.shell, bench.current_work().saved())
+  found = await worker.run(() => plan.checked(shell, try thinking.rescue_moves(saved)))
+  @fresh = found else none
+  @has_no_answer = @fresh is none
+  if @errand.take() is some(asked) and not @has_no_answer { ask(asked) }
+}
+
+fn by_pattern() -> Plan? {
+  if bench.marks is none { return none }
+  plan.checked(bench.shell, try planner.by_pattern(bench.shell, try bench.pattern_ball))
+}
+
+pub fn ask(asked: Errand) {
+  if bench.is_ball { return }
+  said = @outlook else {
+    @errand = asked
+    @has_no_answer = false
+    return
   }
 
-  bench.prepare(move)
-  true
+  if @followed_outlook is none { @followed = @fresh.take() }
+  if asked == :finish and said.crosses.is_empty() {
+    work()
+  } else {
+    @is_chalked = true
+    bench.prepare(said.next)
+  }
 }
 
-action finish() {
+pub action work() {
   skip if running
 
   var has_begun = false
-  while hint() {
+  while @followed_outlook is some(left) {
+    bench.prepare(left.next)
     bench.use_tool(joins_last_step: has_begun)
     has_begun = true
     if bench.is_ball { return }
 
     // He stands back if the player changes anything.
-    left_as = bench.shell
+    left_at = bench.changes
     await sleep(320ms)
-    if bench.shell != left_as { return }
-  }
-}
-
-fn planned_move() -> Move? {
-  @route.first_where(step => step.edges == bench.shell.edges)?.move
-}
-
-fn plan_route() {
-  @route = []
-  var shell = bench.shell
-  for move in planner.plan(bench.shell, bench.pattern_ball) else [] {
-    @route.push(Step { edges: shell.edges, move })
-    shell = moves.try_apply(shell, move) else panic("the planner has tried this move")
+    if bench.changes != left_at { return }
   }
 }

@@ -1,5 +1,6 @@
 import test_tabs { css, wait }
-import ./player { click_each, open_workshop, sum }
+import ./player { click_each, counts, crosses, open_with, open_workshop, sum, unfinished }
+import ./samples
 
 with test_tabs
 
@@ -50,4 +51,59 @@ test "on a phone, asking the cobbler brings the mat back into view" {
   tab.click(each("Hint", "Finish it"))
   wait(500ms)
   expect tab.bounding_box(css(".mat")).y >= 0.0
+}
+
+test "his plan for a dice follows every change, and he finishes it without asking" {
+  tab = open_workshop()
+  click_each(tab, ["New ball", "Dice"])
+  expect player.plan(tab) == "He would cut none and add 5."
+  tab.click("Stitch")
+  expect counts(tab) == (0, 4)
+  tab.click("Finish it")
+  expect not tab.is_visible("Go ahead") and crosses(tab) == 0
+  wait(3s)
+  expect sum(tab) == "8 12 6 2"
+  click_each(tab, ["Scissors", "Cut out"])
+  expect counts(tab) == (0, 1)
+  tab.click("Shelf")
+  expect tab.has_text(css("dialog"), "nothing here yet")
+}
+
+test "he says when he's thinking, and what he's asked meanwhile is done unless the shell changes" {
+  is_changed = each(false, true)
+  tab = player.open_three_squares()
+  expect tab.texts(css(".plan")) == ["He’s thinking…"]
+  tab.click("Finish it")
+  if is_changed { click_each(tab, ["Turn left", "Pinch"]) }
+  wait(10s)
+  expect if is_changed { sum(tab) == "7 3 3 7" } else { tab.is_visible("Pump it up") }
+}
+
+test "following the hints makes a ball of a doughnut, and his counts only go down" {
+  set_time_limit(120s)
+  tab = open_with(samples.doughnut())
+  var said = counts(tab)
+  expect sum(tab) == "9 18 9 0" and 1 <= said.0 <= 6 and crosses(tab) == 0
+  while tab.is_visible("Hint") {
+    now = counts(tab)
+    expect now.0 <= said.0 and now.1 <= said.1
+    said = now
+    tab.click("Hint")
+    expect crosses(tab) == said.0 and tab.is_visible("Cut out") == (said.0 > 0)
+    tab.press("s")
+    expect crosses(tab) == max(said.0 - 1, 0)
+  }
+
+  expect sum(tab).ends_with(" 2") and tab.is_visible("Pump it up") and unfinished(tab).is_empty()
+}
+
+test "a hint's crosses are wiped by any change but his next cut" {
+  tab = open_with(samples.doughnut())
+  _ = counts(tab)
+  tab.press("h")
+  expect crosses(tab) == 3
+  keys: List<Text> = each(["b", "s"], ["left", "s"], ["s", "ctrl+z"])
+  for key in keys { tab.press(key) }
+  wait(1s)
+  expect crosses(tab) == 0
 }

@@ -59,7 +59,7 @@ pub fn press(event: KeyEvent) {
     :pick_tool(tool) => bench.pick_tool(tool)
     :turn(step) => bench.step_aim(step)
     :use_tool => bench.use_tool()
-    :hint => _ = cobbler.hint()
+    :hint => cobbler.ask(:hint)
     :undo => bench.step_back()
     :redo => bench.step_forward()
     :zoom(factor) => mat.zoom_by(factor)

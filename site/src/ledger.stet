@@ -1,8 +1,8 @@
 // The notes beside the mat, which say how near the shell is to being a ball.
 import icons { Icon }
+import ./asking { Cobbler }
 import ./bench
 import ./census
-import ./cobbler { Cobbler }
 import ./corners
 
 live counts = census.of(bench.shell)

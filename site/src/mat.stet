@@ -6,6 +6,7 @@ import ./aiming { Aim }
 import ./bench
 import ./camera { Camera }
 import ./canvas { Pen }
+import ./cobbler
 import ./corners
 import ./drape
 import ./geometry { Pose, V2 }
@@ -47,11 +48,16 @@ live resting_place: Pose? = match (bench.move, bench.outcome) {
   else => none
 }
 
+live label = match cobbler.crosses.size {
+  0 => "The shell"
+  else => "The shell, with {cobbler.crosses.size.with_noun("chalk cross", "chalk crosses")}"
+}
+
 pub view Mat() {
   <canvas
     class="mat"
     role="img"
-    aria-label="The shell"
+    aria-label={@label}
     on.mount={await canvas.animate(element, frame => show_frame(frame))}
     on.pointerdown={if event.button == 0 { @pointers.press(event) }}
     on.pointermove={follow_pointer(event)}
@@ -117,7 +123,7 @@ fn show_frame(frame: canvas.Frame) {
 }
 
 task notice_changes {
-  restart on @seen, @held, bench.aim, bench.move, bench.marks, bench.threaded
+  restart on @seen, @held, bench.aim, bench.move, bench.marks, bench.threaded, cobbler.crosses
 
   @is_stale = true
 }
@@ -144,6 +150,11 @@ fn paint(pen: Pen) {
   pen.clear_rect(0, 0, @size.x, @size.y)
   paint_shell.panels(pen, bench.shell, @seen)
   if bench.marks is some(marks) { paint_tools.chalk_marks(pen, bench.shell, @seen, marks) }
+  for panel in cobbler.crosses {
+    strokes = @seen.cross_on(panel, bench.hung.poses[panel], @camera, @size)
+    paint_tools.chalk_cross(pen, strokes, @seen.scale)
+  }
+
   if bench.move is some(move) { paint_move(pen, move) }
   paint_shell.tags(pen, @seen, bench.pinchable)
   if bench.aim is some(:eyelet(aimed)) {

@@ -42,7 +42,7 @@ test "a click on the bare mat sews nothing" {
   expect sum(tab) == "18 7 5 16"
 }
 
-test "a doughnut is closed, but can't be pumped or finished" {
+test "a doughnut is closed, but can't be pumped, or finished without a cut" {
   shell = samples.doughnut()
   saved = Work { poses: drape.grown(shell, []).poses, shell, pattern: none }.saved()
   tab = open_workshop()
@@ -51,8 +51,7 @@ test "a doughnut is closed, but can't be pumped or finished" {
   wait(1s)
   expect sum(tab) == "9 18 9 0" and tab.count(css(".met")) == 2
   expect advice(tab).contains("doughnut") and not tab.is_visible("Pump it up")
-  tab.click("Finish it")
-  expect tab.has_text(css(".toast"), "can’t see how")
+  expect player.plan(tab) == "He would cut 3 and add none."
 }
 
 // The mat's color at each of these corners, just clear of a tag's digits and of a panel's outline.

@@ -113,6 +113,18 @@ pub fn chalk_marks(pen: Pen, shell: Shell, scene: Scene, marks: Map<Size, Mark>)
   }
 }
 
+// A cross has a dark edge so that it shows on pale leather, and is faint if it's behind some.
+pub fn chalk_cross(pen: Pen, strokes: [Line], scale: F64) {
+  width = (scale * 0.05).clamp(2.0, 6.0)
+  pen.save()
+  if not strokes.all(line => line.is_visible) { pen.global_alpha = 0.25 }
+  pen.begin_path()
+  for line in strokes { canvas.add_line(pen, line.from, line.to) }
+  canvas.stroke(pen, canvas.ink, width + 3.0)
+  canvas.stroke(pen, "white", width)
+  pen.restore()
+}
+
 fn chalk_shape(pen: Pen, shape: Shape, center: V2, radius: F64) {
   pen.begin_path()
   canvas.add_outline(pen, List.filled_by(shape.sides, i => {

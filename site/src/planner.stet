@@ -17,7 +17,7 @@ pub fn plan(shell: Shell, pattern_ball: Shell?) -> List<Move>? {
   improvised(shell)
 }
 
-fn by_pattern(take shell: Shell, ball: Shell) -> List<Move>? {
+pub fn by_pattern(take shell: Shell, ball: Shell) -> List<Move>? {
   var steps = List<Move>()
   while not census.is_ball(shell) {
     move = try patterns.next_move(shell, try patterns.marks(shell, ball))

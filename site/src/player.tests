@@ -1,5 +1,9 @@
 // Steps and questions that the page tests share.
+import json
 import test_tabs { BrowserTab, TestColor, css, open_tab, wait }
+import ./drape
+import ./shell { Shell }
+import ./work { Work }
 
 with test_tabs
 
@@ -83,4 +87,32 @@ pub fn unfinished(tab: BrowserTab) -> List<Text> {
 pub fn pick_unfinished(tab: BrowserTab, place: Size) {
   tab.click("Shelf")
   tab.click(css(".unfinished:nth-child({place + 1}) .tile"))
+}
+
+// A first visit, with this shell on the bench.
+pub fn open_with(shell: Shell) -> BrowserTab {
+  tab = test_tabs.open_blank_tab()
+  work = Work { poses: drape.grown(shell, []).poses, shell, pattern: none, id: 1 }
+  tab.store(:local, "bench", json.encode(work.saved()))
+  tab.set_frame_rate(10)
+  tab.visit("/")
+  tab
+}
+
+// What the cobbler would do, once he has thought about it.
+pub fn plan(tab: BrowserTab) -> Text {
+  expect test_tabs.becomes_true(10s, () => not tab.has_text(css(".plan"), "thinking"))
+  tab.texts(css(".plan")).join("")
+}
+
+// How many panels he would cut out, and how many he would add.
+pub fn counts(tab: BrowserTab) -> (Int, Int) {
+  words = plan(tab).replace("none", "0").replace(".", "").split(' ').list()
+  ["He", "would", "cut", cuts, "and", "add", additions] = words else panic("he has no plan")
+  (cuts.to_int() else panic("no number"), additions.to_int() else panic("no number"))
+}
+
+pub fn crosses(tab: BrowserTab) -> Int {
+  rest = tab.name_of(css(".mat")).cut_text("with ").1 else return 0
+  rest.cut(' ').0.to_int() else panic("no number")
 }

@@ -1,6 +1,6 @@
 // A shell as it appears on the canvas. Painting and pointing both go by this, so they agree.
 import math { pi }
-import vectors { vec2 }
+import vectors { vec2, vec3 }
 import ./camera { Camera }
 import ./corners { Corner }
 import ./drape { Drape }
@@ -163,6 +163,17 @@ fn Spot.is_clear_of(self, other: Spot) -> Bool {
 }
 
 fn Tag.spot(self) -> Spot { Spot { at: @at, radius: @radius } }
+
+// The two strokes of a chalk cross on a panel, which show from either side of it.
+pub fn Scene.cross_on(self, panel: Size, pose: Pose, camera: Camera, size: V2) -> List<Line> {
+  arm = 0.07 * F64(@faces[panel].outline.size) - 0.05
+  is_visible = not is_hidden(pose.at, [panel], @faces, camera, size)
+  [vec3(arm, arm, 0.0), vec3(arm, -arm, 0.0)].map(tip => Line {
+    from: camera.project(pose.transform_point(tip), size).xy(),
+    to: camera.project(pose.transform_point(tip * -1.0), size).xy(),
+    is_visible,
+  })
+}
 
 pub fn face(points: [V3], pose: Pose, dye: Dye, camera: Camera, size: V2) -> Face {
   outward = pose.turn.rotate(geometry.forward)

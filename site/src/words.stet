@@ -2,6 +2,7 @@
 import ./corners
 import ./moves { Move }
 import ./patterns { Mark }
+import ./plan { Outlook }
 import ./shell { Refusal, Shell, max_panels }
 
 pub fn for_refusal(refusal: Refusal) -> Text {
@@ -45,3 +46,9 @@ pub fn for_straying(move: Move, shell: Shell, marks: Map<Size, Mark>) -> Text {
     :seam(_) => " The pattern sews this edge to another."
   }
 }
+
+pub fn for_counts(said: Outlook) -> Text {
+  "cut {some_or_none(said.crosses.size)} and add {some_or_none(said.additions)}"
+}
+
+fn some_or_none(count: Size) -> Text { if count == 0 { "none" } else { "{count}" } }

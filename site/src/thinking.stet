@@ -1,0 +1,9 @@
+// The cobbler's searches, which run as Wasm in a worker. A Shell can't be passed in, so its save is.
+import ./moves { Move }
+import ./rescue
+import ./work { SavedWork }
+
+export fn rescue_moves(saved: SavedWork) -> List<Move>? {
+  work = saved.restored() else panic("a shell on the bench can be sewn again")
+  rescue.moves_for(work.shell, work.pattern?.finished())
+}
