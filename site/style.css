@@ -99,6 +99,22 @@ aside > h2:first-child { margin-top: 0 }
   75% { translate: 4px }
 }
 
+.offer {
+  display: flex;
+  flex-wrap: wrap;
+  align-items: center;
+  justify-content: end;
+  gap: 0.4rem 0.5rem;
+  margin: 0 0.6rem 0.2rem;
+  padding: 0.5rem 0.7rem;
+  background: var(--paper);
+  border-radius: 0.7rem;
+}
+
+.stage:has(.offer) .first-tip { display: none }
+.offer p { flex: 1 1 16rem; margin: 0; line-height: 1.3 }
+.offer button { height: 2.7rem; min-width: 6rem }
+
 .controls {
   display: flex;
   justify-content: space-between;
@@ -158,7 +174,7 @@ aside > h2:first-child { margin-top: 0 }
 .plan { font-size: 0.95rem; color: var(--ink) }
 
 .pair { display: grid; grid-template-columns: 1fr 1fr; gap: 0.5rem }
-.pair button, .quiet, dialog footer button { background: #fffaf0; border: 1px solid var(--rule) }
+.pair button, .offer button:not(.act), .quiet, dialog footer button { background: #fffaf0; border: 1px solid var(--rule) }
 
 .checks { display: grid; gap: 0.3rem; margin: 0; padding: 0 }
 .checks li { position: relative; display: flex; align-items: center; gap: 0.5rem; margin: 0 }
@@ -234,6 +250,7 @@ dialog h2:focus-visible { outline: none }
 
   .workshop, .outing { display: flex; flex-direction: column }
   .stage { order: -1; height: max(20rem, 100dvh - 16rem) }
+  .stage:has(.offer) { height: max(26rem, 100dvh - 9rem) }
   .first-tip { top: 3.6rem; font-size: 0.9rem }
   .controls { padding-inline: 0.6rem; --gap: 0.4rem }
 

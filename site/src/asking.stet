@@ -1,6 +1,8 @@
 // What the cobbler says, and the buttons for asking him.
-import ./cobbler
+import ./cobbler { Dealing }
 import ./words
+
+live is_finishing = cobbler.work.running and cobbler.dealing is none
 
 pub view Cobbler() {
   <h2>"Ask the cobbler"</h2>
@@ -26,12 +28,42 @@ pub view Cobbler() {
       "Hint"
     </button>
     <button
+      disabled={cobbler.dealing is not none}
       on.click={
         Window.scroll_into_view("top")
-        if cobbler.work.running { cobbler.work.stop() } else { cobbler.ask(:finish) }
+        if @is_finishing { cobbler.stand_back() } else { cobbler.ask(:finish) }
       }
     >
-      if cobbler.work.running { "Stop" } else { "Finish it" }
+      if @is_finishing { "Stop" } else { "Finish it" }
+    </button>
+  </div>
+}
+
+// This goes under the mat, so that a phone shows it together with his crosses. It takes the focus
+// itself, or a second press of Enter would say yes.
+pub view Offer(dealing: Dealing) {
+  said = cobbler.outlook else return
+
+  <div
+    class="offer"
+    role="group"
+    aria-label="The cobbler’s offer"
+    aria-describedby="offer-words"
+    tabindex="-1"
+    autofocus
+    on.keydown.escape={cobbler.stand_back()}
+  >
+    <p id="offer-words">
+      match dealing {
+        :offered => "To finish it, he would {words.for_counts(said)}. The crosses show what would go."
+        :at_work => "He’s at work. One Undo will take it all back."
+      }
+    </p>
+    if dealing == :offered {
+      <button class="act" on.click={cobbler.go_ahead()}>"Go ahead"</button>
+    }
+    <button autofocus={dealing == :at_work} on.click={cobbler.stand_back()}>
+      if dealing == :offered { "Leave it" } else { "Stop" }
     </button>
   </div>
 }

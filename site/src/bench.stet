@@ -132,12 +132,23 @@ fn follow_other_tab() {
 }
 
 pub fn take_up(take work: Work) {
-  // A tab that was asleep may have missed another's sewing, which is what has to be kept.
-  @saved.read_again()
+  catch_up()
   @history.record(current_work())
+  swap_for(Work { ..work, id: next_id() })
+}
 
-  // The leap is random so that two tabs don't come to the same id.
-  swap_for(Work { ..work, id: @work_id + 1 + Random.below(1_000_000) })
+// A tab that was asleep may have missed another's sewing, which is what has to be kept.
+pub fn catch_up() { @saved.read_again() }
+
+// The leap is random so that two tabs don't come to the same id.
+fn next_id() -> Int { @work_id + 1 + Random.below(1_000_000) }
+
+// A swap in which the cobbler gets a copy of the shell to cut up. It takes nothing off the shelf.
+pub fn hand_over() {
+  @history.record(current_work())
+  leaving = current_work().saved()
+  if leaving.is_unfinished() { shelf.set_aside(leaving) }
+  @work_id = next_id()
 }
 
 // Each shell is saved in its new place before it leaves its old one, since any save may fail.
@@ -189,6 +200,8 @@ fn aim_and_watch(target: Aim?) {
   aim_at(target)
   @watched_edge = target?.nearby_edge()
 }
+
+pub fn watch(edge: Size) { @watched_edge = edge }
 
 pub fn stop_watching() { @watched_edge = none }
 

@@ -8,6 +8,9 @@ import ./thinking
 
 pub type Errand = hint | finish
 
+// Where things stand with a plan that has cuts.
+pub type Dealing = offered | at_work
+
 // He keeps to one plan once he's been asked for it. Planning afresh might never close the shell.
 var followed: Plan? = none
 
@@ -16,7 +19,11 @@ var fresh: Plan? = none
 
 // What he was asked while he was thinking.
 var errand: Errand? = none
-var is_chalked = false
+var is_hinted = false
+pub var dealing: Dealing? = none
+
+// The count of the bench's changes after his own last move.
+var own_change = 0
 
 // His worker couldn't be loaded, or had no plan.
 pub var has_no_answer = false
@@ -29,7 +36,11 @@ pub live outlook = if @followed_outlook is none {
   @followed_outlook
 }
 
-pub live crosses: List<Size> = if @is_chalked { @followed_outlook?.crosses else [] } else { [] }
+pub live crosses: List<Size> = if @is_hinted or @dealing is not none {
+  @followed_outlook?.crosses else []
+} else {
+  []
+}
 
 // Dyes make no difference to a plan.
 live edges = bench.shell.edges
@@ -43,9 +54,20 @@ task forget_plan {
 task notice_changes {
   restart on bench.changes
 
+  if bench.changes == @own_change { return }
+  is_hint_followed = @dealing != :at_work and bench.was_just_cut and @followed_outlook is not none
+  keeps_chalk = @is_hinted and is_hint_followed
+  stand_back()
+  @is_hinted = keeps_chalk
+}
+
+// Withdraws any offer, and leaves any work where he has got to.
+pub fn stand_back() {
+  work.stop()
   @errand = none
+  @dealing = none
+  @is_hinted = false
   @has_no_answer = false
-  if not bench.was_just_cut or @followed_outlook is none { @is_chalked = false }
 }
 
 task think {
@@ -79,27 +101,51 @@ pub fn ask(asked: Errand) {
   }
 
   if @followed_outlook is none { @followed = @fresh.take() }
-  if asked == :finish and said.crosses.is_empty() {
-    work()
-  } else {
-    @is_chalked = true
-    bench.prepare(said.next)
+  match asked {
+    :hint => {
+      @is_hinted = true
+      bench.prepare(said.next)
+    }
+    :finish => if said.crosses.is_empty() { work() } else { offer() }
   }
+}
+
+fn offer() {
+  if @dealing is none { @dealing = :offered }
+  if @crosses.first() is some(panel) { bench.watch(bench.shell.panels[panel].first_edge) }
+}
+
+pub fn go_ahead() {
+  offered_at = bench.changes
+  bench.catch_up()
+  if @dealing != :offered or bench.changes != offered_at { return }
+
+  bench.hand_over()
+  @dealing = :at_work
+  work()
 }
 
 pub action work() {
   skip if running
 
-  var has_begun = false
+  // All that he does is one step for Undo, which a swap has already begun.
+  var has_begun = @dealing == :at_work
   while @followed_outlook is some(left) {
     bench.prepare(left.next)
     bench.use_tool(joins_last_step: has_begun)
     has_begun = true
-    if bench.is_ball { return }
+    @own_change = bench.changes
+    if bench.is_ball { break }
 
-    // He stands back if the player changes anything.
-    left_at = bench.changes
+    // The view turns to each cut before it's made.
+    if @followed_outlook?.next is some(:unpick(panel)) {
+      bench.prepare(:unpick(panel))
+      await sleep(320ms)
+    }
+
     await sleep(320ms)
-    if bench.changes != left_at { return }
   }
+
+  @dealing = none
+  @is_hinted = false
 }

@@ -33,7 +33,7 @@ live needled: List<Eyelet> = match (bench.aim, bench.threaded) {
 }
 
 live seen =
-  scene.of(bench.shell, bench.hung, @camera, @size, aimed: @aimed_corners, needled: @needled)
+  scene.of(bench.shell, bench.hung, @camera, @size, aimed: @aimed_corners, needled: @needled, crossed: cobbler.crosses)
 
 live points = bench.hung.points(bench.shell)
 

@@ -43,7 +43,8 @@ pub const eyelet_radius = 9.0
 // view or aimed at.
 pub data Scene { faces: List<Face>, lines: List<Line>, tags: List<Tag>, scale: F64 }
 
-// The `aimed` corners always get their tags, which keep clear of the `needled` eyelets.
+// The `aimed` corners always get their tags, which keep clear of the `needled` eyelets. No tag
+// covers the middle of a `crossed` panel.
 pub fn of(
   shell: Shell,
   drape: Drape,
@@ -51,6 +52,7 @@ pub fn of(
   size: V2,
   aimed: [Size] = [],
   needled: [Eyelet] = [],
+  crossed: [Size] = [],
 ) -> Scene {
   claim every edge in shell.edges {
     if aimed.has(edge.from) {
@@ -95,7 +97,8 @@ pub fn of(
   })
 
   eyelets = needled.map(eyelet => Spot { at: eyelet_place(lines, eyelet), radius: eyelet_radius })
-  Scene { faces, lines, tags: shown(tags, eyelets, size), scale }
+  crosses = crossed.map(panel => Spot { at: faces[panel].middle, radius: scale * 0.25 })
+  Scene { faces, lines, tags: shown(tags, eyelets, crosses, size), scale }
 }
 
 spec fn has_tag_for(tags: [Tag], corner: Corner) -> Bool {
@@ -106,14 +109,15 @@ spec fn has_tag_for(tags: [Tag], corner: Corner) -> Bool {
 
 // The aimed tags, and then the others that are in view. Where those would touch each other, it
 // keeps the one on the rim, or else the nearer.
-fn shown(tags: [Tag], taken: [Spot], size: V2) -> List<Tag> {
+fn shown(tags: [Tag], eyelets: [Spot], crosses: [Spot], size: V2) -> List<Tag> {
   claim every tag in tags {
     if tag.is_aimed { has_tag_for(result, tag.corner) }
   }
 
   var others = tags.filter(tag => not tag.is_aimed and not tag.is_behind)
+  others.retain(tag => crosses.all(cross => cross.is_clear_of(tag.spot())))
   others.sort_by(tag => (tag.corner.gap is none, (-tag.nearness).ordered_bits()))
-  var kept = spread(tags.filter(tag => tag.is_aimed), taken, size)
+  var kept = spread(tags.filter(tag => tag.is_aimed), eyelets + crosses, size)
   for tag in take others {
     if kept.all(other => other.spot().is_clear_of(tag.spot())) { kept.push(tag) }
   }

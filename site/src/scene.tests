@@ -152,3 +152,27 @@ test "no tag touches another, on a sheet of 120 hexagons or a tangle, from any s
     camera.drag(800.0 * rng.float(), 800.0 * rng.float())
   }
 }
+
+test "no tag hides a cross, even where a phone shows 120 hexagons" {
+  set_time_limit(120s)
+  shell = samples.sheet(:hexagon, 120)
+  hung = drape.grown(shell, [])
+  camera = Camera {}.framing(hung.points(shell), 0.9)
+  crossed: List<Size> = [0, 57, 118, 119]
+  seen = of(
+    shell,
+    hung,
+    camera,
+    mats[1],
+    aimed: Aim.panel(shell.panels[119].first_edge).corners(shell),
+    crossed: crossed,
+  )
+  for panel in crossed {
+    for stroke in seen.cross_on(panel, hung.poses[panel], camera, mats[1]) {
+      expect stroke.is_visible
+        and seen.faces[panel].covers(stroke.from)
+        and seen.faces[panel].covers(stroke.to)
+      expect seen.tags.all(tag => (tag.at - stroke.at(0.5)).length() > tag.radius + 3.0)
+    }
+  }
+}

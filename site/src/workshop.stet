@@ -1,6 +1,8 @@
 // The screen on which a shell is sewn.
 import icons
+import ./asking { Offer }
 import ./bench
+import ./cobbler
 import ./icon_button { IconButton }
 import ./ledger { Ledger }
 import ./mat { Mat }
@@ -43,6 +45,7 @@ pub view Workshop(on.pump) {
       if not bench.history.can_undo() and bench.tool == :scrap and not bench.is_ball {
         <p class="first-tip">"Pick a scrap, then click an open edge. Drag to look round."</p>
       }
+      if cobbler.dealing is some(dealing) { <Offer dealing={dealing}/> }
       <Controls on.pump={on.pump()}/>
     </section>
     <Ledger/>
