@@ -74,7 +74,7 @@ pub fn next_pose(shell: Shell, poses: [Pose]) -> Pose {
 }
 
 // Hangs a whole round ball at once, by wrapping its panels round a sphere of the same area.
-pub fn wrapped(shell: Shell) -> Drape {
+pub fn wrapped(shell: Shell, settling: F64 = 0.6) -> Drape {
   radius = geometry.sphere_radius(shell.panels.map(panel => panel.shape))
   var poses: List<Pose> = [space.Pose.identity()]
   for panel in shell.panels[1..] {
@@ -85,8 +85,20 @@ pub fn wrapped(shell: Shell) -> Drape {
   }
 
   var drape = Drape(shell, poses)
-  drape.settle(shell, 0.6)
+  drape.settle(shell, settling)
   drape
+}
+
+// A ball that has been wrapped and has stopped moving, or none if it's still creeping after 20 seconds.
+pub fn at_rest(shell: Shell) -> Drape? {
+  var drape = wrapped(shell)
+  for _ in 0..4 {
+    drape.steps_left = longest_settling + 1
+    drape.settle(shell, F64(longest_settling) / steps_a_second)
+    if drape.is_still() { return drape }
+  }
+
+  none
 }
 
 // The pose of a panel whose first edge lies along `hinge`, with that seam bent by `bend`.

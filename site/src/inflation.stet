@@ -7,6 +7,7 @@ import ./mesh { Facet, Mesh, Patch }
 import ./shell { Panel }
 
 const steps = 260
+const rough_steps = 80
 const momentum = 0.9
 const stiffness = 0.3
 const seconds_to_draw_tight = 2.0
@@ -58,13 +59,12 @@ fn Inflated.holds_more_than(self, other: Inflated) -> Bool {
 // The radius of a sphere that holds as much air. It's negative for a ball that's inside out.
 fn Inflated.radius_in_edges(self) -> F64 { 1.0 / @edge_length }
 
-fn pumped_from(ball: Ball, take hung: Drape) -> Inflated {
+pub fn pumped_from(ball: Ball, take hung: Drape) -> Inflated {
   // The last seams may not have drawn tight yet.
   hung.settle(ball.shell, seconds_to_draw_tight)
   cut = mesh.of(ball, hung.points(ball.shell))
   facets = cut.patches.flat_map(patch => patch.facets)
-  radius = geometry.sphere_radius(ball.shell.panels.map(panel => panel.shape))
-  nodes = blown_up(cut, facets, 2.0 * 3.0.sqrt() * stiffness * stretch / radius)
+  nodes = blown_up(ball, cut, facets, steps)
 
   (volume, center) = volume_and_center(facets, nodes)
   scale = 1.0 / (volume * 0.75 / pi).cbrt()
@@ -78,9 +78,21 @@ fn pumped_from(ball: Ball, take hung: Drape) -> Inflated {
   }
 }
 
-fn blown_up(cut: Mesh, facets: [Facet], pressure: F64) -> List<V3> {
+// A guess at a ball's roundness from a very coarse mesh, in a fiftieth of the time. It's only good
+// for choosing which balls to pump.
+pub fn rough_roundness(ball: Ball) -> Int {
+  cut = mesh.with_rings(ball, drape.wrapped(ball.shell, settling: 0.0).points(ball.shell), 1)
+  facets = cut.patches.flat_map(patch => patch.facets)
+  nodes = blown_up(ball, cut, facets, rough_steps)
+  (_, center) = volume_and_center(facets, nodes)
+  roundness(nodes.map(node => node - center))
+}
+
+fn blown_up(ball: Ball, cut: Mesh, facets: [Facet], step_count: Int) -> List<V3> {
+  radius = geometry.sphere_radius(ball.shell.panels.map(panel => panel.shape))
+  pressure = 2.0 * 3.0.sqrt() * stiffness * stretch / radius
   var nodes = cut.nodes, speeds = List.filled(cut.nodes.size, origin)
-  for _ in 0..steps {
+  for _ in 0..step_count {
     for facet in facets {
       push = facet.normal(nodes) * (pressure / 6.0)
       speeds[facet.a] += push

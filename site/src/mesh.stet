@@ -33,6 +33,10 @@ type Cutter {
 // `points` says where each edge starts.
 pub fn of(ball: Ball, take points: List<V3>) -> Mesh {
   rings = (facets_wanted / F64(points.size)).sqrt().round().to_int_clamped(2, 12)
+  with_rings(ball, points, rings)
+}
+
+pub fn with_rings(ball: Ball, take points: List<V3>, rings: Size) -> Mesh {
   var cutter = Cutter { shell: ball.shell, points, rings }
   var patches = List<Patch>()
   for panel in ball.shell.panels {

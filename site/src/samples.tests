@@ -102,6 +102,17 @@ pub fn sheet(shape: Shape, panels: Size) -> Shell {
   shell
 }
 
+// A pattern's ball, with five triangles in place of its first panel, which is a pentagon.
+pub fn with_bump(pattern: Pattern) -> Shell {
+  var shell = moves.apply(pattern.finished(), :unpick(0))
+  for _ in 0..5 {
+    gap = patterns.tightest_corner(shell)?.gap else panic("the hole has closed")
+    shell = moves.apply(shell, :add(gap.arriving, patterns.usual_scrap(:triangle)))
+  }
+
+  shell
+}
+
 pub fn followed(take shell: Shell, steps: [Move]) -> Shell {
   for move in steps { shell = moves.apply(shell, move) }
   shell
