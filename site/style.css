@@ -174,7 +174,8 @@ aside > h2:first-child { margin-top: 0 }
 .plan { font-size: 0.95rem; color: var(--ink) }
 
 .pair { display: grid; grid-template-columns: 1fr 1fr; gap: 0.5rem }
-.pair button, .offer button:not(.act), .quiet, dialog footer button { background: #fffaf0; border: 1px solid var(--rule) }
+.rounder { width: 100% }
+.pair button, .rounder, .offer button:not(.act), .quiet, dialog footer button { background: #fffaf0; border: 1px solid var(--rule) }
 
 .checks { display: grid; gap: 0.3rem; margin: 0; padding: 0 }
 .checks li { position: relative; display: flex; align-items: center; gap: 0.5rem; margin: 0 }

@@ -2,7 +2,9 @@
 import json
 import test_tabs { BrowserTab, becomes_true, css, wait }
 import ./drape
-import ./player { click_each, counts, crosses, open_with, open_workshop, sum, unfinished }
+import ./player {
+  click_each, counts, crosses, open_with, open_workshop, pump_up, sew_bump, sum, unfinished,
+}
 import ./samples
 import ./work { SavedWork, Work }
 
@@ -166,4 +168,106 @@ test "a phone shows the offer together with the mat" {
   (mat, offer) = (tab.bounding_box(css(".mat")), tab.bounding_box(css(".offer")))
   expect mat.y >= 0.0 and mat.height >= 250.0 and not mat.overlaps(offer)
   expect offer.y + offer.height <= 700.0 and not tab.overflows_horizontally(css("html"))
+}
+
+fn ask_for_rounder(tab: BrowserTab) -> Text {
+  tab.click("Make it rounder")
+  expect becomes_true(10s, () => not tab.has_text(css(".offer"), "thinking"))
+  tab.texts(css(".offer p")).join("")
+}
+
+// The balls on the shelf, and then the children whose wishes are granted.
+fn balls_and_wishes(tab: BrowserTab) -> List<Text> {
+  tab.click("Shelf")
+  found = tab.texts(css("dialog .kept b")) + tab.texts(css("dialog .wishes .met b"))
+  tab.click("Close")
+  found
+}
+
+test "a football's bump is altered away, and the new ball counts once it's pumped" {
+  set_time_limit(240s)
+  tab = open_workshop()
+  sew_bump(tab, "Football")
+  expect sum(tab) == "61 95 36 2"
+  pump_up(tab)
+  expect tab.texts(css(".roundness")) == ["88%"]
+  tab.click("Back to the bench")
+
+  expect ask_for_rounder(tab).starts_with("He would cut 5 and add 1, to take it from 88% to 99%")
+  expect crosses(tab) == 5 and sum(tab) == "61 95 36 2"
+  tab.click("Go ahead")
+  wait_for_ball(tab)
+  expect sum(tab) == "60 90 32 2" and unfinished(tab).is_empty()
+  expect balls_and_wishes(tab) == ["88% round", "Mina"]
+
+  pump_up(tab)
+  expect tab.texts(css(".roundness")) == ["99%"]
+  expect balls_and_wishes(tab) == ["99% round", "88% round", "Mina", "Ada"]
+  click_each(tab, ["Back to the bench", "Undo"])
+  expect sum(tab) == "61 95 36 2" and unfinished(tab).is_empty()
+}
+
+fn open_dozen_offer() -> BrowserTab {
+  tab = open_workshop()
+  sew_bump(tab, "Dozen")
+  expect sum(tab) == "21 35 16 2"
+  expect ask_for_rounder(tab).starts_with("He would cut 5 and add 1, to take it from 87% to 95%")
+  tab
+}
+
+test "an alteration that's stopped after one cut leaves the unpumped ball on the shelf" {
+  set_time_limit(120s)
+  tab = open_dozen_offer()
+  click_each(tab, ["Go ahead", "Stop"])
+  wait(2s)
+  expect panels(tab) == 15 and counts(tab) == (0, 1)
+  tab.reload()
+  expect panels(tab) == 15 and unfinished(tab) == ["16 panels Dozen"]
+}
+
+test "a cut in another tab withdraws an alteration, even if he would have made it" {
+  set_time_limit(120s)
+  (other, tab) = (open_workshop(), open_dozen_offer())
+  other.click("Scissors")
+  for _ in 0..each(1, 2) { other.click("Turn right") }
+  expect player.advice(other) == "Cut this triangle out."
+  other.click("Cut out")
+  expect crosses(tab) == 0 and not tab.is_visible("Go ahead")
+  expect panels(tab) == 15 and counts(tab) == (0, 1)
+}
+
+test "he can't better a football, and asking changes nothing" {
+  set_time_limit(120s)
+  tab = open_workshop()
+  player.sew_pattern(tab, "Football")
+  wait(6s)
+  saved = tab.stored(:local, "bench")
+  expect ask_for_rounder(tab) == "He says that he can’t better it."
+  expect tab.stored(:local, "bench") == saved and tab.stored(:local, "shelf") is none
+  expect crosses(tab) == 0 and not tab.is_visible("Go ahead")
+  tab.click("Undo")
+  expect sum(tab) == "5 0 1 6" and tab.count(css(".offer")) == 0
+}
+
+test "a change while he's thinking about a ball gets no offer" {
+  tab = open_with(samples.with_bump(:dozen))
+  click_each(tab, ["Brush", "Make it rounder"])
+  expect tab.texts(css(".offer p")) == ["He’s thinking…"]
+  tab.click("Dye it")
+  wait(10s)
+  expect tab.count(css(".offer")) == 0 and crosses(tab) == 0
+}
+
+test "a random ball can be altered twice, and pumps as he promised, even after a reload" {
+  set_time_limit(240s)
+  tab = open_with(samples.followed(samples.strip(1), samples.closed_doodle(each(2, 9), 14)))
+  for is_reloaded in [false, true] {
+    promised = ask_for_rounder(tab).cut_text("% to ").1?.cut(' ').0 else panic("there's no offer")
+    tab.click("Go ahead")
+    wait_for_ball(tab)
+    if is_reloaded { tab.reload() }
+    pump_up(tab)
+    expect tab.texts(css(".roundness")) == [promised]
+    tab.click("Back to the bench")
+  }
 }

@@ -4,18 +4,24 @@ import worker
 import ./bench
 import ./plan { Plan }
 import ./planner
+import ./rounding { Alteration }
 import ./thinking
 
 pub type Errand = hint | finish
 
-// Where things stand with a plan that has cuts.
-pub type Dealing = offered | at_work
+// Where things stand with a plan that has cuts. Only Make it rounder has the last three.
+pub type Dealing = offered | at_work | thinking | no_better | unanswered
+
+data Promise { plan: Plan, alteration: Alteration }
 
 // He keeps to one plan once he's been asked for it. Planning afresh might never close the shell.
 var followed: Plan? = none
 
 // His plan for the shell as it is, if that's not on the way of the one that he's following.
 var fresh: Plan? = none
+
+// The alteration that he has offered or is making. It's forgotten if he's interrupted.
+var promise: Promise? = none
 
 // What he was asked while he was thinking.
 var errand: Errand? = none
@@ -28,7 +34,12 @@ var own_change = 0
 // His worker couldn't be loaded, or had no plan.
 pub var has_no_answer = false
 
-live followed_outlook = @followed?.outlook(bench.shell)
+live followed_outlook = if @promise is some(promise) {
+  promise.plan.outlook(bench.shell)
+} else {
+  @followed?.outlook(bench.shell)
+}
+
 
 pub live outlook = if @followed_outlook is none {
   @fresh?.outlook(bench.shell)
@@ -41,6 +52,9 @@ pub live crosses: List<Size> = if @is_hinted or @dealing is not none {
 } else {
   []
 }
+
+// The ball's roundness before and after the alteration.
+pub live gain = @promise.map(it => (it.alteration.before, it.alteration.after))
 
 // Dyes make no difference to a plan.
 live edges = bench.shell.edges
@@ -66,6 +80,7 @@ pub fn stand_back() {
   work.stop()
   @errand = none
   @dealing = none
+  @promise = none
   @is_hinted = false
   @has_no_answer = false
 }
@@ -110,8 +125,30 @@ pub fn ask(asked: Errand) {
   }
 }
 
+pub fn make_it_rounder() {
+  stand_back()
+  @dealing = :thinking
+}
+
+task think_about_lumps {
+  run while @dealing == :thinking
+
+  (shell, saved) = (bench.shell, bench.current_work().saved())
+  answer = await worker.run(() => {
+    alteration = try thinking.alteration(saved)
+    some(Promise { plan: try plan.checked(shell, alteration.moves), alteration })
+  })
+
+  @promise = answer else {
+    @dealing = :unanswered
+    return
+  }
+
+  if @promise is none { @dealing = :no_better } else { offer() }
+}
+
 fn offer() {
-  if @dealing is none { @dealing = :offered }
+  @dealing = :offered
   if @crosses.first() is some(panel) { bench.watch(bench.shell.panels[panel].first_edge) }
 }
 
@@ -146,6 +183,7 @@ pub action work() {
     await sleep(320ms)
   }
 
+  if @promise.take() is some(kept) { bench.hang(kept.alteration.poses) }
   @dealing = none
   @is_hinted = false
 }

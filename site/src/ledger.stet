@@ -1,6 +1,6 @@
 // The notes beside the mat, which say how near the shell is to being a ball.
 import icons { Icon }
-import ./asking { Cobbler }
+import ./asking { Cobbler, Rounder }
 import ./bench
 import ./census
 import ./corners
@@ -53,6 +53,8 @@ pub view Ledger() {
       <h2>"Pattern" <span class="pattern">{bench.pattern?.label else "Your own"}</span></h2>
       <p class="note guidance">{@guidance}</p>
       <Cobbler/>
+    } else {
+      <Rounder/>
     }
   </aside>
 }

@@ -116,3 +116,10 @@ pub fn crosses(tab: BrowserTab) -> Int {
   rest = tab.name_of(css(".mat")).cut_text("with ").1 else return 0
   rest.cut(' ').0.to_int() else panic("no number")
 }
+
+// Finishes a pattern, cuts out its first panel, which is a pentagon, and puts in five triangles.
+pub fn sew_bump(tab: BrowserTab, pattern: Str) {
+  sew_pattern(tab, pattern)
+  click_each(tab, ["Scissors", "Cut out", "Triangle"])
+  for _ in 0..5 { tab.click("Stitch") }
+}
