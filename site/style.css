@@ -201,6 +201,14 @@ aside > h2:first-child { margin-top: 0 }
 .outing { display: grid; grid-template: minmax(0, 1fr) / minmax(0, 1fr) 18rem }
 .outing .quiet { width: 100%; margin-top: 1.2rem }
 
+.outing .controls { align-items: center; gap: 0.8rem }
+.lump-switch { display: flex; align-items: center; gap: 0.5rem; margin: 0; min-height: 2.7rem; line-height: 1.1; color: var(--thread) }
+
+.lump-key { display: flex; align-items: center; gap: 0.6rem; font-size: 0.85rem }
+.lump-key b { display: block; font-size: 1rem }
+.shades { display: flex; width: min(12rem, 36vw); height: 1rem; border: 1px solid var(--thread) }
+.shades span { flex: 1 }
+
 .stage.street { background: #d6bf9d }
 .street .advice { background: #24504b }
 

@@ -4,6 +4,7 @@ import vectors { vec2, vec3 }
 import ./canvas { Pen, shade }
 import ./geometry { Turn, V2, V3 }
 import ./inflation { Inflated }
+import ./lumps { Lumps, Mark }
 import ./mesh { Facet, Patch }
 import ./paint_shell
 import ./shell { Panel }
@@ -14,12 +15,15 @@ pub data Placing { center: V2, radius: F64, turn: Turn }
 // A short piece of a seam.
 data Stretch { from: V3, to: V3, is_visible: Bool }
 
-pub fn ball(pen: Pen, ball: Inflated, nodes: [V3], placing: Placing) {
-  seen = nodes.map(node => {
-    turned = placing.turn.rotate(node) * placing.radius
-    vec3(placing.center.x + turned.x, placing.center.y - turned.y, turned.z)
-  })
+// Gives pixels across and down, and as z how much nearer the point is than the ball's middle.
+pub fn Placing.project(self, point: V3) -> V3 {
+  turned = @turn.rotate(point) * @radius
+  vec3(@center.x + turned.x, @center.y - turned.y, turned.z)
+}
 
+// With `shown` lumps, the leather is shaded by those in place of its dyes.
+pub fn ball(pen: Pen, ball: Inflated, nodes: [V3], placing: Placing, shown: Lumps? = none) {
+  seen = nodes.map(node => placing.project(node))
   scale = ball.edge_length * placing.radius
   light = lamplight(pen, placing)
 
@@ -32,14 +36,51 @@ pub fn ball(pen: Pen, ball: Inflated, nodes: [V3], placing: Placing) {
     facing = patch.facets.filter(facet => facet.normal(seen).z < 0.0)
     if facing.is_empty() { continue }
 
-    outline(pen, patch, facing, seen)
-    leather(pen, panel, seen[patch.center].xy(), scale)
-    pen.fill_style = light
-    pen.fill()
+    if shown is some(found) {
+      for facet in facing { shade_by_height(pen, facet, found, nodes, seen) }
+    } else {
+      outline(pen, patch, facing, seen)
+      leather(pen, panel, seen[patch.center].xy(), scale)
+      pen.fill_style = light
+      pen.fill()
+    }
+
     border = border_of(patch, facing, seen)
     grooves(pen, border, scale)
     stitches(pen, panel, border, seen[patch.center], scale)
   }
+}
+
+// A facet is stroked too, or the mat would show in the cracks between them.
+fn shade_by_height(pen: Pen, facet: Facet, found: Lumps, nodes: [V3], seen: [V3]) {
+  tips = [facet.a, facet.b, facet.c]
+  color = color_at(found.height(tips.sum(node => nodes[node].length()) / 3.0))
+  canvas.polygon(pen, tips.map(node => seen[node].xy()), color)
+  canvas.stroke(pen, color, 1.0)
+}
+
+fn color_at(height: F64) -> Text {
+  (red, green, blue) = lumps.color(height)
+  "rgb({red} {green} {blue})"
+}
+
+// A spot that's behind the ball is fainter, and has a dashed line.
+pub fn lump_mark(pen: Pen, mark: Mark) {
+  pen.save()
+  if mark.is_behind {
+    pen.global_alpha = 0.6
+    pen.set_line_dash([2, 6])
+  }
+
+  canvas.line(pen, mark.at, mark.points_to, canvas.ink, 4.0)
+  canvas.line(pen, mark.at, mark.points_to, "white", 2.0)
+  canvas.disc(pen, mark.points_to, 5.5, canvas.ink)
+  canvas.disc(pen, mark.points_to, 4.0, "white")
+  pen.restore()
+
+  canvas.disc(pen, mark.at, lumps.label_radius + 1.5, if mark.is_behind { "#8f9690" } else { "white" })
+  canvas.disc(pen, mark.at, lumps.label_radius - 0.5, color_at(mark.height))
+  canvas.write(pen, "{mark.percent}%", mark.at, 13.0, if mark.height < 0.5 { "white" } else { canvas.ink })
 }
 
 // Makes the pen's path the part of a patch that faces the viewer.

@@ -10,6 +10,7 @@ import ./canvas { Pen }
 import ./geometry { V2, spun }
 import ./inflation { Inflated }
 import ./keys
+import ./lumps
 import ./paint_ball { Placing }
 import ./rating
 import ./shelf { Wishes }
@@ -26,10 +27,12 @@ pub view Pump(ball: Inflated, work: SavedWork, on.roll, on.back) {
   var turn = spun(geometry.no_turn, vec3(0.4, 0.5, 0.0))
   var pointers = gestures.Pointers.new()
   var listener = shortcuts.Listener()
+  var shows_lumps = false
 
   live nodes = ball.nodes_at(@strokes_shown / F64(strokes_needed))
   live roundness = inflation.roundness(@nodes)
   live is_full = @strokes_shown == F64(strokes_needed)
+  live shown_lumps = if @shows_lumps { some(lumps.of(ball.nodes)) } else { none }
 
   fn stroke() {
     if @strokes == strokes_needed { return }
@@ -54,7 +57,11 @@ pub view Pump(ball: Inflated, work: SavedWork, on.roll, on.back) {
     placing = Placing { center: frame.size.times(vec2(0.62, 0.48)), radius, turn: @turn }
     frame.pen.clear_rect(0, 0, frame.size.x, frame.size.y)
     paint_pump(frame.pen, placing.center, radius * ball.reach(), @strokes_shown)
-    paint_ball.ball(frame.pen, ball, @nodes, placing)
+    paint_ball.ball(frame.pen, ball, @nodes, placing, shown: @shown_lumps)
+    found = @shown_lumps else return
+    for mark in found.marks(placing.project(found.bump), placing.project(found.flat), frame.size) {
+      paint_ball.lump_mark(frame.pen, mark)
+    }
   }
 
   <main
@@ -63,7 +70,9 @@ pub view Pump(ball: Inflated, work: SavedWork, on.roll, on.back) {
   >
     <section class="stage" aria-label="Pump">
       <p class="advice" role="status">
-        if @is_full {
+        if @shown_lumps is some(found) {
+          <LumpKey roundness={found.roundness}/>
+        } else if @is_full {
           "It’s as tight as a drum. Drag it to look it over."
         } else {
           "Pump until the leather is tight: {@strokes} of {strokes_needed} strokes."
@@ -85,6 +94,12 @@ pub view Pump(ball: Inflated, work: SavedWork, on.roll, on.back) {
         <button class="act" autofocus on.click={if @is_full { on.roll() } else { stroke() }}>
           if @is_full { "Take it to the street" } else { "Pump" }
         </button>
+        if @is_full {
+          <label class="lump-switch">
+            <input type="checkbox" role="switch" checked={edit @shows_lumps}/>
+            "Show the lumps"
+          </label>
+        }
       </div>
     </section>
     <aside class="ledger" aria-label="Rating">
@@ -93,6 +108,19 @@ pub view Pump(ball: Inflated, work: SavedWork, on.roll, on.back) {
       <button class="quiet" on.click={on.back()}>"Back to the bench"</button>
     </aside>
   </main>
+}
+
+view LumpKey(roundness: Int) {
+  <span class="lump-key">
+    <span><b>"{roundness}%"</b>" flattest spot"</span>
+    <span class="shades" role="img" aria-label="From dark blue to pale yellow">
+      for step in 0..=8 {
+        (red, green, blue) = lumps.color(F64(step) / 8.0)
+        <span style.background-color="rgb({red} {green} {blue})"></span>
+      }
+    </span>
+    <span><b>"100%"</b>" highest bump"</span>
+  </span>
 }
 
 pub view Rating(roundness: Int, is_final: Bool) {

@@ -1,5 +1,5 @@
 import test_tabs { BrowserTab, TestColor, css, wait }
-import ./player { click_each, open_workshop, pump_up, sew_pattern }
+import ./player { click_each, open_workshop, pump_up, sew_bump, sew_pattern }
 
 with test_tabs
 
@@ -64,4 +64,39 @@ test "a samosa that closes inside out is as round as any other, once it's pumped
   expect player.sum(tab) == "4 6 4 2"
   pump_up(tab)
   expect tab.texts(css(".roundness")) == ["71%"] and tab.texts(css(".wishes .met b")) == ["Mina"]
+}
+
+// How many places in a grid over the ball have about the shade for that height.
+fn count_shaded(tab: BrowserTab, height: F64) -> Int {
+  (red, green, blue) = lumps.color(height)
+  List
+    .filled_by(
+      64,
+      i => player.color_on_mat(tab, -0.1 + 0.13 * F64(i % 8), -0.5 + 0.13 * F64(i / 8)),
+    )
+    .count(it => (it.r - red).abs() + (it.g - green).abs() + (it.b - blue).abs() < 70)
+}
+
+test "a tight ball's lumps can be shown, with a key, from the keyboard and on a phone" {
+  set_time_limit(240s)
+  tab = open_workshop()
+  tab.set_reduced_motion(true)
+  sew_bump(tab, "Football")
+  click_each(tab, ["Pump it up", "Pump", "Pump", "Pump"])
+  wait(2s)
+  expect not tab.is_visible("Show the lumps")
+  tab.click("Pump")
+  wait(1s)
+  expect tab.texts(css(".roundness")) == ["88%"] and tab.texts(css(".wishes .met b")) == ["Mina"]
+  expect count_shaded(tab, 0.1) == 0
+
+  for key in ["tab", "space"] { tab.press(key) }
+  wait(300ms)
+  expect tab.is_checked("Show the lumps") and tab.texts(css(".lump-key b")) == ["88%", "100%"]
+  expect count_shaded(tab, 0.1) > 32
+
+  tab.resize(320, 640)
+  expect not tab.overflows_horizontally(css("html, .advice, .controls"))
+  tab.click("Show the lumps")
+  expect tab.count(css(".lump-key")) == 0
 }
