@@ -53,17 +53,18 @@ test "a sheet that has emptied the bag is only cut once he's told to, and Undo b
   expect sum(tab) == ball
 }
 
-// How many places are chalk white, along a line across the doughnut's upper panels.
+// How many places are chalk white, along two lines through the middle of the mat.
 fn chalk_on(tab: BrowserTab) -> Int {
   List
-    .filled_by(60, i => player.color_on_mat(tab, -0.6 + 0.02 * F64(i), -0.22))
+    .filled_by(30, i => -0.45 + 0.03 * F64(i))
+    .flat_map(at => [player.color_on_mat(tab, at, 0.0), player.color_on_mat(tab, 0.0, at)])
     .count(color => (color.r, color.g, color.b) == (255, 255, 255))
 }
 
-test "the crosses are drawn on the leather, and wiped by Leave it" {
+test "the view turns to the crosses, which are drawn on the leather and wiped by Leave it" {
   set_time_limit(120s)
-  tab = open_offer()
-  wait(5s)
+  tab = open_dozen_offer()
+  wait(3s)
   expect chalk_on(tab) > 0
   tab.click("Leave it")
   wait(1s)

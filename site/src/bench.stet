@@ -17,6 +17,7 @@ import ./unpicking
 import ./work { SavedWork, Work, head_start }
 
 pub type Outcome = allowed(Shell) | refused(Refusal)
+pub type Sight = edge(Size) | panels(List<Size>)
 
 // Every tab shows the same bench, since only one is kept.
 live saved = storage.slot(
@@ -56,8 +57,8 @@ pub live aim = if @hovered_aim is none { @chosen_aim } else { @hovered_aim }
 // The eyelet that the needle has gone through, while it waits for a second.
 pub var threaded: Eyelet? = none
 
-// The view turns to keep this edge in sight.
-pub var watched_edge: Size? = none
+// The view turns to keep this in sight.
+pub var watched: Sight? = none
 
 pub live scrap = Scrap { shape: @shape, dye: @dyes[Int(@shape)] }
 
@@ -198,12 +199,12 @@ pub fn step_aim(step: Int) { aim_and_watch(aiming.stepped(@shell, @tool, @aim, s
 
 fn aim_and_watch(target: Aim?) {
   aim_at(target)
-  @watched_edge = target?.nearby_edge()
+  @watched = target.map(it => Sight.edge(it.nearby_edge()))
 }
 
-pub fn watch(edge: Size) { @watched_edge = edge }
+pub fn watch(panels: [Size]) { @watched = Sight.panels(panels) }
 
-pub fn stop_watching() { @watched_edge = none }
+pub fn stop_watching() { @watched = none }
 
 pub fn settle(seconds: F64) {
   if not @hung.is_still() { @hung.settle(@shell, seconds) }

@@ -40,7 +40,6 @@ live followed_outlook = if @promise is some(promise) {
   @followed?.outlook(bench.shell)
 }
 
-
 pub live outlook = if @followed_outlook is none {
   @fresh?.outlook(bench.shell)
 } else {
@@ -149,7 +148,7 @@ task think_about_lumps {
 
 fn offer() {
   @dealing = :offered
-  if @crosses.first() is some(panel) { bench.watch(bench.shell.panels[panel].first_edge) }
+  bench.watch(@crosses)
 }
 
 pub fn go_ahead() {

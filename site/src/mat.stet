@@ -139,8 +139,13 @@ fn move_hand(fraction: F64) {
 
 fn move_camera(fraction: F64) {
   var goal = @camera.framing(@points, @margin)
-  if bench.watched_edge is some(edge) {
-    goal.turn = @camera.turn_toward(bench.hung.best_view_of(bench.shell, edge), 0.55)
+  goal.turn = match bench.watched {
+    some(:edge(edge)) => @camera.turn_toward(bench.hung.best_view_of(bench.shell, edge), 0.55)
+    some(:panels(panels)) => {
+      facing = geometry.mean(panels.map(panel => bench.hung.normal(panel)))
+      @camera.turn_toward(facing.normalize_or_zero(), 0.3)
+    }
+    none => goal.turn
   }
 
   if not @camera.is_close_to(goal) { @camera = @camera.toward(goal, fraction) }
