@@ -94,15 +94,18 @@ test "making his next cut by hand withdraws the offer too, but leaves the hint's
   expect crosses(tab) == 2 and not tab.is_visible("Go ahead") and unfinished(tab).is_empty()
 }
 
-test "Go ahead in a tab that missed another's change cuts nothing" {
-  tab = open_offer()
+test "in a tab that missed another's change, he cuts nothing more" {
+  (tab, has_begun) = (open_offer(), each(false, true))
+  if has_begun { tab.click("Go ahead") }
   saved = json.decode<SavedWork>(tab.stored(:local, "bench") else panic("nothing is saved"))
   var dyed = copy saved
   dyed.scraps[0].dye = :sky
   tab.store(:local, "bench", json.encode(dyed), is_heard: false)
-  tab.click("Go ahead")
+  if not has_begun { tab.click("Go ahead") }
   wait(3s)
-  expect sum(tab) == "9 18 9 0" and not tab.is_visible("Go ahead") and unfinished(tab).is_empty()
+  tab.reload()
+  kept = json.decode<SavedWork>(tab.stored(:local, "bench") else panic("nothing is saved"))
+  expect kept.is_sewn_like(dyed) and unfinished(tab).size == if has_begun { 1 } else { 0 }
 }
 
 test "Stop, or a move in either tab, leaves the work where he has got to" {

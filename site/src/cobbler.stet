@@ -180,6 +180,10 @@ pub action work() {
     }
 
     await sleep(320ms)
+
+    // If this tab has been asleep, he mustn't save over what was sewn in another.
+    bench.catch_up()
+    if bench.changes != @own_change { return }
   }
 
   if @promise.take() is some(kept) { bench.hang(kept.alteration.poses) }
