@@ -211,7 +211,9 @@ pub fn settle(seconds: F64) {
 }
 
 // Hangs the shell like that, about where it is now. It's no step for Undo.
-pub fn hang(poses: [Pose]) { @hung = Drape(@shell, geometry.moved_onto(poses, @hung.poses)) }
+pub fn hang(poses: [Pose]) {
+  @hung = Drape(@shell, geometry.moved_onto(poses, @hung.poses))
+}
 
 // Picks up and aims whatever a move takes.
 pub fn prepare(planned: Move) {

@@ -89,7 +89,8 @@ pub fn wrapped(shell: Shell, settling: F64 = 0.6) -> Drape {
   drape
 }
 
-// A ball that has been wrapped and has stopped moving, or none if it's still creeping after 20 seconds.
+// A ball that has been wrapped and has stopped moving, or none if it's still creeping after 20
+// seconds.
 pub fn at_rest(shell: Shell) -> Drape? {
   var drape = wrapped(shell)
   for _ in 0..4 {

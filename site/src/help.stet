@@ -42,7 +42,9 @@ pub view Help(on.close) {
     </ol>
     <h2>"Keys at the bench"</h2>
     <shortcuts.Sheet commands={keys.commands}/>
-    <p class="note">"When the cobbler makes an offer, Tab leads to his buttons, and Escape leaves it."</p>
+    <p class="note">
+      "When the cobbler makes an offer, Tab leads to his buttons, and Escape leaves it."
+    </p>
     <footer><button on.click={on.close()}>"Close"</button></footer>
   </dialog.Dialog>
 }

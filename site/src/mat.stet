@@ -32,8 +32,15 @@ live needled: List<Eyelet> = match (bench.aim, bench.threaded) {
   else => []
 }
 
-live seen =
-  scene.of(bench.shell, bench.hung, @camera, @size, aimed: @aimed_corners, needled: @needled, crossed: cobbler.crosses)
+live seen = scene.of(
+  bench.shell,
+  bench.hung,
+  @camera,
+  @size,
+  aimed: @aimed_corners,
+  needled: @needled,
+  crossed: cobbler.crosses,
+)
 
 live points = bench.hung.points(bench.shell)
 

@@ -156,24 +156,29 @@ fn Rim.add(edit self, at: Size, shape: Shape) -> Bool {
   has_room = @posts[before].has_room_for(shape) and @posts[at].has_room_for(shape)
   if not has_room or @panel_count == max_panels { return false }
 
-  (bit, first_edge) = (i128(1) << @panel_count, @edge_count)
+  bit = i128(1) << @panel_count
   @panel_count += 1
   @edge_count += shape.sides
-  is_lid = @posts.size == shape.sides
-    and @posts.all(post => post.panel_count >= 2 and post.has_room_for(shape))
-  if is_lid {
+  if is_lid(shape, @posts) {
     @sharpness += @posts.sum(post => sharpness_of(post.leather + shape.angle))
     @posts.clear()
     return true
   }
 
   @posts[before] = @posts[before].with_panel(shape.angle, bit)
-  @posts[at] = Post { ..@posts[at].with_panel(shape.angle, bit), edge: @edge_count - 1 }
-  for edge in reverse first_edge + 1..@edge_count - 1 {
-    @posts.insert(at, Post { edge }.with_panel(shape.angle, bit))
+  @posts[at] = @posts[at].with_panel(shape.angle, bit)
+  @posts[at].edge = @edge_count - 1
+  for side in 2..shape.sides {
+    tip = Post { edge: @edge_count - side }
+    @posts.insert(at, tip.with_panel(shape.angle, bit))
   }
 
   true
+}
+
+fn is_lid(shape: Shape, posts: [Post]) -> Bool {
+  posts.size == shape.sides
+    and posts.all(post => post.panel_count >= 2 and post.has_room_for(shape))
 }
 
 // Closes a corner, which brings together the two beside it. On a slit those are one, and close too.
@@ -203,8 +208,9 @@ fn Rim.pinch(edit self, at: Size) -> Bool {
 
 fn Post.has_room_for(self, shape: Shape) -> Bool { @leather + shape.angle <= full_turn }
 
+// No panel is at a corner twice, so its bit can be added.
 fn Post.with_panel(self, angle: Size, bit: i128) -> Post {
-  Post { ..self, leather: @leather + angle, panel_count: @panel_count + 1, panels: @panels | bit }
+  Post { ..self, leather: @leather + angle, panel_count: @panel_count + 1, panels: @panels + bit }
 }
 
 fn sharpness_of(leather: Int) -> Int { (full_turn - leather) * (full_turn - leather) }

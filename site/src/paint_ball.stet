@@ -78,9 +78,20 @@ pub fn lump_mark(pen: Pen, mark: Mark) {
   canvas.disc(pen, mark.points_to, 4.0, "white")
   pen.restore()
 
-  canvas.disc(pen, mark.at, lumps.label_radius + 1.5, if mark.is_behind { "#8f9690" } else { "white" })
+  canvas.disc(
+    pen,
+    mark.at,
+    lumps.label_radius + 1.5,
+    if mark.is_behind { "#8f9690" } else { "white" },
+  )
   canvas.disc(pen, mark.at, lumps.label_radius - 0.5, color_at(mark.height))
-  canvas.write(pen, "{mark.percent}%", mark.at, 13.0, if mark.height < 0.5 { "white" } else { canvas.ink })
+  canvas.write(
+    pen,
+    "{mark.percent}%",
+    mark.at,
+    13.0,
+    if mark.height < 0.5 { "white" } else { canvas.ink },
+  )
 }
 
 // Makes the pen's path the part of a patch that faces the viewer.

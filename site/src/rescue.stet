@@ -10,6 +10,9 @@ import ./shell { Shell }
 const most_tries = 12
 const patience = 60_000_000
 
+// How many edges in all the planner is given, as the cuts are made.
+const edges_to_replan = 1000
+
 // If nothing else works, one panel is kept, and the planner can finish any one. So it's only none
 // if the rules allow no cut at all, which takes a save that has been edited by hand.
 pub fn moves_for(shell: Shell, pattern_ball: Shell?) -> List<Move>? {
@@ -22,10 +25,13 @@ pub fn moves_for(shell: Shell, pattern_ball: Shell?) -> List<Move>? {
   rehearsed(shell, Draft { is_kept, stitches: [], sharpness: 0 }, pattern_ball)
 }
 
-// The cutting stops as soon as the planner can finish what's left.
+// The cutting stops as soon as the planner can finish what's left. It can take half a second to
+// give up on a large shell, so there it's only asked after the last few cuts.
 fn rehearsed(shell: Shell, draft: Draft, pattern_ball: Shell?) -> List<Move>? {
   var rehearsal = Rehearsal(shell, draft)
   while rehearsal.cut_next() {
+    cuts_left = draft.cuts() - rehearsal.moves.size
+    if cuts_left * rehearsal.shell.edges.size > edges_to_replan { continue }
     if planner.plan(rehearsal.shell, pattern_ball) is some(steps) { return rehearsal.moves + steps }
   }
 

@@ -1,4 +1,5 @@
-// The cobbler's searches, which run as Wasm in a worker. A Shell can't be passed in, so its save is.
+// The cobbler's searches, which run as Wasm in a worker. A Shell can't be passed in, so its save
+// is.
 import ./census
 import ./drape { Drape }
 import ./moves { Move }

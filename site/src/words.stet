@@ -51,4 +51,6 @@ pub fn for_counts(said: Outlook) -> Text {
   "cut {some_or_none(said.crosses.size)} and add {some_or_none(said.additions)}"
 }
 
-fn some_or_none(count: Size) -> Text { if count == 0 { "none" } else { "{count}" } }
+fn some_or_none(count: Size) -> Text {
+  if count == 0 { "none" } else { "{count}" }
+}
