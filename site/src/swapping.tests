@@ -2,13 +2,16 @@
 import json { Json }
 import random
 import test_tabs { BrowserTab, css, wait }
+import ./drape
 import ./leather { Scrap }
 import ./patterns { Pattern }
 import ./player {
   click_each, open_three_squares, open_workshop, pick_unfinished, pump_up, sew_pattern, sum,
   unfinished,
 }
+import ./samples
 import ./shell { Seam }
+import ./work { SavedWork, Work }
 
 with test_tabs
 
@@ -131,7 +134,13 @@ data Model {
 }
 
 // Makes a change, which is a new step for each tab but the one whose Undo or Redo it is.
-fn Model.change_to(edit self, take next: Piece, is_swap: Bool, retraced_in: Size? = none) {
+fn Model.change_to(
+  edit self,
+  take next: Piece,
+  is_swap: Bool,
+  retraced_in: Size? = none,
+  is_cobbled: Bool = false,
+) {
   for tab in 0..2 {
     if retraced_in == tab { continue }
     @changes[tab].back.push(Change { other: @bench, is_swap })
@@ -145,7 +154,7 @@ fn Model.change_to(edit self, take next: Piece, is_swap: Bool, retraced_in: Size
     @unfinished = [last.sewing] + @unfinished.filter(it => it != last.sewing)
   }
 
-  if not @bench.is_pumped and not @bench.is_head_start {
+  if not @bench.is_pumped and not @bench.is_head_start and not is_cobbled {
     @unfinished = @unfinished.filter(it => it != @bench.sewing)
   }
 }
@@ -178,7 +187,19 @@ fn Model.sew(edit self, tab: BrowserTab, keys: [Str]) {
   if on_bench(tab) != @bench.sewing { @change_to(Piece { sewing: on_bench(tab) }, false) }
 }
 
-type Deed = sew | close | dye | pump | begin | pick | pick_ball | give_away | undo | redo | reload
+type Deed =
+  | sew
+  | close
+  | dye
+  | pump
+  | cobble
+  | begin
+  | pick
+  | pick_ball
+  | give_away
+  | undo
+  | redo
+  | reload
 
 // Every ball that's sewn here is a Samosa, so the shelf lists them in the order they were pumped.
 fn Model.act(edit self, deed: Deed, tab: BrowserTab, number: Size, choice: Size) {
@@ -192,6 +213,18 @@ fn Model.act(edit self, deed: Deed, tab: BrowserTab, number: Size, choice: Size)
       @bench.is_pumped = true
       @unfinished = @unfinished.filter(it => it != @bench.sewing)
       if not @balls.has(@bench.sewing) { @balls.push(@bench.sewing) }
+    }
+    :cobble => {
+      // A doughnut takes too long to sew, so it's written into the save.
+      saved = json.decode<SavedWork>(tab.stored(:local, "bench") else panic("nothing is saved"))
+      shell = samples.doughnut()
+      work = Work { shell, poses: drape.grown(shell, []).poses, pattern: none, id: saved.id }
+      tab.store(:local, "bench", json.encode(work.saved()))
+      @sew(tab, [])
+      expect player.counts(tab) == (3, 0)
+      click_each(tab, ["Finish it", "Go ahead", "Stop"])
+      expect on_bench(tab).scraps.size == 8
+      @change_to(Piece { sewing: on_bench(tab) }, true, is_cobbled: true)
     }
     :begin => {
       click_each(tab, ["New ball", ["Samosa", "Samosa", "Dice", "Begin with a square"][choice % 4]])
