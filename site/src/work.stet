@@ -77,17 +77,22 @@ pub fn SavedWork.is_unfinished(self) -> Bool {
   @scraps.size > 1 and not is_untouched and @is_pumped != true
 }
 
-// Sews the shell again. It's none if the rules refuse any of it.
-pub fn SavedWork.restored(self) -> Work? {
-  var shell = Shell(try @scraps.first())
-  for seam in @seams {
+// Sews a shell again. It's none if the rules refuse any of it.
+pub fn sewn_again(scraps: [Scrap], seams: [Seam]) -> Shell? {
+  var shell = Shell(try scraps.first())
+  for seam in seams {
     if seam.second == shell.edges.size {
-      shell.attach(seam.first, try @scraps.get(shell.panels.size)) catch _ { return none }
+      shell.attach(seam.first, try scraps.get(shell.panels.size)) catch _ { return none }
     } else {
       shell.join(seam.first, seam.second) catch _ { return none }
     }
   }
 
+  shell
+}
+
+pub fn SavedWork.restored(self) -> Work? {
+  shell = try sewn_again(@scraps, @seams)
   if @poses.size != shell.panels.size or not @poses.all(is_sound) { return none }
   Work { shell, poses: @poses, pattern: @pattern, id: @id, is_pumped: @is_pumped == true }
 }
