@@ -175,7 +175,7 @@ aside > h2:first-child { margin-top: 0 }
 
 .pair { display: grid; grid-template-columns: 1fr 1fr; gap: 0.5rem }
 .rounder { width: 100% }
-.pair button, .rounder, .offer button:not(.act), .quiet, dialog footer button { background: #fffaf0; border: 1px solid var(--rule) }
+.pair button, .rounder, .offer button:not(.act), .quiet, dialog footer button:not(.act) { background: #fffaf0; border: 1px solid var(--rule) }
 
 .checks { display: grid; gap: 0.3rem; margin: 0; padding: 0 }
 .checks li { position: relative; display: flex; align-items: center; gap: 0.5rem; margin: 0 }
@@ -229,6 +229,7 @@ dialog { color: var(--ink); background: var(--paper) }
 dialog h2 { font: 700 1.3rem var(--font-heading) }
 dialog footer { align-items: center }
 dialog footer .note { flex: 1 }
+dialog .answer { min-height: 1lh; margin: 0.5rem 0 0; font-weight: 600 }
 
 .wide-dialog { width: min(47rem, 94vw); max-width: none }
 .first-scraps { grid-template-columns: repeat(auto-fit, minmax(8rem, 1fr)) }
@@ -255,7 +256,7 @@ dialog h2:focus-visible { outline: none }
   .page { height: auto; min-height: 100dvh }
   .page > header { gap: 0.25rem; padding: 0.7rem 0.9rem }
   .page > header button { padding-inline: 0.55rem }
-  .page hgroup h1 { font-size: 1.05rem }
+  .page hgroup h1 { font-size: 1.05rem; line-height: 1 }
 
   .workshop, .outing { display: flex; flex-direction: column }
   .stage { order: -1; height: max(20rem, 100dvh - 16rem) }

@@ -10,6 +10,7 @@ import ./inflation { Inflated }
 import ./keys
 import ./pattern_book { PatternBook }
 import ./pump { Pump }
+import ./sharing { BrowserCopier, Copier, Share }
 import ./shelf { Shelf }
 import ./sound { SoundButton }
 import ./street { Street }
@@ -18,9 +19,11 @@ import ./workshop { Workshop }
 
 const config = site.Config { wasm: ["site/src/thinking"] }
 
+with Copier = BrowserCopier {}
+
 // A ball takes its work along, since another tab may change the bench while it's away.
 type Place = at_bench | at_pump(Inflated, SavedWork) | in_street(Inflated, SavedWork)
-type Popup = pattern_book | shelf | help
+type Popup = share | pattern_book | shelf | help
 
 var place = Place.at_bench
 var popup: Popup? = none
@@ -48,6 +51,7 @@ view Page() {
         <h1>"Stitch a Street Football"</h1>
         <p>"The children have leather scraps, and no ball."</p>
       </hgroup>
+      if @place is :at_bench { <PopupButton opens={:share} icon={icons.share_2} label="Share"/> }
       <PopupButton opens={:pattern_book} icon={icons.book_open} label="New ball"/>
       <PopupButton opens={:shelf} icon={icons.trophy} label="Shelf"/>
       <PopupButton opens={:help} icon={icons.circle_question_mark} label="Help"/>
@@ -66,6 +70,7 @@ view Page() {
       />
       :in_street(ball, work) => <Street ball={ball} work={work} on.back={go_to_bench()}/>
     }
+    if @popup == :share { <Share on.close={@popup = none}/> }
     if @popup == :pattern_book {
       <PatternBook on.begin={go_to_bench()} on.close={@popup = none}/>
     }

@@ -1,0 +1,60 @@
+// Sending the shell on the bench to a friend.
+import browser
+import router
+import widgets/dialog
+import ./bench
+import ./link
+
+// A test's browser never refuses to copy, so a test that needs it to puts a fake behind this.
+pub port Copier {
+  write(text: Str) within forever -> copied | refused
+}
+
+pub data BrowserCopier {}
+
+pub BrowserCopier is Copier {
+  fn write(self, text: Str) -> Copier.write {
+    if await Clipboard.write(text) { :copied } else { :refused }
+  }
+}
+
+// The page's own address, from its path on.
+fn home() -> Text { router.url.cut('#').0 }
+
+pub view Share(on.close) {
+  // This stays as it is while it's being copied, though the cobbler or another tab may sew on.
+  var address = "{window.origin}{home()}#{link.code_for(bench.shell, bench.pattern)}"
+  var answer = ""
+
+  action copy_link() {
+    skip if running
+
+    if await Copier.write(@address) is :copied {
+      @answer = "Copied"
+    } else {
+      @answer = "This browser wouldn’t copy it. Select the link and copy it by hand."
+      Window.focus("link")
+    }
+  }
+
+  <dialog.Dialog aria-label="Share this shell" on.close={on.close()}>
+    <h2>"Share this shell"</h2>
+    <p class="note">
+      "Whoever opens this link finds the shell on their bench, as it is now. It’s all in the link, so nothing is uploaded."
+    </p>
+    <label>
+      "Link"
+      <input
+        id="link"
+        readonly
+        value={@address}
+        on.mount={element.on_focus(_ => element.select())}
+      />
+    </label>
+    <p class="answer" role="status">{@answer}</p>
+    <footer>
+      <button on.click={on.close()}>"Close"</button>
+      <button class="act" autofocus on.click={copy_link()}>"Copy link"</button>
+    </footer>
+  </dialog.Dialog>
+}
