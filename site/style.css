@@ -99,6 +99,15 @@ aside > h2:first-child { margin-top: 0 }
   75% { translate: 4px }
 }
 
+.greeting {
+  width: fit-content;
+  margin: 0 auto 0.3rem;
+  padding: 0.25rem 0.9rem;
+  font: italic 1.05rem var(--font-heading);
+  background: var(--paper);
+  border-radius: 0.7rem;
+}
+
 .offer {
   display: flex;
   flex-wrap: wrap;

@@ -1,6 +1,7 @@
 // Stitch a Street Football: the page's frame.
 import icons { Icon }
 import notices { Notices }
+import router
 import site
 import widgets/toasts
 import widgets/tooltips
@@ -33,6 +34,15 @@ task show_top {
   restart on @place
 
   Window.scroll_into_view("top")
+}
+
+task open_link {
+  restart on router.fragment()
+
+  if sharing.receive() {
+    go_to_bench()
+    Window.scroll_into_view("top")
+  }
 }
 
 fn go_to_bench() {

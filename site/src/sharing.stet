@@ -1,7 +1,8 @@
-// Sending the shell on the bench to a friend.
+// Sending the shell on the bench to a friend, and receiving one.
 import browser
 import router
 import widgets/dialog
+import widgets/toasts
 import ./bench
 import ./link
 
@@ -18,12 +19,48 @@ pub BrowserCopier is Copier {
   }
 }
 
-// The page's own address, from its path on.
-fn home() -> Text { router.url.cut('#').0 }
+// The count of the bench's changes when a friend's shell was put there.
+var arrival: Int? = none
+
+pub live is_from_friend = @arrival == bench.changes
+
+// Opens the link in the address bar, and returns whether that put a shell on the bench.
+pub fn receive() -> Bool {
+  code = router.fragment()
+  if code.is_empty() { return false }
+
+  // If the link stayed there, a reload would put its shell back over any later sewing.
+  router.replace("#")
+  @arrival = none
+  work = link.work_in(code) else {
+    complain()
+    return false
+  }
+
+  complain.stop()
+  bench.take_up(work)
+  @arrival = bench.changes
+  true
+}
+
+// This waits to be seen, or the shell that's on the bench might be taken for the friend's.
+action complain() {
+  restart if running
+
+  _ = await toasts.show_with_button(
+    "That link doesn't hold a shell.",
+    "All right",
+    kind: :error,
+    duration: 0s,
+  )
+}
+
+// The page's own address, with no shell in it.
+fn home() -> Text { window.origin + router.url.cut('#').0 }
 
 pub view Share(on.close) {
   // This stays as it is while it's being copied, though the cobbler or another tab may sew on.
-  var address = "{window.origin}{home()}#{link.code_for(bench.shell, bench.pattern)}"
+  var address = "{home()}#{link.code_for(bench.shell, bench.pattern)}"
   var answer = ""
 
   action copy_link() {

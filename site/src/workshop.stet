@@ -6,6 +6,7 @@ import ./cobbler
 import ./icon_button { IconButton }
 import ./ledger { Ledger }
 import ./mat { Mat }
+import ./sharing
 import ./toolbox { Toolbox }
 import ./words
 
@@ -45,6 +46,9 @@ pub view Workshop(on.pump) {
       if not bench.history.can_undo() and bench.tool == :scrap and not bench.is_ball {
         <p class="first-tip">"Pick a scrap, then click an open edge. Drag to look round."</p>
       }
+      <div role="status">
+        if sharing.is_from_friend { <p class="greeting">"A friend sent you this shell."</p> }
+      </div>
       if cobbler.dealing is some(dealing) { <Offer dealing={dealing}/> }
       <Controls on.pump={on.pump()}/>
     </section>
