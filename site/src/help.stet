@@ -39,6 +39,12 @@ pub view Help(on.close) {
         "Back at the bench, the cobbler will offer to cut out up to a third of a ball, and sew in something better. "
         "Pump the altered ball to rate it, and ask him again if you like."
       </li>
+      <li>
+        <b>"Send it to a friend. "</b>
+        "Share gives a link to the shell on the bench, finished or not, with its dyes and its pattern. "
+        "Whoever opens it finds that shell on their own bench, and their unfinished sewing on the shelf. "
+        "A ball arrives unpumped, and later sewing doesn’t change the link."
+      </li>
     </ol>
     <h2>"Keys at the bench"</h2>
     <shortcuts.Sheet commands={keys.commands}/>

@@ -244,3 +244,9 @@ test "on a phone a finger can share, and the link and the greeting fit" {
     expect box.x >= 0.0 and box.x + box.width <= 320.0
   }
 }
+
+test "Help explains sharing" {
+  tab = open_workshop()
+  tab.click("Help")
+  expect tab.has_text(role(:dialog), "Share gives a link to the shell on the bench")
+}
