@@ -61,7 +61,9 @@ view Page() {
         <h1>"Stitch a Street Football"</h1>
         <p>"The children have leather scraps, and no ball."</p>
       </hgroup>
-      if @place is :at_bench { <PopupButton opens={:share} icon={icons.share_2} label="Share"/> }
+      if @place is :at_bench {
+        <PopupButton opens={:share} icon={icons.share_2} label="Share"/>
+      }
       <PopupButton opens={:pattern_book} icon={icons.book_open} label="New ball"/>
       <PopupButton opens={:shelf} icon={icons.trophy} label="Shelf"/>
       <PopupButton opens={:help} icon={icons.circle_question_mark} label="Help"/>

@@ -3,6 +3,7 @@
 import ./leather { Dye, Scrap, Shape, full_turn }
 
 part shell_lemmas
+part resewing_lemmas
 
 // The size of the scrap bag. The largest ball whose corners are all alike takes 92.
 pub const max_panels = 120
@@ -65,6 +66,9 @@ pub type Shell {
   claim lie_within_a_turn(@edges)
   // Each panel but the first is sewn to an earlier one, which is why a shell is in one piece.
   claim every index, panel in @panels { index == 0 or hangs_by(@edges, index, panel.first_edge) }
+  // The panels and the seams are listed as they were sewn, which is why they can be sewn again.
+  claim follow_on(@panels, @edges.size)
+  claim are_in_sewing_order(@panels, @seams)
 
 pub spec fn Panel.end(self) -> Int { @first_edge + @shape.sides }
 
@@ -208,6 +212,33 @@ spec fn hangs_by(edges: [Edge], panel: Int, edge: Size) -> Bool {
     and edges[mate].panel < panel
 }
 
+// Each panel's edges are numbered on from those of the one before.
+spec fn follow_on(panels: [Panel], edge_count: Int) -> Bool {
+  opaque
+
+  panels.size > 0
+    and panels[0].first_edge == 0
+    and panels[panels.size - 1].end() == edge_count
+    and every index in 1..panels.size { panels[index].first_edge == panels[index - 1].end() }
+}
+
+// No seam touches a panel, or any later one, until the seam by which that panel was attached.
+spec fn are_in_sewing_order(panels: [Panel], seams: [Seam]) -> Bool {
+  opaque
+
+  every index in 1..panels.size {
+    every at, seam in seams {
+      if are_below(seams[..at], panels[index].first_edge) {
+        seam.first < panels[index].first_edge and seam.second <= panels[index].first_edge
+      }
+    }
+  }
+}
+
+spec fn are_below(seams: [Seam], edge: Size) -> Bool {
+  every seam in seams { seam.first < edge and seam.second < edge }
+}
+
 pub fn Shell.new(scrap: Scrap) -> Shell {
   Shell {
     panels: [Panel { shape: scrap.shape, dye: scrap.dye, first_edge: 0 }],
@@ -334,6 +365,7 @@ pub fn Shell.attach(edit self, edge: Size, scrap: Scrap) {
   proof runs_are_extended(old @panels, old @edges, @panels, @edges)
   @seams.push(Seam { first: edge, second: first_edge })
   proof new_seam_is_listed(old @edges, old @seams, @edges, Seam { first: edge, second: first_edge })
+  proof order_is_kept(old self, @panels, Seam { first: edge, second: first_edge })
 }
 
 // Sews two open edges together, so that the two eyelets meet.
@@ -363,6 +395,8 @@ pub fn Shell.sew(edit self, first: Eyelet, second: Eyelet) {
     first: first.edge,
     second: second.edge,
   })
+
+  proof order_is_kept(old self, @panels, Seam { first: first.edge, second: second.edge })
 }
 
 // Sews two open edges together the one way that has no twist.

@@ -7,7 +7,7 @@ import ./inflation
 import ./leather { Scrap }
 import ./moves
 import ./patterns { Pattern }
-import ./shell { Seam, Shell }
+import ./shell { Seam, Shell, next_seam_is_allowed, no_panel_is_left_over }
 
 pub data Work {
   shell: Shell,
@@ -79,8 +79,25 @@ pub fn SavedWork.is_unfinished(self) -> Bool {
 
 // Sews a shell again. It's none if the rules refuse any of it.
 pub fn sewn_again(scraps: [Scrap], seams: [Seam]) -> Shell? {
+  claim every original: Shell {
+    if is_made_of(original, scraps, seams) {
+      result is some(again) and again.panels == original.panels and again.seams == original.seams
+    }
+  }
+
   var shell = Shell(try scraps.first())
-  for seam in seams {
+  for at, seam in seams {
+    invariant shell.seams.size == at
+    invariant every original: Shell {
+      if is_made_of(original, scraps, seams) { shell.is_start_of(original) }
+    }
+
+    prove every original: Shell {
+      if is_made_of(original, scraps, seams) { shell.can_follow(original) }
+    } by {
+      next_seam_is_allowed(shell, original)
+    }
+
     if seam.second == shell.edges.size {
       shell.attach(seam.first, try scraps.get(shell.panels.size)) catch _ { return none }
     } else {
@@ -88,7 +105,19 @@ pub fn sewn_again(scraps: [Scrap], seams: [Seam]) -> Shell? {
     }
   }
 
+  prove every original: Shell {
+    if is_made_of(original, scraps, seams) { shell.panels == original.panels }
+  } by {
+    no_panel_is_left_over(shell, original)
+  }
+
   shell
+}
+
+pub spec fn is_made_of(shell: Shell, scraps: [Scrap], seams: [Seam]) -> Bool {
+  shell.seams == seams and shell.panels.size == scraps.size and every index, panel in shell.panels {
+    panel.shape == scraps[index].shape and panel.dye == scraps[index].dye
+  }
 }
 
 pub fn SavedWork.restored(self) -> Work? {
