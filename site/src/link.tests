@@ -93,7 +93,7 @@ test "a forged link has to pass the rules" {
 test "a forged link can't overfill the bag" {
   set_time_limit(120s)
   panels = each(120, 121)
-  var numbers: List<Size> = [0, panels, panels - 1]
+  var numbers: List<Number> = [0, panels, panels - 1]
   for _ in 0..panels { numbers.push(1) }
   for i in 1..panels { numbers.extend([4 * i - 2, 4 * i]) }
   expect (work_in(forged(digits_for(numbers))) is none) == (panels == 121)
