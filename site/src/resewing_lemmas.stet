@@ -15,7 +15,6 @@ proof fn order_is_kept(shell: Shell, panels: [Panel], seam: Seam) {
     is_open_or_in_a_seam(shell, panels[index].first_edge)
   }
 
-  prove are_below(shell.seams, shell.edges.size)
   prove every at in 0..=shell.seams.size { (shell.seams + [seam])[..at] == shell.seams[..at] }
 }
 
@@ -63,8 +62,6 @@ pub proof fn no_panel_is_left_over(start: Shell, whole: Shell) {
 
 pub proof fn has_six_edges_a_panel_at_most(shell: Shell) {
   claim shell.edges.size <= 6 * shell.panels.size
-
-  prove follow_on(shell.panels, shell.edges.size)
 
   runs_are_short(shell.panels, shell.edges.size, shell.panels.size - 1)
 }
@@ -115,7 +112,6 @@ proof fn next_seam_is_in_reach(start: Shell, whole: Shell) {
   spec seam = whole.seams[start.seams.size]
   claim seam.first < start.edges.size and seam.second <= start.edges.size
 
-  edges_are_alike(start, whole)
   prove are_below(whole.seams[..start.seams.size], start.edges.size)
 }
 
@@ -182,9 +178,6 @@ proof fn corner_has_room(start: Shell, whole: Shell, edge: Size, later: Size) {
   spec (own, corner) = (start.edges[edge].from, whole.edges[edge].from)
   leather_only_grows(start.edges, whole.edges, own, own, corner)
   prove angle_sum(whole.edges[start.edges.size..], corner) >= whole.edges[later].angle
-  prove angle_sum(whole.edges, corner)
-    == angle_sum(whole.edges[..start.edges.size], corner)
-      + angle_sum(whole.edges[start.edges.size..], corner)
 }
 
 proof fn next_seam_is_fair(start: Shell, whole: Shell, a: Size, b: Size) {
@@ -204,7 +197,6 @@ proof fn seam_does_not_fold(shell: Shell, a: Size, b: Size) {
   claim across_seam(shell.edges, shell.edges[a].next) != b
 
   prove across_seam(shell.edges, b) == shell.edges[a].next
-  prove none_folds_flat(shell.edges)
 }
 
 proof fn corners_can_meet(start: Shell, whole: Shell, a: Size, b: Size) {
