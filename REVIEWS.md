@@ -58,3 +58,65 @@ generated balls come from running the same code outside the browser.
 - **The largest input.** Four tangles of 120 panels each opened in under a second, and had a plan in two.
 - **Outside the browser.** The cobbler's plans for over 12,000 open shells all ended as he said, and
   1,000 random balls all rolled to a stop.
+
+## 2027-01-08, a second look (a0ec210)
+
+This one looked at the street, the pump, the mouse and the finger. It found two more bugs, which are
+numbered on from those above. Each input was tried on the built page, in Chromium, from a first visit.
+
+### Bugs
+
+**3. A long, thin ball flies into the sky when it's kicked, scores, and sets a record of hundreds of paces.**
+
+- **Input.** New ball, Begin with a triangle, and pick Square. Press the S key and then the right arrow,
+  44 times over, and Finish it. That's a straight tube, three squares round, whose sum reads
+  48 − 93 + 47 = 2. Pump it, to 7%, take it to the street, and kick it.
+- **Right answer.** It tumbles a few paces and stops short of the goal, as shorter tubes do. SPEC.md has a
+  ball "rolled down the street, wobbling as its shape deserves", and the page says that a rounder ball rolls
+  farther. A Football of 99% goes about 25 paces.
+- **What it did.** It shot out of the top of the picture, and left only its shadow. Six kicks went 225.5,
+  −214.3, 126.1, −24.8, 139.4 and 268.9 paces, with wobbles from 74100% to 232939%. Four were called
+  "Goal!", including the one of −24.8. After a reload the shelf said "Best: 268.9 paces".
+- **How widely.** Every one of 20 kicks of such tubes with 56 and 116 panels went wrong too, with a best of
+  723.1 paces. Outside the browser, it began at 35 panels for a tube that's three squares round, and at
+  about 100 for one that's five round.
+
+**4. A double click on a tile also stitches or cuts the shell that it puts on the bench.** It's minor,
+since Undo takes the move back.
+
+- **Input.** In a window of 1280 by 800, finish and pump a Dice, and then a Dozen. Go back to the bench,
+  pick Scissors, open the shelf, and double-click the middle of the Dice's tile. The clicks were 120 ms
+  and one pixel apart. Or choose New ball, and double-click Dice in the same way.
+- **Right answer.** The whole Dice is on the bench, at 8 − 12 + 6 = 2, or the new Dice has one square. The
+  player asked for no cut or stitch, and the mat, Give away and Throw away all ignore a second click.
+- **What it did.** The ball arrived with a panel cut out, at 8 − 8 + 5 = 5, though the shelf's copy was
+  whole. The new Dice had two squares. Seven of the ten patterns gained a panel that way.
+
+### For the owner to decide
+
+- **Should the cobbler offer a ball that's less round than the one that the player has just rated?** New
+  ball, Begin with a square, Stitch 44 times and Finish it pumps to 9%. Make it rounder then offers "from 1%
+  to 4%". Go ahead gives 4%. Leave it and pump again, and the shelf's 9% becomes 1%. README.md says that a
+  knotted ball's rating depends on how it hung. None of 600 balls closed from random stitches moved by
+  more than a point at a second pumping, outside the browser.
+- **Should Escape leave an offer after the shell has been dragged?** Help says that Escape leaves it, but
+  it does nothing once the player has dragged the mat to see the crosses. At the pump, Shift with the
+  arrows likewise stops working after a click on the ball.
+- **Is the Quilt meant to be the twisted one?** Its ball has one cap turned by 45°, so only two squares are
+  surrounded by squares, where the usual solid has six. The counts are the same. This was seen outside
+  the browser.
+- **Is a tenth enough for the cobbler to keep?** README.md says that a wild tangle "may keep only a
+  quarter". Of a tangle of 111 pentagons, he would cut 100.
+
+### What else was tried, and held
+
+- **Random play.** About 6,700 clicks, taps, drags, pinches, keys and reloads, on a desktop and at a
+  phone's size, in one tab and in two, raised no error. No real phone was tried.
+- **The cobbler's promise.** Two knotted balls pumped to his figure after Undo and Redo, in a second tab,
+  and after a reload. He had a plan for over 1,300 large tangles, outside the browser. On the page he
+  answered in under two seconds for nine shells of 107 to 120 panels, two of which were balls.
+- **The street.** The ten patterns, and eleven lumpy balls of up to 120 panels, all came to rest at
+  believable distances, outside the browser.
+- **The rest.** A shelf of 30 of the largest shells opened in under a second. Tab reaches Get it back, which
+  works after the shelf is closed. The bench's keys do nothing behind a dialog, and links work from an
+  address with a query.
