@@ -275,3 +275,56 @@ test "a random ball can be altered twice, and pumps as he promised, even after a
     tab.click("Back to the bench")
   }
 }
+
+// Says yes to his offer, and counts the panels that he then cuts out and adds, until it's a ball.
+fn watch_him_work(tab: BrowserTab) -> (Int, Int) {
+  var cuts = 0, additions = 0, count = panels(tab)
+  tab.click("Go ahead")
+  for _ in 0..100 {
+    change = panels(tab) - count
+    if change < 0 { cuts -= change } else { additions += change }
+    count += change
+    if tab.is_visible("Pump it up") { break }
+    wait(300ms)
+  }
+
+  expect tab.is_visible("Pump it up") and not tab.is_visible("Stop")
+  (cuts, additions)
+}
+
+test "he carries out an alteration in which a panel that he cuts is sewn back" {
+  set_time_limit(240s)
+  tab = open_workshop()
+  click_each(tab, ["New ball", "Begin with a square"])
+  for _ in 0..7 { tab.click("Stitch") }
+  tab.click("Finish it")
+  wait_for_ball(tab)
+  for _ in 0..2 {
+    tab.click("Scissors")
+    for _ in 0..6 { tab.click("Turn left") }
+    click_each(tab, ["Cut out", "Finish it"])
+    wait_for_ball(tab)
+  }
+
+  expect sum(tab) == "16 27 13 2"
+  expect ask_for_rounder(tab).starts_with("He would cut 4 and add 10, to take it from 65% to 72%")
+  expect watch_him_work(tab) == (4, 10) and panels(tab) == 19
+  pump_up(tab)
+  expect tab.texts(css(".roundness")) == ["72%"]
+}
+
+test "such an alteration of a friend's ball is one step for Undo and for Redo" {
+  set_time_limit(240s)
+  tab = open_workshop()
+  tab.visit(
+    "/#shell1000a0j0504050404050505090q02040307050b060e090h0d0l0j0p0q0m0g080o0f0n0i0c0t100r010u0011120a130k140s150v4f7f8a14"
+  )
+  expect sum(tab) == "11 19 10 2"
+  expect ask_for_rounder(tab).starts_with("He would cut 2 and add 3, to take it from 74% to 86%")
+  expect watch_him_work(tab) == (2, 3) and panels(tab) == 11
+  tab.click("Undo")
+  expect sum(tab) == "11 19 10 2"
+  tab.click("Redo")
+  pump_up(tab)
+  expect tab.texts(css(".roundness")) == ["86%"]
+}
