@@ -56,6 +56,12 @@ pub fn Plan.outlook(self, shell: Shell) -> Outlook? {
   @outlook_at(at)
 }
 
+// Each move that he makes leaves him one fewer, so he comes to the end.
+pub proof fn keeps_his_place(plan: Plan, at: Size) {
+  require at < plan.moves.size
+  claim plan.outlook(plan.shells[at])?.moves_left == plan.moves.size - at
+}
+
 fn Plan.outlook_at(self, at: Size) -> Outlook {
   require at < @moves.size
   claim result.next == @moves[at]

@@ -1,7 +1,10 @@
+import random
 import ./leather { Dye, Scrap }
 import ./patterns { Pattern }
+import ./planner
 import ./rescue
 import ./samples
+import ./work
 
 test "moves that are refused, make no ball, or cut what they added, are no plan" {
   shell = moves.apply(Pattern.dice.finished(), :unpick(0))
@@ -34,5 +37,49 @@ test "he cuts just the panels that have crosses, and adds as many as he said" {
     expect census.is_ball(shell) and shell.panels.size == kept + said.additions
     expect shell.panels.count(panel => panel.dye == :olive) == kept
     expect not shell.panels.any(panel => panel.dye == :sky)
+  }
+}
+
+// He has to end in a ball, after just the cuts and additions that he names at the start.
+fn expect_his_word_kept(plan: Plan, take shell: Shell) {
+  said = plan.outlook(shell) else panic("the shell is on the way")
+  var made = List<Move>()
+  for _ in 0..said.moves_left {
+    left = plan.outlook(shell) else break
+    shell = moves.apply(shell, left.next)
+    made.push(left.next)
+  }
+
+  expect census.is_ball(shell)
+  expect (made.count(is_cut), made.count(is_addition)) == (said.crosses.size, said.additions)
+}
+
+test "he keeps his word, whichever panels he cuts out of a ball, even if he sews them back" {
+  set_time_limit(120s)
+  seed = each(0..200)
+  ball = samples.followed(samples.strip(1), samples.closed_doodle(seed % 20, 8))
+  var rng = random.new(u64(seed)), shell = ball, cuts = List<Move>()
+  for _ in 0..=seed % 4 {
+    // The newest panels are the likeliest to come back with the numbers that they had.
+    cut = Move.unpick(shell.panels.size - 1 - rng.below(min(shell.panels.size, 3)))
+    shell = moves.try_apply(shell, cut) else continue
+    cuts.push(cut)
+  }
+
+  steps = cuts + (planner.plan(shell, ball) else panic("the panels can be sewn back"))
+  expect_his_word_kept(checked(ball, steps) else panic("there's no plan"), ball)
+}
+
+test "he keeps his word, even if two seams have since been undone and sewn in the other order" {
+  set_time_limit(240s)
+  seed = each(40..60)
+  shell = samples.followed(samples.strip(1), samples.doodle(seed, 20 + seed % 30))
+  steps = rescue.moves_for(shell, none) else panic("there are no moves")
+  plan = checked(shell, steps) else panic("there's no plan")
+  for at in 1..shell.seams.size {
+    var seams = copy shell.seams
+    seams.swap(at - 1, at)
+    again = work.sewn_again(shell.panels.map(panel => panel.scrap()), seams) else continue
+    if plan.outlook(again) is not none { expect_his_word_kept(plan, again) }
   }
 }
