@@ -67,6 +67,8 @@ task forget_plan {
 task notice_changes {
   restart on bench.changes
 
+  if edit @followed is some(plan) { plan.keep_up_with(bench.shell) }
+  if edit @promise is some(promise) { promise.plan.keep_up_with(bench.shell) }
   if bench.changes == @own_change { return }
   is_hint_followed = @dealing != :at_work and bench.was_just_cut and @followed_outlook is not none
   keeps_chalk = @is_hinted and is_hint_followed
@@ -171,7 +173,7 @@ pub action work() {
     bench.use_tool(joins_last_step: has_begun)
     has_begun = true
     @own_change = bench.changes
-    if bench.is_ball { break }
+    if left.moves_left == 1 { break }
 
     // The view turns to each cut before it's made.
     if @followed_outlook?.next is some(:unpick(panel)) {

@@ -5,11 +5,14 @@ import ./moves { Move }
 import ./shell { Shell }
 import ./unpicking
 
-// Each move leads from one of the shells to the next.
-pub type Plan { shells: List<Shell>, moves: List<Move> }
+// Each move leads from one of the shells to the next. A plan can pass through a shell twice, if a
+// panel that's cut out is sewn back, so `place` says which of them he has got to.
+pub type Plan { shells: List<Shell>, moves: List<Move>, place: Size = 0 }
+  claim @place <= @moves.size
   claim is_route(@shells, @moves)
   claim census.is_ball(@shells[@moves.size])
   claim cuts_come_first(@moves)
+  claim each_move_shows(@shells)
 
 // What's left of a plan. `crosses` has the panels that will go, in the order that he'll cut them.
 pub data Outlook { next: Move, crosses: List<Size>, additions: Size, moves_left: Size }
@@ -26,6 +29,11 @@ spec fn is_route(shells: [Shell], steps: [Move]) -> Bool {
     }
 }
 
+// So he can tell from the shell whether his next move has been made.
+spec fn each_move_shows(shells: [Shell]) -> Bool {
+  every at in 1..shells.size { not are_sewn_alike(shells[at - 1], shells[at]) }
+}
+
 fn is_cut(move: Move) -> Bool { move is :unpick(_) }
 
 fn is_addition(move: Move) -> Bool { move is :add(_, _) }
@@ -37,34 +45,59 @@ fn cuts_come_first(steps: [Move]) -> Bool {
 }
 
 pub fn checked(shell: Shell, take steps: List<Move>) -> Plan? {
-  claim if result is some(plan) { plan.shells[0] == shell and plan.moves == steps }
+  claim if result is some(plan) {
+    plan.shells[0] == shell and plan.moves == steps and plan.place == 0
+  }
 
   var shells: List<Shell> = [shell]
   for at, move in steps {
-    invariant is_route(shells, steps[..at]) and shells[0] == shell
+    invariant is_route(shells, steps[..at]) and shells[0] == shell and each_move_shows(shells)
 
-    shells.push(try moves.try_apply(shells[at], move))
+    next = try moves.try_apply(shells[at], move)
+    if are_sewn_alike(shells[at], next) { return none }
+    shells.push(next)
   }
 
   if not census.is_ball(shells[steps.size]) or not cuts_come_first(steps) { return none }
   Plan { shells, moves: steps }
 }
 
-// It's none unless the shell is on the way. Its dyes make no difference.
+// It's none unless the shell is on the way.
 pub fn Plan.outlook(self, shell: Shell) -> Outlook? {
-  at = try @shells[..@moves.size].find_where(passed => passed.edges == shell.edges)
-  @outlook_at(at)
+  claim if @place < @moves.size and shell == @shells[@place] {
+    result?.next == @moves[@place] and result?.moves_left == @moves.size - @place
+  }
+
+  @outlook_at(try @place_of(shell))
 }
 
-// Each move that he makes leaves him one fewer, so he comes to the end.
-pub proof fn keeps_his_place(plan: Plan, at: Size) {
-  require at < plan.moves.size
-  claim plan.outlook(plan.shells[at])?.moves_left == plan.moves.size - at
+// Moves his place to the shell, if that's on the way.
+pub fn Plan.keep_up_with(edit self, shell: Shell) {
+  claim identical(@shells, old @shells) and identical(@moves, old @moves)
+
+  // Each of his moves takes him on by just one, so he makes them all, and each of them once.
+  spec next = old @place + 1
+  claim if next < @moves.size and shell == @shells[next] { @place == next }
+
+  @place = @place_of(shell) else return
+}
+
+// He looks ahead first, since only Undo goes back.
+fn Plan.place_of(self, shell: Shell) -> Size? {
+  ahead = @shells[@place..@moves.size].find_where(it => are_sewn_alike(it, shell))
+  if ahead is some(steps) { return @place + steps }
+  @shells[..@place].find_last_where(it => are_sewn_alike(it, shell))
+}
+
+// Dyes make no difference, and nor do the corners' numbers, which depend on the order of the seams.
+fn are_sewn_alike(shell: Shell, other: Shell) -> Bool {
+  shell.panels.map(panel => panel.shape) == other.panels.map(panel => panel.shape)
+    and shell.edges.map(edge => edge.mate) == other.edges.map(edge => edge.mate)
 }
 
 fn Plan.outlook_at(self, at: Size) -> Outlook {
   require at < @moves.size
-  claim result.next == @moves[at]
+  claim result.next == @moves[at] and result.moves_left == @moves.size - at
 
   // He cuts and adds just as many panels as he says.
   claim result.crosses.size == @moves[at..].count(is_cut)

@@ -41,12 +41,13 @@ test "he cuts just the panels that have crosses, and adds as many as he said" {
 }
 
 // He has to end in a ball, after just the cuts and additions that he names at the start.
-fn expect_his_word_kept(plan: Plan, take shell: Shell) {
+fn expect_his_word_kept(take plan: Plan, take shell: Shell) {
   said = plan.outlook(shell) else panic("the shell is on the way")
   var made = List<Move>()
   for _ in 0..said.moves_left {
     left = plan.outlook(shell) else break
     shell = moves.apply(shell, left.next)
+    plan.keep_up_with(shell)
     made.push(left.next)
   }
 
@@ -81,5 +82,17 @@ test "he keeps his word, even if two seams have since been undone and sewn in th
     seams.swap(at - 1, at)
     again = work.sewn_again(shell.panels.map(panel => panel.scrap()), seams) else continue
     if plan.outlook(again) is not none { expect_his_word_kept(plan, again) }
+  }
+}
+
+test "he goes back with Undo, and keeps his place while the shell is off the way" {
+  start = samples.doughnut()
+  steps = rescue.moves_for(start, none) else panic("there are no moves")
+  var plan = checked(start, steps) else panic("there's no plan")
+  for made in [1, 2, 1, 0, 2] {
+    shell = samples.followed(start, steps[..made])
+    plan.keep_up_with(shell)
+    plan.keep_up_with(samples.strip(2))
+    expect plan.place == made and plan.outlook(shell)?.moves_left == steps.size - made
   }
 }
