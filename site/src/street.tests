@@ -49,3 +49,36 @@ test "the ball is drawn leaving a trail as it rolls" {
   wait(1s)
   expect shows_trail(tab)
 }
+
+// Whether there's brick-red leather on the road, where the picture keeps the ball's middle.
+fn shows_red_ball(tab: BrowserTab) -> Bool {
+  box = tab.bounding_box(css("canvas"))
+  column = List.filled_by(
+    40,
+    i => tab.color_at(css("canvas"), box.width * 0.445, box.height * (0.7 + F64(i) / 160.0)),
+  )
+  column.any(color => color.r > 2 * color.g)
+}
+
+test "a long, thin ball tumbles, and stops short of the goal in the picture" {
+  set_time_limit(480s)
+  (pairs, counts, roundness) = each((44, "48 93 47 2", "7%"), (113, "117 231 116 2", "3%"))
+  tab = open_workshop()
+  player.click_each(tab, ["New ball", "Begin with a triangle", "Square"])
+  for _ in 0..pairs {
+    for key in ["s", "right"] { tab.press(key) }
+    wait(500ms)
+  }
+
+  tab.click("Finish it")
+  expect test_tabs.becomes_true(10s, () => player.sum(tab) == counts)
+  player.pump_up(tab)
+  expect tab.texts(css(".roundness")) == [roundness]
+  tab.click("Take it to the street")
+  for label in ["Kick", "Kick again", "Kick again", "Kick again", "Kick again"] {
+    tab.click(label)
+    expect test_tabs.becomes_true(21s, () => advice(tab) != "There it goes…")
+    expect advice(tab).contains("short of the goal") and paces(tab).abs() < 15.0
+    expect shows_red_ball(tab)
+  }
+}
