@@ -221,6 +221,26 @@ pub fn pumped_after(take shell: Shell, steps: [Move], pause: F64) -> Inflated {
   pumped_from(work.shell, hung)
 }
 
+// A tube of squares with a lid of that shape at each end, sewn slowly enough to hang straight.
+pub fn pipe(lid: Shape, rings: Size) -> Work {
+  var shell = Shell(Scrap { shape: lid })
+  var hung = drape.grown(shell, [])
+  for _ in 0..rings {
+    first = shell.edges.size
+    for edge in corners.open_edges(shell) { shell.attach(edge, Scrap { shape: :square }) }
+    for square in 0..lid.sides {
+      side = first + 4 * square + 3
+      shell.join(side, corners.next_open(shell, side))
+    }
+
+    hung = drape.grown(shell, hung.poses)
+    hung.settle(shell, 2.0)
+  }
+
+  shell = moves.apply(shell, :add(corners.open_edges(shell)[0], Scrap { shape: lid }))
+  Work { poses: drape.grown(shell, hung.poses).poses, shell, pattern: none }
+}
+
 // A pattern's moves, with every panel laid out in a straggling net before the needle joins it up.
 pub fn net_first(pattern: Pattern, take shell: Shell, seed: Size) -> List<Move> {
   finished = pattern.finished()
