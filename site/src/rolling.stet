@@ -2,6 +2,7 @@
 // lifts the ball, and each landing costs it some speed.
 //
 // The unit of length is the ball's radius. The street runs along x, and y is up.
+import math { pi }
 import vectors { vec3 }
 import extra/space
 import ./geometry { Pose, Turn, V3, origin, shortened, spun }
@@ -16,7 +17,7 @@ const kick_speed = 15.0
 const gravity = 45.0
 
 // A hollow ball's moment of inertia, for a mass and a radius of 1.
-const inertia = 2.0 / 3.0
+const ball_inertia = 2.0 / 3.0
 const firmness = 3000.0
 const damping = 22.0
 const grip = 0.8
@@ -24,6 +25,9 @@ const rolling_resistance = 3.6
 
 // The leather flattens by about this much where it touches the ground.
 const softness = 0.01
+
+// A ball is put down with its middle no higher than this, if it can be.
+const highest_start = 2.0
 
 const poses_a_second = 60
 const steps_a_pose = 6
@@ -35,13 +39,20 @@ pub type Roll { pub readonly poses: List<Pose> }
 
 pub type Ending = goal | wide | short
 
-type Body { pose: Pose, speed: V3, spin: V3 }
+// It's as hard to turn as a hollow ball whose radius is `bulk`.
+type Body { bulk: F64, pose: Pose, speed: V3, spin: V3 }
 
-pub fn kick(nodes: [V3], turn: Turn) -> Roll {
+pub fn kick(nodes: [V3], any_way_up: Turn) -> Roll {
+  turn = put_down(nodes, any_way_up)
+
+  // A rod turns like a ball whose radius is its reach over √2. If a long ball turned more easily
+  // than that, each landing on its tip would throw it higher.
+  bulk = max(geometry.reach(nodes, origin) / 2.0.sqrt(), 1.0)
   var body = Body {
-    pose: space.Pose { turn, at: up * -lowest_point(nodes, turn).y },
+    bulk,
+    pose: space.Pose { turn, at: up * height(nodes, turn) },
     speed: vec3(kick_speed, 0.0, 0.0),
-    spin: vec3(0.0, 0.0, -kick_speed),
+    spin: vec3(0.0, 0.0, -kick_speed / bulk),
   }
 
   var poses: List<Pose> = [body.pose], calm_poses = 0
@@ -53,6 +64,15 @@ pub fn kick(nodes: [V3], turn: Turn) -> Roll {
 
   Roll { poses }
 }
+
+// A long ball is laid on its side. On its end it would be out of the picture, and might stay so.
+fn put_down(nodes: [V3], turn: Turn) -> Turn {
+  if height(nodes, turn) <= highest_start { return turn }
+  tipped = List.filled_by(32, i => spun(turn, vec3(0.0, 0.0, pi * F64(i) / 32.0)))
+  tipped.min_by(it => height(nodes, it).ordered_bits()) else turn
+}
+
+fn height(nodes: [V3], turn: Turn) -> F64 { -lowest_point(nodes, turn).y }
 
 fn Body.step(edit self, nodes: [V3]) {
   @speed -= up * (gravity * step_seconds)
@@ -70,13 +90,17 @@ fn Body.step(edit self, nodes: [V3]) {
 }
 
 fn Body.meet_ground(edit self, contact: V3, depth: F64) {
+  inertia = ball_inertia * @bulk * @bulk
   slip = @speed + @spin.cross(contact)
   lift = max(firmness * depth - damping * slip.y, 0.0) * step_seconds
   to_stop_slipping = vec3(-slip.x, 0.0, -slip.z) / (1.0 + contact.length_squared() / inertia)
   impulse = up * lift + shortened(to_stop_slipping, grip * lift)
   @speed += impulse
   @spin += contact.cross(impulse) / inertia
-  @spin -= shortened(@spin, rolling_resistance * lift / gravity)
+
+  // A flat ball on its rim has its middle high, and would otherwise roll farther than a sphere.
+  lever = max(-contact.y, @bulk)
+  @spin -= shortened(@spin, rolling_resistance * lever / (@bulk * @bulk) * lift / gravity)
 }
 
 // Where the ball would touch the ground, from its middle. This blends the lowest few nodes, since

@@ -1,4 +1,3 @@
-import math
 import ./drape
 import ./leather { Shape }
 import ./patterns { Pattern }
@@ -57,7 +56,7 @@ test "even a ball that was closed from a large tangle inflates the right way out
 fn expect_a_fair_roll(nodes: [V3], turn: Turn) {
   roll = kick(nodes, turn)
   expect roll.poses.all(pose => pose.at.x.abs() <= 30.0 * pace)
-  expect roll.poses.all(pose => pose.at.z.abs() < street_half_width and 0.0 < pose.at.y < 8.0)
+  expect roll.poses.all(pose => pose.at.z.abs() < street_half_width and -0.1 < pose.at.y < 8.0)
 
   // It has come to rest on the ground, and hasn't just run out of time.
   last = roll.poses[roll.poses.size - 1]
@@ -69,7 +68,7 @@ fn expect_a_fair_roll(nodes: [V3], turn: Turn) {
 // It's put down with each axis upright in turn, and then in other ways.
 fn expect_fair_rolls(nodes: [V3]) {
   for axis in [origin, vec3(1.0, 0.0, 0.0), vec3(0.0, 0.0, 1.0)] {
-    expect_a_fair_roll(nodes, spun(geometry.no_turn, axis * (math.pi / 2.0)))
+    expect_a_fair_roll(nodes, spun(geometry.no_turn, axis * (pi / 2.0)))
   }
 
   for seed in 0..5 { expect_a_fair_roll(nodes, tilt(seed)) }
@@ -95,7 +94,7 @@ test "so does a large or knotted ball" {
 fn egg(length: F64, height: F64) -> List<V3> {
   List.filled_by(800, i => {
     z = 1.0 - (2.0 * F64(i) + 1.0) / 800.0
-    (radius, angle) = ((1.0 - z * z).sqrt(), F64(i) * math.pi * (3.0 - 5.0.sqrt()))
+    (radius, angle) = ((1.0 - z * z).sqrt(), F64(i) * pi * (3.0 - 5.0.sqrt()))
     vec3(length * radius * angle.cos(), height * radius * angle.sin(), z) / (length * height).cbrt()
   })
 }

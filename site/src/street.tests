@@ -62,7 +62,7 @@ fn shows_red_ball(tab: BrowserTab) -> Bool {
 
 test "a long, thin ball tumbles, and stops short of the goal in the picture" {
   set_time_limit(480s)
-  (pairs, counts, roundness) = each((44, "48 93 47 2", "7%"), (113, "117 231 116 2", "3%"))
+  (pairs, counts, roundness) = each((44, "48 93 47 2", "7%"), (113, "117 231 116 2", "1%"))
   tab = open_workshop()
   player.click_each(tab, ["New ball", "Begin with a triangle", "Square"])
   for _ in 0..pairs {
