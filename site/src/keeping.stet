@@ -3,6 +3,9 @@ import json { Json }
 import ./wishes { Wish }
 import ./work { SavedWork }
 
+// No kick goes farther than this, either way.
+const most_paces = 30.0
+
 pub data KeptBall { key id: Int, work: SavedWork, roundness: Int, best_paces: F64? = none }
 
 // The higher its id, the later it was put on the shelf.
@@ -45,6 +48,24 @@ spec fn are_all_different(shells: [KeptShell]) -> Bool {
 }
 
 pub fn Contents.new() -> Contents { Contents {} }
+
+pub fn from_text(text: Str) -> Contents? {
+  var contents = try json.try_decode<Contents>(text)
+  contents.forget_wild_kicks()
+  contents
+}
+
+// An older shelf may have a best that no kick could now match.
+fn Contents.forget_wild_kicks(edit self) {
+  claim @balls.size == old @balls.size and every place, ball in old @balls {
+    is_wild = ball.best_paces is some(best) and best.abs() > 30.0
+    identical(@balls[place], if is_wild { KeptBall { ..ball, best_paces: none } } else { ball })
+  }
+
+  for edit ball in @balls {
+    if ball.best_paces is some(best) and best.abs() > most_paces { ball.best_paces = none }
+  }
+}
 
 pub fn Contents.has_ball(self, work: SavedWork) -> Bool {
   @balls.any(ball => ball.work.is_twin_of(work))

@@ -12,7 +12,7 @@ import ./thumbnail { Thumbnail }
 import ./wishes { Wish }
 import ./work { SavedWork, Work }
 
-live contents = storage.slot("shelf", Contents())
+live contents = storage.slot("shelf", Contents(), from_text: keeping.from_text)
 live balls = @contents.value.balls
 live unfinished = @contents.value.unfinished
 pub live is_unsaved = @contents.has_failed

@@ -213,3 +213,51 @@ test "a Gem's wishes stay granted once it's given away, even one shelved before 
     expect each_tab.texts(css(".wishes .met b")) == ["Mina", "Tomás"]
   }
 }
+
+// Opens a shelf that was saved with a Football and a tube on it.
+fn open_older_shelf(tubes_best: F64) -> BrowserTab {
+  var kept = Contents()
+  shell = Pattern.football.finished()
+  football = Work { poses: drape.wrapped(shell).poses, shell, pattern: Pattern.football }
+  kept.keep(samples.pipe(:triangle, 15).saved(), 7, paces: tubes_best)
+  kept.keep(football.saved(), 99, paces: 25.0)
+
+  tab = test_tabs.open_blank_tab()
+  tab.store(:local, "shelf", json.encode(kept))
+  tab.set_frame_rate(10)
+  tab.visit("/")
+  tab.click("Shelf")
+  tab
+}
+
+test "a best of over 30 paces either way is forgotten, and its ball and its wish stay" {
+  set_time_limit(120s)
+  (best, shown) = each(
+    (266.6, "Not kicked yet"),
+    (30.1, "Not kicked yet"),
+    (-79.0, "Not kicked yet"),
+    (30.0, "Best: 30.0 paces"),
+    (-20.9, "Best: -20.9 paces"),
+  )
+  tab = open_older_shelf(best)
+  expect tab.texts(css(".kept b")) == ["99% round", "7% round"]
+  expect tab.texts(css(".kept small")) == ["32 panels", "Best: 25.0 paces", "47 panels", shown]
+  expect tab.texts(css(".wishes .met b")) == ["Mina", "Lu", "Ada"]
+}
+
+test "the next kick takes the place of a best that was forgotten" {
+  set_time_limit(120s)
+  (tile, least, most) = each(("first", 23.0, 27.0), ("last", 0.0, 15.0))
+  tab = open_older_shelf(266.6)
+  tab.click(css(".kept:{tile}-child .tile"))
+  wait(1s)
+  pump_up(tab)
+  click_each(tab, ["Take it to the street", "Kick"])
+  wait(12s)
+  expect least < paces(tab) < most
+  best = if tile == "first" { max(paces(tab), 25.0) } else { paces(tab) }
+  tab.reload()
+  tab.click("Shelf")
+  expect tab.has_text(css(".kept:{tile}-child"), "Best: {best.to_fixed(1)} paces")
+  expect tab.count(css(".kept")) == 2
+}
