@@ -261,3 +261,26 @@ test "the next kick takes the place of a best that was forgotten" {
   expect tab.has_text(css(".kept:{tile}-child"), "Best: {best.to_fixed(1)} paces")
   expect tab.count(css(".kept")) == 2
 }
+
+test "balls that differ only in their pattern each have their own place and best kick" {
+  set_time_limit(120s)
+  presses = ["Stitch", "Stitch", "Turn left", "Pinch", "Stitch"]
+  tab = open_workshop()
+  click_each(tab, ["New ball", "Samosa"] + presses)
+  pump_up(tab)
+  click_each(tab, ["Take it to the street", "Kick"])
+  wait(12s)
+  tiles = ["4 panels", "Best: {paces(tab).to_fixed(1)} paces", "4 panels", "Not kicked yet"]
+  click_each(tab, ["New ball", "Begin with a triangle"] + presses)
+  pump_up(tab)
+  tab.click("Shelf")
+  expect tab.texts(css(".kept b")) == ["71% round", "71% round"]
+  expect tab.texts(css(".kept small")) == tiles
+
+  click_each(tab, [css(".kept:first-child .tile"), "Scissors", "Cut out"])
+  expect tab.texts(css(".pattern")) == ["Samosa"]
+  tab.click("Undo")
+  pump_up(tab)
+  tab.click("Shelf")
+  expect tab.texts(css(".kept small")) == tiles
+}

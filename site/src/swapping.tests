@@ -94,6 +94,16 @@ test "a ball that another tab sets aside while it's on the pump ends up on the s
   expect unfinished(second) == ["2 panels Dice"]
 }
 
+test "pumping a ball doesn't count for one with another pattern, which another tab has sewn" {
+  set_time_limit(120s)
+  presses = ["Stitch", "Stitch", "Turn left", "Pinch", "Stitch"]
+  (first, second) = (open_workshop(), open_workshop())
+  click_each(first, ["New ball", "Samosa"] + presses + ["Pump it up"])
+  click_each(second, ["New ball", "Begin with a triangle"] + presses)
+  click_each(first, ["Pump", "Pump", "Pump", "Pump", "New ball", "Gem"])
+  expect unfinished(second) == ["4 panels"]
+}
+
 test "New ball in a tab that missed another's stitch keeps that stitch" {
   set_time_limit(120s)
   tab = open_three_squares()
