@@ -22,6 +22,10 @@ pub type Contents {
   claim every method except [take_down] {
     every shell in old @unfinished { @holds(shell.work) }
   }
+  // A ball only leaves when it's given away.
+  claim every method except [give_away] {
+    every ball in old @balls { @has_ball(ball.work) }
+  }
   // A granted wish is never taken back.
   claim every method {
     every wish: Wish {
@@ -113,6 +117,16 @@ pub fn Contents.take_down(edit self, work: SavedWork) {
 pub fn Contents.keep(edit self, work: SavedWork, roundness: Int, paces: F64? = none) {
   claim every wish: Wish {
     @has_granted(wish) == ((old self).has_granted(wish) or grants(work, roundness, wish))
+  }
+
+  // Every other ball stays as it was, with its own best kick.
+  claim every place, ball in old @balls {
+    place < @balls.size and (ball.work.is_twin_of(work) or identical(@balls[place], ball))
+  }
+
+  // A ball that's new here has a place of its own, and no kick until it's been kicked.
+  claim if not (old self).has_ball(work) and paces is none {
+    identical(@balls, old @balls + [KeptBall { id: old @next_id, work, roundness }])
   }
 
   place = @place_for(work, roundness)
