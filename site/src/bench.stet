@@ -163,7 +163,7 @@ fn swap_for(take work: Work) {
 
 // Another tab may have changed the bench while this ball was on the pump.
 pub fn note_pumped(ball: SavedWork) {
-  if ball.is_sewn_like(current_work().saved()) { @is_pumped = true }
+  if ball.is_twin_of(current_work().saved()) { @is_pumped = true }
 }
 
 pub fn begin(first: Shape, chosen: Pattern?) {

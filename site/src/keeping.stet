@@ -150,11 +150,10 @@ fn Contents.place_for(edit self, work: SavedWork, roundness: Int) -> Size {
   claim every place, ball in old @balls {
     place < @balls.size
       and identical(@balls[place].best_paces, ball.best_paces)
-      and (identical(@balls[place], ball)
-        or (place == result and ball.work.scraps == work.scraps and ball.work.seams == work.seams))
+      and (identical(@balls[place], ball) or (place == result and ball.work.is_twin_of(work)))
   }
 
-  if @balls.find_where(ball => ball.work.is_sewn_like(work)) is some(place) {
+  if @balls.find_where(ball => ball.work.is_twin_of(work)) is some(place) {
     @remember_wishes()
     @balls[place] = KeptBall { ..@balls[place], work, roundness }
     return place
