@@ -240,6 +240,9 @@ dialog footer { align-items: center }
 dialog footer .note { flex: 1 }
 dialog .answer { min-height: 1lh; margin: 0.5rem 0 0; font-weight: 600 }
 
+/* It can't be seen, and is as wide as a fingertip. */
+.cover { position: fixed; z-index: 1; width: 3rem; height: 3rem; translate: -50% -50%; touch-action: none }
+
 .wide-dialog { width: min(47rem, 94vw); max-width: none }
 .first-scraps { grid-template-columns: repeat(auto-fit, minmax(8rem, 1fr)) }
 

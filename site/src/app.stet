@@ -15,6 +15,7 @@ import ./sharing { BrowserCopier, Copier, Share }
 import ./shelf { Shelf }
 import ./sound { SoundButton }
 import ./street { Street }
+import ./tile
 import ./work { SavedWork }
 import ./workshop { Workshop }
 
@@ -90,6 +91,7 @@ view Page() {
       <Shelf on.take_down={go_to_bench()} on.close={@popup = none}/>
     }
     if @popup == :help { <Help on.close={@popup = none}/> }
+    <tile.Cover/>
     <toasts.ToastList/>
     <tooltips.Tooltips/>
   </div>

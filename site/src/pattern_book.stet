@@ -5,6 +5,7 @@ import ./drape
 import ./leather { Shape }
 import ./patterns { Pattern }
 import ./thumbnail { Thumbnail }
+import ./tile { Tile }
 import ./toolbox { ShapeIcon }
 
 pub view PatternBook(on.begin, on.close) {
@@ -17,10 +18,10 @@ pub view PatternBook(on.begin, on.close) {
     <h2>"Make it up as you go"</h2>
     <div class="scraps first-scraps">
       for shape in Shape.all {
-        <button class="plain tile" on.click={begin(shape, none)}>
+        <Tile on.pick={begin(shape, none)}>
           <ShapeIcon shape={shape} dye={bench.dyes[Int(shape)]}/>
           "Begin with a {shape.name}"
-        </button>
+        </Tile>
       }
     </div>
     <h2>"Or follow a pattern"</h2>
@@ -39,9 +40,9 @@ pub view PatternBook(on.begin, on.close) {
 view PatternTile(pattern: Pattern, on.pick) {
   live shell = pattern.finished()
 
-  <button class="plain tile" aria-label={pattern.label} on.click={on.pick()}>
+  <Tile aria-label={pattern.label} on.pick={on.pick()}>
     <Thumbnail shell={@shell} hung={drape.wrapped(@shell)}/>
     <b>{pattern.label}</b>
     <small>"{@shell.panels.size} panels"</small>
-  </button>
+  </Tile>
 }

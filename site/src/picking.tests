@@ -59,10 +59,10 @@ test "a double click on a pattern doesn't stitch, but a click a second later doe
   expect sum(tab) == "6 1 2 7"
 }
 
-// A page with five balls and five unfinished shells on its shelf.
+// A page with six balls and six unfinished shells on its shelf.
 fn open_stocked(width: Int, height: Int, has_touch: Bool) -> BrowserTab {
   var kept = Contents()
-  for length, pattern in Pattern.all[..5] {
+  for length, pattern in Pattern.all[..6] {
     (ball, shell) = (pattern.finished(), samples.strip(length + 2))
     kept.keep(Work { poses: drape.wrapped(ball).poses, shell: ball, pattern }.saved(), 80)
     kept.set_aside(Work { poses: drape.grown(shell, []).poses, shell, pattern: none }.saved())

@@ -9,6 +9,7 @@ import ./icon_button { IconButton }
 import ./keeping { Contents, KeptBall, KeptShell }
 import ./ledger { Check }
 import ./thumbnail { Thumbnail }
+import ./tile { Tile }
 import ./wishes { Wish }
 import ./work { SavedWork, Work }
 
@@ -103,9 +104,8 @@ view BallTile(ball: KeptBall, on.take_down) {
   work = @restored else return
 
   <div class="kept">
-    <button
-      class="plain tile"
-      on.click={
+    <Tile
+      on.pick={
         bench.take_up(Work { ..work, is_pumped: true })
         on.take_down()
       }
@@ -120,7 +120,7 @@ view BallTile(ball: KeptBall, on.take_down) {
           "Not kicked yet"
         }
       </small>
-    </button>
+    </Tile>
     <IconButton label="Give away" icon={icons.x} on.click={remove_once(:ball(ball))}/>
   </div>
 }
@@ -131,9 +131,8 @@ view ShellTile(shell: KeptShell, on.take_down) {
   work = @restored else return
 
   <div class="unfinished">
-    <button
-      class="plain tile"
-      on.click={
+    <Tile
+      on.pick={
         bench.take_up(work)
         on.take_down()
       }
@@ -141,7 +140,7 @@ view ShellTile(shell: KeptShell, on.take_down) {
       <Thumbnail shell={work.shell} hung={Drape(work.shell, work.poses)}/>
       <b>"{work.shell.panels.size} panels"</b>
       if work.pattern is some(pattern) { <small>{pattern.label}</small> }
-    </button>
+    </Tile>
     <IconButton label="Throw away" icon={icons.x} on.click={remove_once(:shell(shell))}/>
   </div>
 }
