@@ -250,3 +250,12 @@ test "Help explains sharing" {
   tab.click("Help")
   expect tab.has_text(role(:dialog), "Share gives a link to the shell on the bench")
 }
+
+test "three squares of a Dice arrive with a square in hand, ready to sew" {
+  tab = opened("/#shell10203020l090900040308f6ee3838")
+  expect sum(tab) == "8 2 3 9" and tab.texts(css(".pattern")) == ["Dice"]
+  expect tab.attribute("Square", "aria-pressed") == "true" and tab.count(css(".refused")) == 0
+  expect player.advice(tab) == "Stitch a square on here, with 1 seam."
+  tab.click("Stitch")
+  expect sum(tab) == "10 3 4 11" and dyed_panels(tab).all(it => it.ends_with("square"))
+}
