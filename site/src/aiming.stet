@@ -1,7 +1,9 @@
 // What the player is pointing at, by the pointer or by stepping round the rim.
 import ./corners
 import ./geometry { V2 }
-import ./moves
+import ./leather { Scrap }
+import ./moves { Move }
+import ./patterns { Mark }
 import ./scene { Scene }
 import ./shell { Eyelet, Shell, Tip }
 
@@ -95,8 +97,52 @@ pub fn near(shell: Shell, tool: Tool, edge: Size?) -> Aim? {
   all.get(all.find_where(stop => edge == stop.nearby_edge()) else 0)
 }
 
-pub fn can_pinch(shell: Shell, edge: Size) -> Bool {
-  moves.try_apply(shell, :pinch(edge)) is not none
+pub fn can_pinch(shell: Shell, edge: Size) -> Bool { is_allowed(shell, :pinch(edge)) }
+
+// A stitch that can be made, and that the chalk asks for if possible. It takes the earliest of the
+// scraps that will do, and `aimed` if that edge will.
+pub fn fitting_stitch(
+  shell: Shell,
+  marks: Map<Size, Mark>,
+  scraps: [Scrap],
+  aimed: Size?,
+) -> Move? {
+  claim if result is some(stitch) { stitch is :add(_, _) and is_allowed(shell, stitch) }
+  claim every edge, _ in shell.edges {
+    every scrap in scraps {
+      if shell.is_open(edge) and is_allowed(shell, :add(edge, scrap)) {
+        result is some(stitch)
+          and if is_chalked(marks, :add(edge, scrap)) { is_chalked(marks, stitch) }
+      }
+    }
+  }
+
+  rim = corners.open_edges(shell).sorted_by(edge => aimed != edge)
+  stitches = scraps.flat_map(scrap => rim.map(edge => Move.add(edge, scrap)))
+  prove every edge, _ in shell.edges {
+    if shell.is_open(edge) { rim.has(edge) }
+  }
+
+  prove every edge, _ in shell.edges {
+    every scrap in scraps {
+      if shell.is_open(edge) {
+        any it in stitches { identical(it, Move.add(edge, scrap)) }
+      }
+    }
+  }
+
+  chalked = stitches.first_where(it => is_chalked(marks, it) and is_allowed(shell, it))
+  prove if chalked is none {
+    every it in stitches { not (is_chalked(marks, it) and is_allowed(shell, it)) }
+  }
+
+  if chalked is none { stitches.first_where(it => is_allowed(shell, it)) } else { chalked }
+}
+
+fn is_allowed(shell: Shell, move: Move) -> Bool { moves.try_apply(shell, move) is not none }
+
+fn is_chalked(marks: Map<Size, Mark>, move: Move) -> Bool {
+  move is :add(edge, scrap) and marks.get(edge) == Mark.panel(scrap.shape)
 }
 
 // Where to carry on: at the tightest corner that the seams from `first_new_seam` on have left open.

@@ -136,6 +136,15 @@ pub fn take_up(take work: Work) {
   catch_up()
   @history.record(current_work())
   swap_for(Work { ..work, id: next_id() })
+  if @tool == :scrap { offer_a_stitch() }
+}
+
+// The scrap that's in hand stays there if it will do.
+fn offer_a_stitch() {
+  scraps =
+    Shape.all.sorted_by(it => it != @shape).map(it => Scrap { shape: it, dye: @dyes[Int(it)] })
+  stitch = aiming.fitting_stitch(@shell, @marks else Map(), scraps, @aim?.nearby_edge()) else return
+  prepare(stitch)
 }
 
 // A tab that was asleep may have missed another's sewing, which is what has to be kept.
@@ -169,7 +178,6 @@ pub fn note_pumped(ball: SavedWork) {
 pub fn begin(first: Shape, chosen: Pattern?) {
   pick_shape(first)
   take_up(Work { shell: Shell(@scrap), poses: [], pattern: chosen })
-  if @marks?.get(0) is some(:panel(second)) { pick_shape(second) }
 }
 
 pub fn pick_tool(picked: Tool) {
