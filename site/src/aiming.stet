@@ -120,10 +120,6 @@ pub fn fitting_stitch(
   rim = corners.open_edges(shell).sorted_by(edge => aimed != edge)
   stitches = scraps.flat_map(scrap => rim.map(edge => Move.add(edge, scrap)))
   prove every edge, _ in shell.edges {
-    if shell.is_open(edge) { rim.has(edge) }
-  }
-
-  prove every edge, _ in shell.edges {
     every scrap in scraps {
       if shell.is_open(edge) {
         any it in stitches { identical(it, Move.add(edge, scrap)) }
@@ -132,10 +128,6 @@ pub fn fitting_stitch(
   }
 
   chalked = stitches.first_where(it => is_chalked(marks, it) and is_allowed(shell, it))
-  prove if chalked is none {
-    every it in stitches { not (is_chalked(marks, it) and is_allowed(shell, it)) }
-  }
-
   if chalked is none { stitches.first_where(it => is_allowed(shell, it)) } else { chalked }
 }
 

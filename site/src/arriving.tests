@@ -97,3 +97,13 @@ test "a scrap stays in hand if it fits somewhere, or if none does" {
   expect tab.attribute("Hexagon", "aria-pressed") == "true" and advice(tab) == words
   expect panels(tab) == panel_count
 }
+
+test "a new pattern begins with the shape that its chalk asks for" {
+  set_time_limit(120s)
+  tab = open_workshop()
+  for pattern in Pattern.all {
+    tab.click("New ball")
+    tab.press_in(pattern.label, "enter")
+    expect advice(tab) == "Stitch a {pattern.corner()[1].name} on here, with 1 seam."
+  }
+}
