@@ -1,5 +1,8 @@
 # Reviews
 
+Bugs 1 to 4 have since been fixed, and a link now picks a scrap that fits. On the other questions the
+owner chose to leave the page as it is, and README.md gives each limit.
+
 ## 2027-01-08, after links were added (5afc37a)
 
 Two bugs. Each input was tried on the built page, in Chromium, from a first visit. The counts of
