@@ -262,6 +262,25 @@ test "a change while he's thinking about a ball gets no offer" {
   expect tab.count(css(".offer")) == 0 and crosses(tab) == 0
 }
 
+test "he can be stopped while he's thinking about a ball, and asked again" {
+  set_time_limit(240s)
+  tab = open_workshop()
+  sew_bump(tab, "Dozen")
+  expect sum(tab) == "21 35 16 2"
+  tab.click("Make it rounder")
+  expect tab.texts(css(".offer p")) == ["He’s thinking…"]
+  tab.click("Stop")
+  wait(10s)
+  expect tab.count(css(".offer")) == 0 and crosses(tab) == 0
+  expect ask_for_rounder(tab).starts_with("He would cut 5 and add 1, to take it from 87% to 95%")
+
+  tab.click("Leave it")
+  player.sew_pattern(tab, "Dice")
+  expect ask_for_rounder(tab) == "He says that he can’t better it."
+  tab.click("All right")
+  expect tab.count(css(".offer")) == 0
+}
+
 test "a random ball can be altered twice, and pumps as he promised, even after a reload" {
   set_time_limit(240s)
   tab = open_with(samples.followed(samples.strip(1), samples.closed_doodle(each(2, 9), 14)))

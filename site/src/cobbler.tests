@@ -69,6 +69,20 @@ test "his plan for a dice follows every change, and he finishes it without askin
   expect tab.has_text(css("dialog"), "nothing here yet")
 }
 
+test "dyes make no difference to his plan, and he goes back along it with Undo" {
+  set_time_limit(120s)
+  tab = open_workshop()
+  click_each(tab, ["New ball", "Dice", "Hint", "Stitch", "Hint", "Stitch"])
+  expect player.plan(tab) == "He would cut none and add 3."
+  click_each(tab, ["Brush", "Sky", "Dye it"])
+  expect player.plan(tab) == "He would cut none and add 3."
+  click_each(tab, ["Undo", "Undo"])
+  expect sum(tab) == "6 1 2 7" and counts(tab) == (0, 4)
+  tab.click("Finish it")
+  wait(3s)
+  expect sum(tab) == "8 12 6 2"
+}
+
 test "he says when he's thinking, and what he's asked meanwhile is done unless the shell changes" {
   is_changed = each(false, true)
   tab = player.open_three_squares()

@@ -3,7 +3,7 @@ import json
 import test_tabs { BrowserTab, TestColor, css, open_tab, wait }
 import ./drape
 import ./shell { Shell }
-import ./work { Work }
+import ./work { SavedWork, Work }
 
 with test_tabs
 
@@ -41,6 +41,11 @@ pub fn color_on_mat(tab: BrowserTab, across: F64, down: F64) -> TestColor {
 
 // The corners, seams and panels, and what they come to.
 pub fn sum(tab: BrowserTab) -> Text { tab.texts(css(".sum b")).join(" ") }
+
+pub fn dyed_panels(tab: BrowserTab) -> List<Text> {
+  saved = json.decode<SavedWork>(tab.stored(:local, "bench") else panic("nothing is saved"))
+  saved.scraps.map(it => "{it.dye.label} {it.shape.name}").sorted()
+}
 
 pub fn click_each(tab: BrowserTab, labels: [Str]) {
   for label in labels { tab.click(label) }
@@ -81,6 +86,14 @@ pub fn unfinished(tab: BrowserTab) -> List<Text> {
   tiles = tab.texts(css(".unfinished"))
   tab.click("Close")
   tiles
+}
+
+// How round each ball on the shelf is, in order.
+pub fn shelved_balls(tab: BrowserTab) -> List<Text> {
+  tab.click("Shelf")
+  ratings = tab.texts(css(".kept b"))
+  tab.click("Close")
+  ratings
 }
 
 // Picks a tile under "Unfinished", counting from 0.

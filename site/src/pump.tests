@@ -1,5 +1,5 @@
 import test_tabs { BrowserTab, TestColor, css, wait }
-import ./player { click_each, open_workshop, pump_up, sew_bump, sew_pattern }
+import ./player { advice, click_each, click_mat, open_workshop, pump_up, sew_bump, sew_pattern }
 
 with test_tabs
 
@@ -26,6 +26,43 @@ test "a cube swells as it's pumped, and gets its stars when it's full" {
   wait(2s)
   expect tab.texts(css(".roundness")) == ["85%"]
   expect tab.count(css(".earned")) == 3 and tab.is_visible("A bit knobbly")
+}
+
+test "a click on the ball pumps it, and a drag doesn't" {
+  set_time_limit(120s)
+  tab = open_workshop()
+  sew_pattern(tab, "Dice")
+  tab.click("Pump it up")
+  click_mat(tab, 0.3, 0.0)
+  expect advice(tab) == "Pump until the leather is tight: 1 of 4 strokes."
+
+  (x, y) = player.on_mat(tab, 0.3, 0.0)
+  tab.pointer_down()
+  tab.point_at(css(".mat"), x + 80.0, y)
+  tab.pointer_up()
+  wait(1s)
+  expect advice(tab) == "Pump until the leather is tight: 1 of 4 strokes."
+
+  for _ in 0..3 { click_mat(tab, 0.3, 0.0) }
+  expect advice(tab) == "It’s as tight as a drum. Drag it to look it over."
+  expect player.shelved_balls(tab) == ["85% round"]
+}
+
+test "a Samosa, a Dozen and a Star each get their stars and title, and grant two wishes in all" {
+  set_time_limit(240s)
+  tab = open_workshop()
+  for (pattern, roundness, stars, title) in [
+    ("Samosa", "71%", 2, "A handsome potato"),
+    ("Dozen", "95%", 4, "A proper street ball"),
+    ("Star", "96%", 5, "Fit for a cup final"),
+  ] {
+    sew_pattern(tab, pattern)
+    pump_up(tab)
+    expect tab.texts(css(".roundness, .title")) == [roundness, title]
+    expect tab.count(css(".earned")) == stars
+  }
+
+  expect tab.texts(css(".wishes .met b")) == ["Mina", "Ada"]
 }
 
 test "the shell is still on the bench after it has been pumped" {

@@ -1,9 +1,8 @@
-import json
 import test_tabs { BrowserTab, css, role, wait }
-import ./player { click_each, open_three_squares, open_workshop, sum }
+import ./player { click_each, dyed_panels, open_three_squares, open_workshop, sum }
 import ./samples
 import ./shell { Shell }
-import ./work { SavedWork }
+import ./work
 import ./patterns
 
 with test_tabs
@@ -86,11 +85,6 @@ fn opened(address: Str, browser: Str = "friend") -> BrowserTab {
 }
 
 fn address_of(shell: Shell) -> Text { "/#{link.code_for(shell, none)}" }
-
-fn dyed_panels(tab: BrowserTab) -> List<Text> {
-  saved = json.decode<SavedWork>(tab.stored(:local, "bench") else panic("nothing is saved"))
-  saved.scraps.map(it => "{it.dye.label} {it.shape.name}").sorted()
-}
 
 fn granted(tab: BrowserTab) -> List<Text> { tab.texts(css(".wishes .met b")) }
 

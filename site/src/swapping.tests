@@ -73,6 +73,18 @@ test "the shell of a first visit is only kept once it has been touched" {
   expect unfinished(tab) == ["5 panels Football"]
 }
 
+test "a pumped ball that's dyed is another shell" {
+  set_time_limit(120s)
+  tab = open_workshop()
+  sew_pattern(tab, "Dice")
+  pump_up(tab)
+  click_each(tab, ["Back to the bench", "Brush", "Sky", "Dye it", "New ball", "Samosa"])
+  expect player.shelved_balls(tab) == ["85% round"] and unfinished(tab) == ["6 panels Dice"]
+  pick_unfinished(tab, 0)
+  pump_up(tab)
+  expect player.shelved_balls(tab) == ["85% round", "85% round"] and unfinished(tab).is_empty()
+}
+
 test "a ball that's given away isn't kept as unfinished, but another that's sewn like it is" {
   set_time_limit(120s)
   is_old_save = each(false, true)
