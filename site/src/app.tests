@@ -12,10 +12,7 @@ test "the sound stays off once it's turned off" {
 }
 
 test "on a phone the page fits, and a finger aims with one tap and stitches with a second" {
-  tab = test_tabs.open_blank_tab()
-  tab.add_touch_screen()
-  tab.resize(390, 800)
-  tab.visit("/")
+  tab = open_workshop(size: (390, 800), has_touch: true, frame_rate: 60)
   wait(2s)
   expect not tab.overflows_horizontally(css("html"))
 

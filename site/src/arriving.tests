@@ -1,18 +1,12 @@
 // What's in hand, and where it's aimed, when a shell comes from a link or the shelf.
-import json
 import test_tabs { BrowserTab, css, wait }
-import ./corners
-import ./drape
-import ./keeping { Contents }
 import ./leather { Scrap, Shape }
 import ./link
-import ./moves
 import ./patterns { Pattern }
 import ./planner
-import ./player { advice, open_workshop }
+import ./player { advice, open_workshop, panels }
 import ./samples
 import ./shell { Shell }
-import ./work { Work }
 
 with test_tabs
 
@@ -22,16 +16,10 @@ fn bring(tab: BrowserTab, source: Source, shell: Shell, pattern: Pattern?) {
   match source {
     :link => tab.visit("/#{link.code_for(shell, pattern)}")
     :shelf => {
-      var kept = Contents()
-      kept.set_aside(Work { poses: drape.grown(shell, []).poses, shell, pattern }.saved())
-      tab.store(:local, "shelf", json.encode(kept))
+      player.store_shelf(tab, samples.shelf_of([], [samples.grown_work(shell, pattern: pattern)]))
       player.pick_unfinished(tab, 0)
     }
   }
-}
-
-fn panels(tab: BrowserTab) -> Int {
-  tab.texts(css(".sum b"))[2].to_int() else panic("the count isn't a number")
 }
 
 // Shells that are freehand, part of a pattern, off their pattern, or only in need of seams.
@@ -56,8 +44,7 @@ fn open_shells() -> List<(Shell, Pattern?)> {
 test "any open shell arrives with a scrap that fits, and that the chalk asks for" {
   set_time_limit(480s)
   source = each(Source.all)
-  tab = open_workshop()
-  tab.set_frame_rate(1)
+  tab = open_workshop(frame_rate: 1)
   for turn, (shell, pattern) in open_shells() {
     tab.press(["6", "3", "5", "4"][turn % 4])
     bring(tab, source, shell, pattern)
@@ -91,8 +78,7 @@ test "a scrap stays in hand if it fits somewhere, or if none does" {
     (3, "Stitch a hexagon on here, with 1 seam."),
     (120, "The scrap bag is empty. It held 120 panels."),
   )
-  tab = open_workshop()
-  tab.set_frame_rate(1)
+  tab = open_workshop(frame_rate: 1)
   bring(tab, :link, samples.sheet(:square, panel_count), none)
   expect tab.attribute("Hexagon", "aria-pressed") == "true" and advice(tab) == words
   expect panels(tab) == panel_count

@@ -1,24 +1,19 @@
 // The cobbler's offers, and what becomes of the shell that he cuts.
 import json
 import test_tabs { BrowserTab, becomes_true, css, wait }
-import ./drape
 import ./player {
-  click_each, counts, crosses, open_with, open_workshop, pump_up, sew_bump, sum, unfinished,
+  click_each, counts, crosses, open_workshop, panels, pump_up, saved_bench, sew_bump, sum,
+  unfinished,
 }
-import ./samples
-import ./work { SavedWork, Work }
+import ./samples { grown_work }
 
 with test_tabs
-
-fn panels(tab: BrowserTab) -> Int {
-  tab.texts(css(".sum b"))[2].to_int() else panic("the count isn't a number")
-}
 
 fn wait_for_ball(tab: BrowserTab) { expect becomes_true(90s, () => tab.is_visible("Pump it up")) }
 
 // A doughnut, and his offer to cut three of its squares out.
 fn open_offer() -> BrowserTab {
-  tab = open_with(samples.doughnut())
+  tab = open_workshop(bench: grown_work(samples.doughnut()))
   expect counts(tab) == (3, 0)
   tab.click("Finish it")
   expect tab.is_visible("Go ahead") and crosses(tab) == 3
@@ -27,8 +22,7 @@ fn open_offer() -> BrowserTab {
 
 test "a sheet that has emptied the bag is only cut once he's told to, and Undo brings it back" {
   set_time_limit(480s)
-  tab = open_workshop()
-  tab.set_frame_rate(1)
+  tab = open_workshop(frame_rate: 1)
   click_each(tab, ["New ball", "Begin with a hexagon"])
   for _ in 0..119 { tab.press("s") }
   expect sum(tab) == "279 322 120 77" and tab.has_text(css(".open-edges"), "aren’t seams yet")
@@ -97,15 +91,14 @@ test "making his next cut by hand withdraws the offer too, but leaves the hint's
 test "in a tab that missed another's change, he cuts nothing more" {
   (tab, has_begun) = (open_offer(), each(false, true))
   if has_begun { tab.click("Go ahead") }
-  saved = json.decode<SavedWork>(tab.stored(:local, "bench") else panic("nothing is saved"))
-  var dyed = copy saved
+  var dyed = saved_bench(tab)
   dyed.scraps[0].dye = :sky
   tab.store(:local, "bench", json.encode(dyed), is_heard: false)
   if not has_begun { tab.click("Go ahead") }
   wait(3s)
   tab.reload()
-  kept = json.decode<SavedWork>(tab.stored(:local, "bench") else panic("nothing is saved"))
-  expect kept.is_sewn_like(dyed) and unfinished(tab).size == if has_begun { 1 } else { 0 }
+  expect saved_bench(tab).is_sewn_like(dyed)
+  expect unfinished(tab).size == if has_begun { 1 } else { 0 }
 }
 
 test "Stop, or a move in either tab, leaves the work where he has got to" {
@@ -128,9 +121,7 @@ test "his cutting takes nothing off the shelf, even a shell that he passes throu
   set_time_limit(120s)
   tab = open_offer()
   click_each(tab, ["Hint", "Cut out", "New ball", "Dice"])
-  shell = samples.doughnut()
-  work = Work { poses: drape.grown(shell, []).poses, shell, pattern: none, id: 2 }
-  tab.store(:local, "bench", json.encode(work.saved()))
+  player.store_bench(tab, grown_work(samples.doughnut()))
   expect counts(tab) == (3, 0) and unfinished(tab) == ["8 panels"]
   click_each(tab, ["Finish it", "Go ahead"])
   wait_for_ball(tab)
@@ -150,7 +141,7 @@ test "if the browser won't save the shelf, a reload finds the shell uncut" {
 }
 
 test "an offer can be answered from the keyboard, and a second Enter doesn't say yes" {
-  tab = open_with(samples.doughnut())
+  tab = open_workshop(bench: grown_work(samples.doughnut()))
   _ = counts(tab)
   tab.press_in("Finish it", "enter")
   tab.press("enter")
@@ -164,7 +155,7 @@ test "an offer can be answered from the keyboard, and a second Enter doesn't say
 }
 
 test "a phone shows the offer together with the mat" {
-  tab = open_with(samples.doughnut())
+  tab = open_workshop(bench: grown_work(samples.doughnut()))
   tab.resize(360, 700)
   _ = counts(tab)
   tab.click("Finish it")
@@ -254,7 +245,7 @@ test "he can't better a football, and asking changes nothing" {
 }
 
 test "a change while he's thinking about a ball gets no offer" {
-  tab = open_with(samples.with_bump(:dozen))
+  tab = open_workshop(bench: grown_work(samples.with_bump(:dozen)))
   click_each(tab, ["Brush", "Make it rounder"])
   expect tab.texts(css(".offer p")) == ["He’s thinking…"]
   tab.click("Dye it")
@@ -283,7 +274,9 @@ test "he can be stopped while he's thinking about a ball, and asked again" {
 
 test "a random ball can be altered twice, and pumps as he promised, even after a reload" {
   set_time_limit(240s)
-  tab = open_with(samples.followed(samples.strip(1), samples.closed_doodle(each(2, 9), 14)))
+  tab = open_workshop(
+    bench: grown_work(samples.followed(samples.strip(1), samples.closed_doodle(each(2, 9), 14)))
+  )
   for is_reloaded in [false, true] {
     promised = ask_for_rounder(tab).cut_text("% to ").1?.cut(' ').0 else panic("there's no offer")
     tab.click("Go ahead")

@@ -21,8 +21,7 @@ test "work that's shared out between two tabs comes to the same as in one" {
   set_time_limit(120s)
   meddling = each(Meddling.all)
   (first, second) = (open_workshop(), open_workshop())
-  alone = test_tabs.open_tab("/", browser: "another")
-  alone.set_frame_rate(10)
+  alone = open_workshop(browser: "another")
   steps: List<List<Text>> = [
     ["New ball", "Dice"],
     ["Hint", "Stitch"],

@@ -1,6 +1,6 @@
 import test_tabs { css, wait }
-import ./player { click_each, counts, crosses, open_with, open_workshop, sum, unfinished }
-import ./samples
+import ./player { click_each, counts, crosses, open_workshop, sum, unfinished }
+import ./samples { grown_work }
 
 with test_tabs
 
@@ -95,7 +95,7 @@ test "he says when he's thinking, and what he's asked meanwhile is done unless t
 
 test "following the hints makes a ball of a doughnut, and his counts only go down" {
   set_time_limit(120s)
-  tab = open_with(samples.doughnut())
+  tab = open_workshop(bench: grown_work(samples.doughnut()))
   var said = counts(tab)
   expect sum(tab) == "9 18 9 0" and 1 <= said.0 <= 6 and crosses(tab) == 0
   while tab.is_visible("Hint") {
@@ -112,7 +112,7 @@ test "following the hints makes a ball of a doughnut, and his counts only go dow
 }
 
 test "a hint's crosses are wiped by any change but his next cut" {
-  tab = open_with(samples.doughnut())
+  tab = open_workshop(bench: grown_work(samples.doughnut()))
   _ = counts(tab)
   tab.press("h")
   expect crosses(tab) == 3

@@ -1,17 +1,13 @@
 // How a ball hangs on the bench once it has closed.
-import json
 import test_tabs { BrowserTab, css, wait }
-import ./drape
 import ./patterns { Pattern }
 import ./player { click_each, open_workshop, pump_up, sum }
 import ./samples { facing_in }
-import ./work { SavedWork, Work }
 
 with test_tabs
 
 fn expect_right_side_out(tab: BrowserTab) {
-  saved = json.decode<SavedWork>(tab.stored(:local, "bench") else panic("nothing is saved"))
-  expect facing_in(saved.poses) == 0
+  expect facing_in(player.saved_bench(tab).poses) == 0
 
   // The outside is mustard, which has less blue in it than the suede inside. A seam may cross here.
   colors = List.filled_by(7, i => player.color_on_mat(tab, -0.18 + 0.06 * F64(i), 0.1))
@@ -39,12 +35,8 @@ test "a samosa that closes inside out soon hangs right side out, and stays so" {
 
 test "a samosa that was saved inside out hangs right side out when the page opens" {
   set_time_limit(120s)
-  shell = Pattern.samosa.finished()
-  work = Work { shell, poses: drape.wrapped(shell).poses, pattern: none }
-  tab = test_tabs.open_blank_tab()
-  tab.store(:local, "bench", json.encode(samples.turned_inside_out(work).saved()))
-  tab.set_frame_rate(10)
-  tab.visit("/")
+  work = samples.wrapped_work(Pattern.samosa.finished())
+  tab = open_workshop(bench: samples.turned_inside_out(work))
   wait(3s)
   expect_right_side_out(tab)
   expect tab.is_disabled("Undo")

@@ -1,9 +1,7 @@
-import json
 import test_tabs { BrowserTab, TestColor, css, wait }
-import ./drape
-import ./patterns
+import ./patterns { Pattern }
 import ./player { color_on_mat, open_three_squares, open_workshop, pump_up, sew_pattern, sum }
-import ./work
+import ./samples
 
 with test_tabs
 
@@ -42,23 +40,19 @@ test "the keyboard can zoom in on the shell" {
   expect color_on_mat(tab, 0.0, -0.7).a == 255
 }
 
-// A cube that's hanging still, on the bench or on the pump.
-fn open_still_cube(browser: Str, is_pumped: Bool) -> BrowserTab {
-  tab = test_tabs.open_tab("/", browser: browser)
-  tab.set_frame_rate(10)
-  tab.set_reduced_motion(true)
-  shell = patterns.Pattern.dice.finished()
-  saved = work.Work { poses: drape.wrapped(shell).poses, shell, pattern: none }.saved()
-  tab.store(:local, "bench", json.encode(saved))
-  if is_pumped { tab.click("Pump it up") }
-  wait(3s)
-  tab
-}
-
 test "a key shows whatever a drag in that direction does, on the bench and on the pump" {
   set_time_limit(120s)
   is_pumped = each(false, true)
-  (keyed, dragged) = (open_still_cube("keyed", is_pumped), open_still_cube("dragged", is_pumped))
+  cube = samples.wrapped_work(Pattern.dice.finished())
+  keyed = open_workshop(browser: "keyed", bench: cube)
+  dragged = open_workshop(browser: "dragged", bench: cube)
+  for tab in [keyed, dragged] {
+    // The ball would otherwise turn by itself on the pump.
+    tab.set_reduced_motion(true)
+    if is_pumped { tab.click("Pump it up") }
+  }
+
+  wait(3s)
   drags: List<(Text, F64, F64)> = [
     ("left", -40.0, 0.0), ("up", 0.0, -40.0), ("right", 40.0, 0.0), ("down", 0.0, 40.0),
   ]

@@ -1,4 +1,3 @@
-import json
 import math
 import test_tabs { BrowserTab, TestColor, css, wait }
 import vectors { vec2, vec3 }
@@ -43,11 +42,7 @@ test "a click on the bare mat sews nothing" {
 }
 
 test "a doughnut is closed, but can't be pumped, or finished without a cut" {
-  shell = samples.doughnut()
-  saved = Work { poses: drape.grown(shell, []).poses, shell, pattern: none }.saved()
-  tab = open_workshop()
-  tab.store(:local, "bench", json.encode(saved))
-  tab.reload()
+  tab = open_workshop(bench: samples.grown_work(samples.doughnut()))
   wait(1s)
   expect sum(tab) == "9 18 9 0" and tab.count(css(".met")) == 2
   expect advice(tab).contains("doughnut") and not tab.is_visible("Pump it up")
@@ -74,7 +69,7 @@ test "a panel under the scissors shows its tags from behind the cube, but fainte
   about_face = geometry.spun(geometry.no_turn, vec3(0.0, math.pi, 0.0))
   away = Pose { turn: eye.turn.inverse().times(about_face), at: geometry.origin }
   hung = drape.Drape(shell, geometry.moved_onto(drape.wrapped(shell).poses, [away]))
-  tab.store(:local, "bench", json.encode(Work { poses: hung.poses, shell, pattern: none }.saved()))
+  player.store_bench(tab, Work { poses: hung.poses, shell, pattern: none })
   for _ in 0..10 { tab.press("shift+right") }
   wait(3s)
   tips = hung.points(shell)

@@ -1,13 +1,9 @@
 // What a second click does, after the first has picked a tile and closed its dialog.
-import json
 import test_tabs { BrowserTab, css, wait }
-import ./drape
-import ./keeping { Contents }
 import ./leather { Shape }
 import ./patterns { Pattern }
 import ./player { click_each, open_workshop, pump_up, sew_pattern, sum }
 import ./samples
-import ./work { Work }
 
 with test_tabs
 
@@ -59,24 +55,6 @@ test "a double click on a pattern doesn't stitch, but a click a second later doe
   expect sum(tab) == "6 1 2 7"
 }
 
-// A page with six balls and six unfinished shells on its shelf.
-fn open_stocked(width: Int, height: Int, has_touch: Bool) -> BrowserTab {
-  var kept = Contents()
-  for length, pattern in Pattern.all[..6] {
-    (ball, shell) = (pattern.finished(), samples.strip(length + 2))
-    kept.keep(Work { poses: drape.wrapped(ball).poses, shell: ball, pattern }.saved(), 80)
-    kept.set_aside(Work { poses: drape.grown(shell, []).poses, shell, pattern: none }.saved())
-  }
-
-  tab = test_tabs.open_blank_tab()
-  if has_touch { tab.add_touch_screen() }
-  tab.resize(width, height)
-  tab.store(:local, "shelf", json.encode(kept))
-  tab.set_frame_rate(4)
-  tab.visit("/")
-  tab
-}
-
 // The button that opens each tile's dialog, and the tile.
 fn every_tile() -> List<(Text, Text)> {
   new_balls = Shape.all.map(it => "Begin with a {it.name}") + Pattern.all.map(it => "{it.label}")
@@ -94,7 +72,9 @@ fn state(tab: BrowserTab) -> List<Text> {
 test "a second click or tap where any tile was does nothing, whatever lies under it" {
   set_time_limit(480s)
   (width, height, has_touch) = each((1280, 800, false), (800, 600, false), (390, 800, true))
-  tab = open_stocked(width, height, has_touch)
+  strips = List.filled_by(6, i => samples.grown_work(samples.strip(i + 2)))
+  shelf = samples.shelf_of(Pattern.all[..6], strips)
+  tab = open_workshop(shelf: shelf, size: (width, height), has_touch: has_touch, frame_rate: 4)
   for turn, (opener, tile) in every_tile() {
     click_each(tab, ["Scissors", opener])
     (x, y) = pick(tab, tile, has_touch: has_touch)

@@ -1,16 +1,44 @@
 // Steps and questions that the page tests share.
 import json
-import test_tabs { BrowserTab, TestColor, css, open_tab, wait }
-import ./drape
-import ./shell { Shell }
+import test_tabs { BrowserTab, TestColor, css, wait }
+import ./keeping { Contents }
 import ./work { SavedWork, Work }
 
 with test_tabs
 
-pub fn open_workshop() -> BrowserTab {
-  tab = open_tab("/")
-  tab.set_frame_rate(10)
+// Opens the page, with `bench` and `shelf` already saved if they're given. Tabs of one browser
+// share their saves. The frame rate is low because a test has to draw every frame that it waits
+// for.
+pub fn open_workshop(
+  address: Str = "/",
+  browser: Str = "tab",
+  bench: Work? = none,
+  shelf: Contents? = none,
+  size: (Int, Int)? = none,
+  has_touch: Bool = false,
+  frame_rate: Int = 10,
+) -> BrowserTab {
+  tab = test_tabs.open_blank_tab(browser: browser)
+  if has_touch { tab.add_touch_screen() }
+  if size is some((width, height)) { tab.resize(width, height) }
+  if bench is some(work) { store_bench(tab, work) }
+  if shelf is some(contents) { store_shelf(tab, contents) }
+  tab.set_frame_rate(frame_rate)
+  tab.visit(address)
   tab
+}
+
+// A page that's open takes these for another tab's saves.
+pub fn store_bench(tab: BrowserTab, work: Work) {
+  tab.store(:local, "bench", json.encode(work.saved()))
+}
+
+pub fn store_shelf(tab: BrowserTab, contents: Contents) {
+  tab.store(:local, "shelf", json.encode(contents))
+}
+
+pub fn saved_bench(tab: BrowserTab) -> SavedWork {
+  json.decode<SavedWork>(tab.stored(:local, "bench") else panic("nothing is saved"))
 }
 
 pub fn advice(tab: BrowserTab) -> Text { tab.texts(css(".advice")).join("") }
@@ -42,9 +70,12 @@ pub fn color_on_mat(tab: BrowserTab, across: F64, down: F64) -> TestColor {
 // The corners, seams and panels, and what they come to.
 pub fn sum(tab: BrowserTab) -> Text { tab.texts(css(".sum b")).join(" ") }
 
+pub fn panels(tab: BrowserTab) -> Int {
+  tab.texts(css(".sum b"))[2].to_int() else panic("the count isn't a number")
+}
+
 pub fn dyed_panels(tab: BrowserTab) -> List<Text> {
-  saved = json.decode<SavedWork>(tab.stored(:local, "bench") else panic("nothing is saved"))
-  saved.scraps.map(it => "{it.dye.label} {it.shape.name}").sorted()
+  saved_bench(tab).scraps.map(it => "{it.dye.label} {it.shape.name}").sorted()
 }
 
 pub fn click_each(tab: BrowserTab, labels: [Str]) {
@@ -100,16 +131,6 @@ pub fn shelved_balls(tab: BrowserTab) -> List<Text> {
 pub fn pick_unfinished(tab: BrowserTab, place: Size) {
   tab.click("Shelf")
   tab.click(css(".unfinished:nth-child({place + 1}) .tile"))
-}
-
-// A first visit, with this shell on the bench.
-pub fn open_with(shell: Shell) -> BrowserTab {
-  tab = test_tabs.open_blank_tab()
-  work = Work { poses: drape.grown(shell, []).poses, shell, pattern: none, id: 1 }
-  tab.store(:local, "bench", json.encode(work.saved()))
-  tab.set_frame_rate(10)
-  tab.visit("/")
-  tab
 }
 
 // What the cobbler would do, once he has thought about it.

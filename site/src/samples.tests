@@ -7,6 +7,7 @@ import ./corners
 import ./drape { Drape }
 import ./geometry
 import ./inflation { Inflated }
+import ./keeping { Contents }
 import ./leather { Dye, Scrap, Shape }
 import ./moves { Move }
 import ./patterns { Pattern }
@@ -199,6 +200,26 @@ pub fn pumped_from(shell: Shell, take hung: Drape) -> Inflated {
 pub fn pumped(pattern: Pattern) -> Inflated {
   shell = pattern.finished()
   pumped_from(shell, drape.wrapped(shell))
+}
+
+// Work that hangs as it would if it had all been sewn in an instant.
+pub fn grown_work(shell: Shell, pattern: Pattern? = none) -> Work {
+  Work { poses: drape.grown(shell, []).poses, shell, pattern }
+}
+
+// A ball that already hangs round, and right side out.
+pub fn wrapped_work(ball: Shell, pattern: Pattern? = none) -> Work {
+  Work { poses: drape.wrapped(ball).poses, shell: ball, pattern }
+}
+
+pub fn pattern_work(pattern: Pattern) -> Work { wrapped_work(pattern.finished(), pattern: pattern) }
+
+// A shelf whose balls are all rated 80%. The last of the unfinished shells is the newest.
+pub fn shelf_of(balls: [Pattern], unfinished: [Work]) -> Contents {
+  var contents = Contents()
+  for pattern in balls { contents.keep(pattern_work(pattern).saved(), 80) }
+  for work in unfinished { contents.set_aside(work.saved()) }
+  contents
 }
 
 // Makes the moves that many seconds apart, and stops the moment that the last is made.

@@ -1,6 +1,6 @@
 import test_tabs { BrowserTab, css, role, wait }
 import ./player { click_each, dyed_panels, open_three_squares, open_workshop, sum }
-import ./samples
+import ./samples { grown_work }
 import ./shell { Shell }
 import ./work
 import ./patterns
@@ -18,8 +18,7 @@ fn shared(tab: BrowserTab) -> Text {
 fn answer(tab: BrowserTab) -> Text { tab.texts(css("dialog [role=status]")).join("") }
 
 test "Share shows the page's own address with the shell in it, and the keyboard can copy it" {
-  tab = test_tabs.open_tab("/?from=street")
-  tab.set_frame_rate(10)
+  tab = open_workshop(address: "/?from=street")
   tab.press_in("Share", "enter")
   expect tab.is_focused("Copy link") and answer(tab) == ""
   tab.press("enter")
@@ -46,7 +45,7 @@ test "if the browser won't copy the link, it's left to be copied by hand"
 
 test "sharing changes nothing, not even the cobbler's offer, and is no step for Undo" {
   set_time_limit(120s)
-  tab = player.open_with(samples.doughnut())
+  tab = open_workshop(bench: grown_work(samples.doughnut()))
   expect player.counts(tab) == (3, 0)
   tab.click("Finish it")
   click_each(tab, ["Share", "Copy link"])
@@ -67,7 +66,7 @@ test "the link stays as it was while another tab sews, and the next Share has th
 }
 
 test "a ball is shared from the bench, and not from the pump" {
-  tab = player.open_with(samples.cube())
+  tab = open_workshop(bench: grown_work(samples.cube()))
   expect tab.is_visible("Share")
   tab.click("Pump it up")
   expect not tab.is_visible("Share")
@@ -75,14 +74,6 @@ test "a ball is shared from the bench, and not from the pump" {
 
 const greeting = "A friend sent you this shell."
 const complaint = "That link doesn't hold a shell."
-
-// A first visit in another browser.
-fn opened(address: Str, browser: Str = "friend") -> BrowserTab {
-  tab = test_tabs.open_blank_tab(browser: browser)
-  tab.set_frame_rate(10)
-  tab.visit(address)
-  tab
-}
 
 fn address_of(shell: Shell) -> Text { "/#{link.code_for(shell, none)}" }
 
@@ -93,7 +84,7 @@ test "half a Dice arrives with its dyes and its pattern, whatever its sender doe
   sender = open_workshop()
   click_each(sender, ["New ball", "Dice", "Stitch", "Stitch", "Brush", "Sky", "Dye it"])
   address = shared(sender)
-  friend = opened(address)
+  friend = open_workshop(address: address, browser: "friend")
   expect sum(friend) == "8 2 3 9" and friend.texts(css(".pattern")) == ["Dice"]
   expect dyed_panels(friend) == ["Brick square", "Brick square", "Sky square"]
   expect player.plan(friend) == "He would cut none and add 3."
@@ -104,7 +95,7 @@ test "half a Dice arrives with its dyes and its pattern, whatever its sender doe
   expect dyed_panels(sender) == ["Brick square", "Brick square", "Brick square"]
   sender.click("Finish it")
   expect test_tabs.becomes_true(10s, () => sum(sender) == "8 12 6 2")
-  third = opened(address, browser: "third")
+  third = open_workshop(address: address, browser: "third")
   expect sum(third) == "8 2 3 9" and dyed_panels(third) == dyed_panels(friend)
 }
 
@@ -118,7 +109,7 @@ test "a pumped Carnival arrives unpumped, and grants its wishes once the friend 
   address = shared(sender)
   sender.close()
 
-  friend = opened(address)
+  friend = open_workshop(address: address, browser: "friend")
   expect sum(friend) == "60 120 62 2" and friend.is_visible("Pump it up")
   friend.click("Shelf")
   expect friend.count(css(".kept, .unfinished")) == 0 and granted(friend).is_empty()
@@ -129,21 +120,20 @@ test "a pumped Carnival arrives unpumped, and grants its wishes once the friend 
 
 test "a sheet of 120 hexagons goes in a link of under 2,000 characters" {
   set_time_limit(480s)
-  sender = open_workshop()
-  sender.set_frame_rate(1)
+  sender = open_workshop(frame_rate: 1)
   click_each(sender, ["New ball", "Begin with a hexagon"])
   for _ in 0..119 { sender.press("s") }
   address = shared(sender)
   sender.close()
   expect address.size - "/".size <= 2000
-  friend = opened(address)
+  friend = open_workshop(address: address, browser: "friend")
   expect sum(friend) == "279 322 120 77" and friend.texts(css(".pattern")) == ["Your own"]
 }
 
 test "a doughnut's link can be pasted into a tab that shows the page" {
   set_time_limit(120s)
-  address = shared(player.open_with(samples.doughnut()))
-  friend = opened("/")
+  address = shared(open_workshop(bench: grown_work(samples.doughnut())))
+  friend = open_workshop(browser: "friend")
   expect sum(friend) == "18 7 5 16" and not friend.is_visible(greeting)
   friend.visit(address)
   expect sum(friend) == "9 18 9 0" and friend.is_visible(greeting)
@@ -153,7 +143,10 @@ test "a doughnut's link can be pasted into a tab that shows the page" {
 test "a link that's cut short says so, and leaves the first shell" {
   set_time_limit(120s)
   address = "/#{link.code_for(patterns.Pattern.carnival.finished(), :carnival)}"
-  friend = opened(address.first_bytes(each(address.size - 1, address.size - 10, "/#s".size)))
+  friend = open_workshop(
+    address: address.first_bytes(each(address.size - 1, address.size - 10, "/#s".size)),
+    browser: "friend",
+  )
   expect friend.is_visible(complaint) and not friend.is_visible(greeting)
   expect sum(friend) == "18 7 5 16" and friend.is_disabled("Undo")
   friend.visit(address)
@@ -162,7 +155,7 @@ test "a link that's cut short says so, and leaves the first shell" {
 
 test "a link that can't be read leaves the pump and the saves alone" {
   set_time_limit(120s)
-  tab = player.open_with(samples.cube())
+  tab = open_workshop(bench: grown_work(samples.cube()))
   player.pump_up(tab)
   before = (tab.stored(:local, "bench"), tab.stored(:local, "shelf"))
   tab.visit(each("/#nonsense", "/#%ff%", "{address_of(samples.strip(2))}."))
@@ -178,7 +171,7 @@ test "a link shelves the friend's own sewing, and Undo brings that back" {
   address = address_of(samples.cube())
   is_pasted = each(true, false)
   if is_pasted { own.visit(address) }
-  tab = if is_pasted { own } else { opened(address, browser: "tab") }
+  tab = if is_pasted { own } else { open_workshop(address: address) }
   for it in [own, tab] {
     expect sum(it) == "8 12 6 2" and player.unfinished(it) == ["3 panels"]
   }
@@ -191,7 +184,7 @@ test "a link shelves the friend's own sewing, and Undo brings that back" {
 test "a reload keeps what was sewn since a link, and the link can be pasted again" {
   set_time_limit(120s)
   address = "/?from=a%20chat&x=\\#{link.code_for(samples.strip(2), none)}"
-  tab = opened(address)
+  tab = open_workshop(address: address)
   expect tab.address() == "/?from=a%20chat&x=\\"
   for _ in 0..2 {
     expect sum(tab) == "6 1 2 7" and tab.is_visible(greeting)
@@ -208,7 +201,7 @@ test "a reload keeps what was sewn since a link, and the link can be pasted agai
 
 test "a pasted link comes to the bench from the pump or a dialog, and stops the cobbler" {
   set_time_limit(120s)
-  tab = player.open_with(samples.cube())
+  tab = open_workshop(bench: grown_work(samples.cube()))
   match each("pump", "dialog", "cobbler") {
     "pump" => tab.click("Pump it up")
     "dialog" => tab.click("Share")
@@ -222,11 +215,7 @@ test "a pasted link comes to the bench from the pump or a dialog, and stops the 
 
 test "on a phone a finger can share, and the link and the greeting fit" {
   set_time_limit(120s)
-  tab = test_tabs.open_blank_tab()
-  tab.add_touch_screen()
-  tab.set_frame_rate(10)
-  tab.resize(320, 640)
-  tab.visit(address_of(samples.tube(30)))
+  tab = open_workshop(address: address_of(samples.tube(30)), size: (320, 640), has_touch: true)
   expect not tab.overflows_horizontally(css("html"))
   for box in tab.bounding_boxes(css("button, .mat")) {
     expect not tab.bounding_box(css(".greeting")).overlaps(box)
@@ -246,7 +235,7 @@ test "Help explains sharing" {
 }
 
 test "three squares of a Dice arrive with a square in hand, ready to sew" {
-  tab = opened("/#shell10203020l090900040308f6ee3838")
+  tab = open_workshop(address: "/#shell10203020l090900040308f6ee3838")
   expect sum(tab) == "8 2 3 9" and tab.texts(css(".pattern")) == ["Dice"]
   expect tab.attribute("Square", "aria-pressed") == "true" and tab.count(css(".refused")) == 0
   expect player.advice(tab) == "Stitch a square on here, with 1 seam."

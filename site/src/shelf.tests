@@ -1,9 +1,7 @@
 import json
 import test_tabs { BrowserTab, css, wait }
 import ./player { click_each, kick_pattern, open_workshop, paces, pump_up, sew_pattern, sum }
-import ./patterns { Pattern }
 import ./samples
-import ./work { Work }
 
 with test_tabs
 
@@ -104,31 +102,23 @@ test "a ball that was shelved inside out gets its new rating when it's pumped ag
   expect tab.texts(css("dialog .wishes .met b")) == ["Mina", "Lu"]
 }
 
-// Opens a shelf of three balls, and points at the first one's button for giving it away.
-fn point_at_give_away() -> BrowserTab {
-  var kept = Contents()
-  for pattern in [Pattern.samosa, Pattern.dice, Pattern.diamond] {
-    shell = pattern.finished()
-    kept.keep(Work { poses: drape.wrapped(shell).poses, shell, pattern }.saved(), 80)
-  }
-
-  tab = open_workshop()
-  tab.store(:local, "shelf", json.encode(kept))
+// Opens the shelf, and clicks twice in one spot, where the first tile has its button for removing
+// it.
+fn click_twice_to_remove(tab: BrowserTab, pause: Duration) {
   tab.click("Shelf")
   wait(1s)
-  tab.hover(css(".kept:first-child .icon"))
-  tab
-}
-
-test "a double click gives away one ball, however slow it is, and two clicks give away two" {
-  (pause, left) = each((50ms, 2), (120ms, 2), (450ms, 2), (700ms, 1))
-  tab = point_at_give_away()
+  tab.hover(css(".gallery > :first-child .icon"))
   for _ in 0..2 {
     tab.pointer_down()
     tab.pointer_up()
     wait(pause)
   }
+}
 
+test "a double click gives away one ball, however slow it is, and two clicks give away two" {
+  (pause, left) = each((50ms, 2), (120ms, 2), (450ms, 2), (700ms, 1))
+  tab = open_workshop(shelf: samples.shelf_of([:samosa, :dice, :diamond], []))
+  click_twice_to_remove(tab, pause)
   expect tab.count(css(".kept")) == left
 }
 
@@ -147,37 +137,23 @@ test "a ball that isn't pumped has no rating and grants no wish, and can be thro
   expect tab.texts(css(".unfinished")) == ["20 panels Gem"]
 }
 
-// Opens a shelf of strips with 4, 3 and 2 panels, in that order.
-fn open_unfinished_strips() -> BrowserTab {
-  var kept = Contents()
-  for length in 2..=4 {
-    shell = samples.strip(length)
-    kept.set_aside(Work { poses: drape.grown(shell, []).poses, shell, pattern: none }.saved())
-  }
-
-  tab = open_workshop()
-  tab.store(:local, "shelf", json.encode(kept))
-  tab.click("Shelf")
-  wait(1s)
-  tab
+// A shelf that shows strips of 4, 3 and 2 panels, in that order.
+fn three_strips() -> Contents {
+  samples.shelf_of([], List.filled_by(3, i => samples.grown_work(samples.strip(i + 2))))
 }
 
 test "a shell that's got back has its old place" {
-  tab = open_unfinished_strips()
+  tab = open_workshop(shelf: three_strips())
+  tab.click("Shelf")
+  wait(1s)
   click_each(tab, [css(".unfinished:nth-child(2) .icon"), "Get it back"])
   expect tab.texts(css(".unfinished")) == ["4 panels", "3 panels", "2 panels"]
 }
 
 test "a double click throws away one shell, however slow it is, and two clicks throw away two" {
   (pause, left) = each((50ms, 2), (450ms, 2), (700ms, 1))
-  tab = open_unfinished_strips()
-  tab.hover(css(".unfinished:first-child .icon"))
-  for _ in 0..2 {
-    tab.pointer_down()
-    tab.pointer_up()
-    wait(pause)
-  }
-
+  tab = open_workshop(shelf: three_strips())
+  click_twice_to_remove(tab, pause)
   expect tab.count(css(".unfinished")) == left
 }
 
@@ -186,8 +162,7 @@ test "a Gem's wishes stay granted once it's given away, even one shelved before 
   is_old_save = each(false, true)
   tab = open_workshop()
   if is_old_save {
-    shell = Pattern.gem.finished()
-    gem = Work { poses: drape.wrapped(shell).poses, shell, pattern: Pattern.gem }.saved()
+    gem = samples.pattern_work(:gem).saved()
     old_gem = "{json.encode(gem).cut_text(`,"id":`).0}\}"
     tab.store(:local, "bench", old_gem, is_heard: false)
     tab.store(
@@ -214,20 +189,12 @@ test "a Gem's wishes stay granted once it's given away, even one shelved before 
   }
 }
 
-// Opens a shelf that was saved with a Football and a tube on it.
-fn open_older_shelf(tubes_best: F64) -> BrowserTab {
+// A shelf with a Football and a tube on it, from when a kick could go any distance.
+fn older_shelf(tubes_best: F64) -> Contents {
   var kept = Contents()
-  shell = Pattern.football.finished()
-  football = Work { poses: drape.wrapped(shell).poses, shell, pattern: Pattern.football }
   kept.keep(samples.pipe(:triangle, 15).saved(), 7, paces: tubes_best)
-  kept.keep(football.saved(), 99, paces: 25.0)
-
-  tab = test_tabs.open_blank_tab()
-  tab.store(:local, "shelf", json.encode(kept))
-  tab.set_frame_rate(10)
-  tab.visit("/")
-  tab.click("Shelf")
-  tab
+  kept.keep(samples.pattern_work(:football).saved(), 99, paces: 25.0)
+  kept
 }
 
 test "a best of over 30 paces either way is forgotten, and its ball and its wish stay" {
@@ -239,7 +206,8 @@ test "a best of over 30 paces either way is forgotten, and its ball and its wish
     (30.0, "Best: 30.0 paces"),
     (-20.9, "Best: -20.9 paces"),
   )
-  tab = open_older_shelf(best)
+  tab = open_workshop(shelf: older_shelf(best))
+  tab.click("Shelf")
   expect tab.texts(css(".kept b")) == ["99% round", "7% round"]
   expect tab.texts(css(".kept small")) == ["32 panels", "Best: 25.0 paces", "47 panels", shown]
   expect tab.texts(css(".wishes .met b")) == ["Mina", "Lu", "Ada"]
@@ -248,7 +216,8 @@ test "a best of over 30 paces either way is forgotten, and its ball and its wish
 test "the next kick takes the place of a best that was forgotten" {
   set_time_limit(120s)
   (tile, least, most) = each(("first", 23.0, 27.0), ("last", 0.0, 15.0))
-  tab = open_older_shelf(266.6)
+  tab = open_workshop(shelf: older_shelf(266.6))
+  tab.click("Shelf")
   tab.click(css(".kept:{tile}-child .tile"))
   wait(1s)
   pump_up(tab)

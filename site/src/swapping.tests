@@ -2,7 +2,6 @@
 import json { Json }
 import random
 import test_tabs { BrowserTab, css, wait }
-import ./drape
 import ./leather { Scrap }
 import ./patterns { Pattern }
 import ./player {
@@ -11,7 +10,7 @@ import ./player {
 }
 import ./samples
 import ./shell { Seam }
-import ./work { SavedWork, Work }
+import ./work { Work }
 
 with test_tabs
 
@@ -33,7 +32,7 @@ test "a shell that's picked with a hexagon in hand is ready to sew" {
   pick_unfinished(tab, 0)
   expect sum(tab) == "8 2 3 9" and tab.count(css(".refused")) == 0
   tab.click("Stitch")
-  expect tab.texts(css(".sum b"))[2] == "4"
+  expect player.panels(tab) == 4
 }
 
 test "a pick swaps two unfinished shells, and so do Undo and Redo" {
@@ -203,10 +202,10 @@ fn Model.retrace(edit self, tab: Size, is_undo: Bool) {
 data StoredShell { id: Int, work: Sewing }
 data StoredShelf { unfinished: List<StoredShell> = [] }
 StoredShelf is Json
-Sewing is Json
 
 fn on_bench(tab: BrowserTab) -> Sewing {
-  json.decode<Sewing>(tab.stored(:local, "bench") else panic("nothing is saved"))
+  saved = player.saved_bench(tab)
+  Sewing { scraps: saved.scraps, seams: saved.seams, pattern: saved.pattern }
 }
 
 fn on_shelf(tab: BrowserTab) -> List<Sewing> {
@@ -248,10 +247,8 @@ fn Model.act(edit self, deed: Deed, tab: BrowserTab, number: Size, choice: Size)
     }
     :cobble => {
       // A doughnut takes too long to sew, so it's written into the save.
-      saved = json.decode<SavedWork>(tab.stored(:local, "bench") else panic("nothing is saved"))
-      shell = samples.doughnut()
-      work = Work { shell, poses: drape.grown(shell, []).poses, pattern: none, id: saved.id }
-      tab.store(:local, "bench", json.encode(work.saved()))
+      doughnut = samples.grown_work(samples.doughnut())
+      player.store_bench(tab, Work { ..doughnut, id: player.saved_bench(tab).id })
       @sew(tab, [])
       expect player.counts(tab) == (3, 0)
       click_each(tab, ["Finish it", "Go ahead", "Stop"])
@@ -293,8 +290,7 @@ fn tile_for(sewing: Sewing) -> Text {
 test "whatever is done in two tabs, no shell is lost or doubled" {
   set_time_limit(480s)
   var rng = random.new(u64(each(0..4)))
-  tabs = [open_workshop(), open_workshop()]
-  for tab in tabs { tab.set_frame_rate(1) }
+  tabs = [open_workshop(frame_rate: 1), open_workshop(frame_rate: 1)]
   var model = Model { bench: Piece { sewing: on_bench(tabs[0]), is_head_start: true } }
   deeds = Deed.all[..] + [Deed.sew, Deed.close, Deed.pump, Deed.begin, Deed.undo, Deed.undo]
   for _ in 0..80 {

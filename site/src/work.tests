@@ -4,14 +4,12 @@ import ./player { click_each, open_three_squares, open_workshop, sum }
 import ./samples { Start, Try }
 
 test "a saved ball comes back as it was" {
-  pattern = each(Pattern.all)
-  shell = pattern.finished()
-  work = Work { shell, poses: drape.wrapped(shell).poses, pattern }
+  work = samples.pattern_work(each(Pattern.all))
   expect json.decode<SavedWork>(json.encode(work.saved())).restored() == work
 }
 
 fn expect_to_come_back(shell: Shell) {
-  work = Work { shell, poses: drape.grown(shell, []).poses, pattern: none }
+  work = samples.grown_work(shell)
   expect json.decode<SavedWork>(json.encode(work.saved())).restored() == work
 }
 
@@ -105,7 +103,7 @@ test "a pattern hangs right side out within three seconds, in whatever order it'
 test "a ball that was saved inside out hangs right side out" {
   set_time_limit(120s)
   shell = each(Pattern.all).finished()
-  work = samples.turned_inside_out(Work { shell, poses: drape.wrapped(shell).poses, pattern: none })
+  work = samples.turned_inside_out(samples.wrapped_work(shell))
   expect samples.facing_in(work.poses) == shell.panels.size
   expect samples.facing_in(hung_for(work, 2.9).poses) == 0
 }
