@@ -4,7 +4,7 @@ import ./leather { Scrap, Shape }
 import ./link
 import ./patterns { Pattern }
 import ./planner
-import ./player { advice, open_workshop, panels }
+import ./player { advice, click_each, open_three_squares, open_workshop, panels, sum }
 import ./samples
 import ./shell { Shell }
 
@@ -12,7 +12,8 @@ with test_tabs
 
 type Source = link | shelf
 
-fn bring(tab: BrowserTab, source: Source, shell: Shell, pattern: Pattern?) {
+// Has a shell come onto the bench of a page that's open, with whatever is in hand there.
+fn send_to_bench(tab: BrowserTab, source: Source, shell: Shell, pattern: Pattern?) {
   match source {
     :link => tab.visit("/#{link.code_for(shell, pattern)}")
     :shelf => {
@@ -20,6 +21,25 @@ fn bring(tab: BrowserTab, source: Source, shell: Shell, pattern: Pattern?) {
       player.pick_unfinished(tab, 0)
     }
   }
+}
+
+test "a shell that's picked with a hexagon in hand is ready to sew" {
+  set_time_limit(120s)
+  tab = open_three_squares()
+  click_each(tab, ["New ball", "Begin with a hexagon"])
+  player.pick_unfinished(tab, 0)
+  expect sum(tab) == "8 2 3 9" and tab.count(css(".refused")) == 0
+  tab.click("Stitch")
+  expect panels(tab) == 4
+}
+
+test "three squares of a Dice arrive with a square in hand, ready to sew" {
+  tab = open_workshop(address: "/#shell10203020l090900040308f6ee3838")
+  expect sum(tab) == "8 2 3 9" and tab.texts(css(".pattern")) == ["Dice"]
+  expect tab.attribute("Square", "aria-pressed") == "true" and tab.count(css(".refused")) == 0
+  expect advice(tab) == "Stitch a square on here, with 1 seam."
+  tab.click("Stitch")
+  expect sum(tab) == "10 3 4 11" and player.dyed_panels(tab).all(it => it.ends_with("square"))
 }
 
 // Shells that are freehand, part of a pattern, off their pattern, or only in need of seams.
@@ -47,7 +67,7 @@ test "any open shell arrives with a scrap that fits, and that the chalk asks for
   tab = open_workshop(frame_rate: 1)
   for turn, (shell, pattern) in open_shells() {
     tab.press(["6", "3", "5", "4"][turn % 4])
-    bring(tab, source, shell, pattern)
+    send_to_bench(tab, source, shell, pattern)
     expect panels(tab) == shell.panels.size
     expect tab.count(css(".refused")) == 0 and advice(tab).starts_with("Stitch a")
 
@@ -67,7 +87,7 @@ test "a needle, scissors or brush stays in hand" {
   tab = open_workshop()
   for length, tool in ["Needle", "Scissors", "Brush"] {
     tab.press_in(tool, "enter")
-    bring(tab, source, samples.sheet(:square, 3 + length), none)
+    send_to_bench(tab, source, samples.sheet(:square, 3 + length), none)
     expect tab.attribute(tool, "aria-pressed") == "true" and panels(tab) == 3 + length
   }
 }
@@ -79,7 +99,7 @@ test "a scrap stays in hand if it fits somewhere, or if none does" {
     (120, "The scrap bag is empty. It held 120 panels."),
   )
   tab = open_workshop(frame_rate: 1)
-  bring(tab, :link, samples.sheet(:square, panel_count), none)
+  send_to_bench(tab, :link, samples.sheet(:square, panel_count), none)
   expect tab.attribute("Hexagon", "aria-pressed") == "true" and advice(tab) == words
   expect panels(tab) == panel_count
 }

@@ -7,8 +7,8 @@ test "a cube is a ball" {
 
 test "a patch and a tube are not balls" {
   expect of(samples.strip(3)) == Census { corners: 8, seams: 2, panels: 3, open_edges: 8 }
-  expect of(samples.tube(4)) == Census { corners: 8, seams: 4, panels: 4, open_edges: 8 }
-  expect not is_ball(samples.strip(3)) and not is_ball(samples.tube(4))
+  expect of(samples.open_tube(4)) == Census { corners: 8, seams: 4, panels: 4, open_edges: 8 }
+  expect not is_ball(samples.strip(3)) and not is_ball(samples.open_tube(4))
 }
 
 test "a doughnut has no open edges, and still isn't a ball" {

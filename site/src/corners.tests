@@ -9,8 +9,8 @@ test "a corner on the rim lists its panels from one side of the gap to the other
 }
 
 test "a tube has two openings" {
-  expect open_edges(samples.tube(3)) == [1, 5, 9, 3, 11, 7]
-  expect opening(samples.tube(3), 9) == [9, 1, 5]
+  expect open_edges(samples.open_tube(3)) == [1, 5, 9, 3, 11, 7]
+  expect opening(samples.open_tube(3), 9) == [9, 1, 5]
 }
 
 test "a cube has eight closed corners, each missing a right angle" {

@@ -27,7 +27,7 @@ test "a link opens as the shell that was shared, all through a long run with eve
 test "the largest shells fit in a link" {
   set_time_limit(120s)
   expect_to_arrive(
-    each(samples.sheet(:hexagon, 120), samples.tube(120), samples.tangle(120, 1)),
+    each(samples.sheet(:hexagon, 120), samples.open_tube(120), samples.tangle(120, 1)),
     Pattern.carnival,
   )
 }
@@ -105,7 +105,7 @@ test "other text holds no shell" (text: Text) {
 
 test "if a link with one number forged opens, it's as just what it held, and can be hung" {
   set_time_limit(120s)
-  var numbers = numbers_for(each(motley(), samples.tube(4), samples.cube()), none), opened = 0
+  var numbers = numbers_for(each(motley(), samples.open_tube(4), samples.cube()), none), opened = 0
   for at in 0..numbers.size {
     for number in 0..40 {
       was = replace(edit numbers[at], number)

@@ -12,7 +12,7 @@ test "a gap under 60 degrees is sewn shut at once, and one of 60 is left open" {
 }
 
 test "a panel that fills an opening is sewn all round" {
-  cup = apply(samples.tube(4), :add(1, Scrap { shape: :square }))
+  cup = apply(samples.open_tube(4), :add(1, Scrap { shape: :square }))
   expect census.of(cup).open_edges == 4
   expect census.is_ball(apply(cup, :add(3, Scrap { shape: :square })))
 }

@@ -34,7 +34,7 @@ test "the marks tell a new panel from a seam" {
 
 test "a shell that has left the pattern has no marks" {
   expect marks(samples.fan_of([:pentagon, :pentagon]), Pattern.football.finished()) is none
-  expect marks(samples.tube(3), Pattern.dice.finished()) is none
+  expect marks(samples.open_tube(3), Pattern.dice.finished()) is none
   expect marks(samples.strip(5), Pattern.dice.finished()) is none
 }
 

@@ -8,7 +8,8 @@ test "a shell that's on its pattern is finished by the pattern" {
 }
 
 test "a shell that has left its pattern is still finished" {
-  shell = each(samples.tube(7), samples.strip(9), samples.fan_of([:hexagon, :hexagon, :hexagon]))
+  shell =
+    each(samples.open_tube(7), samples.strip(9), samples.fan_of([:hexagon, :hexagon, :hexagon]))
   steps = plan(shell, Pattern.football.finished()) else panic("no plan")
   expect census.is_ball(followed(shell, steps))
 }

@@ -77,11 +77,11 @@ fn expect_fair_rolls(nodes: [V3]) {
 test "a tube of any width and length comes to rest on the street, within 30 paces" {
   set_time_limit(240s)
   lid = each(Shape.all)
-  tube = samples.pipe(lid, each(1, 3, 8, 15, 118 / lid.sides))
+  tube = samples.lidded_tube(lid, each(1, 3, 8, 15, 118 / lid.sides))
   expect_fair_rolls(samples.pumped_from(tube.shell, tube.hung()).nodes)
 }
 
-test "so does a large or knotted ball" {
+test "a large or knotted ball comes to rest on the street, within 30 paces" {
   set_time_limit(240s)
   panels = each(19, 45, 120)
   start =
@@ -99,7 +99,7 @@ fn egg(length: F64, height: F64) -> List<V3> {
   })
 }
 
-test "so does a smooth ball of any proportions, from a needle to a wheel" {
+test "any smooth ball, from a needle to a wheel, comes to rest on the street, within 30 paces" {
   set_time_limit(240s)
   (length, height) = (each(1.0, 1.5, 2.0, 4.0, 12.0, 40.0), each(1.0, 1.5, 2.0, 4.0, 12.0))
   expect_fair_rolls(egg(length, height))

@@ -32,15 +32,16 @@ pub fn strip(length: Size) -> Shell {
   shell
 }
 
+// One ring of that many squares, which is open at both ends.
 // One rim has edges 1, 5, 9 and so on, and the other has 3, 7, 11 and so on.
-pub fn tube(length: Size) -> Shell {
-  var shell = strip(length)
+pub fn open_tube(squares: Size) -> Shell {
+  var shell = strip(squares)
   shell.sew(start(0), finish(shell.edges.size - 2))
   shell
 }
 
 pub fn cube() -> Shell {
-  var shell = tube(4)
+  var shell = open_tube(4)
   shell.attach(1, Scrap { shape: :square })
   shell.attach(3, Scrap { shape: :square })
   seams: List<(Size, Size)> = [(17, 13), (18, 9), (19, 5), (21, 7), (22, 11), (23, 15)]
@@ -50,7 +51,7 @@ pub fn cube() -> Shell {
 
 // Three rings of three squares, with the last ring sewn to the first.
 pub fn doughnut() -> Shell {
-  var shell = tube(3)
+  var shell = open_tube(3)
   rims: List<Size> = [1, 5, 9, 14, 18, 22]
   for edge in rims { shell.attach(edge, Scrap { shape: :square }) }
   seams: List<(Size, Size)> = [
@@ -175,7 +176,7 @@ pub fn every_start() -> List<Start> {
 pub fn Start.shell(self) -> Shell {
   match self {
     :panel(shape) => Shell(Scrap { shape })
-    :tube => tube(5)
+    :tube => open_tube(5)
     :doughnut => doughnut()
     :pattern(pattern) => pattern.finished()
   }
@@ -242,8 +243,9 @@ pub fn pumped_after(take shell: Shell, steps: [Move], pause: F64) -> Inflated {
   pumped_from(work.shell, hung)
 }
 
-// A tube of squares with a lid of that shape at each end, sewn slowly enough to hang straight.
-pub fn pipe(lid: Shape, rings: Size) -> Work {
+// A long ball: that many rings of squares, with a lid of that shape at each end. It's sewn slowly
+// enough to hang straight.
+pub fn lidded_tube(lid: Shape, rings: Size) -> Work {
   var shell = Shell(Scrap { shape: lid })
   var hung = drape.grown(shell, [])
   for _ in 0..rings {

@@ -215,7 +215,7 @@ test "a pasted link comes to the bench from the pump or a dialog, and stops the 
 
 test "on a phone a finger can share, and the link and the greeting fit" {
   set_time_limit(120s)
-  tab = open_workshop(address: address_of(samples.tube(30)), size: (320, 640), has_touch: true)
+  tab = open_workshop(address: address_of(samples.open_tube(30)), size: (320, 640), has_touch: true)
   expect not tab.overflows_horizontally(css("html"))
   for box in tab.bounding_boxes(css("button, .mat")) {
     expect not tab.bounding_box(css(".greeting")).overlaps(box)
@@ -232,13 +232,4 @@ test "Help explains sharing" {
   tab = open_workshop()
   tab.click("Help")
   expect tab.has_text(role(:dialog), "Share gives a link to the shell on the bench")
-}
-
-test "three squares of a Dice arrive with a square in hand, ready to sew" {
-  tab = open_workshop(address: "/#shell10203020l090900040308f6ee3838")
-  expect sum(tab) == "8 2 3 9" and tab.texts(css(".pattern")) == ["Dice"]
-  expect tab.attribute("Square", "aria-pressed") == "true" and tab.count(css(".refused")) == 0
-  expect player.advice(tab) == "Stitch a square on here, with 1 seam."
-  tab.click("Stitch")
-  expect sum(tab) == "10 3 4 11" and dyed_panels(tab).all(it => it.ends_with("square"))
 }

@@ -192,7 +192,7 @@ test "a Gem's wishes stay granted once it's given away, even one shelved before 
 // A shelf with a Football and a tube on it, from when a kick could go any distance.
 fn older_shelf(tubes_best: F64) -> Contents {
   var kept = Contents()
-  kept.keep(samples.pipe(:triangle, 15).saved(), 7, paces: tubes_best)
+  kept.keep(samples.lidded_tube(:triangle, 15).saved(), 7, paces: tubes_best)
   kept.keep(samples.pattern_work(:football).saved(), 99, paces: 25.0)
   kept
 }

@@ -25,16 +25,6 @@ test "a shell that New ball replaces outlasts a reload, and comes off the shelf 
   expect sum(tab) == "8 2 3 9" and unfinished(tab).is_empty()
 }
 
-test "a shell that's picked with a hexagon in hand is ready to sew" {
-  set_time_limit(120s)
-  tab = open_three_squares()
-  click_each(tab, ["New ball", "Begin with a hexagon"])
-  pick_unfinished(tab, 0)
-  expect sum(tab) == "8 2 3 9" and tab.count(css(".refused")) == 0
-  tab.click("Stitch")
-  expect player.panels(tab) == 4
-}
-
 test "a pick swaps two unfinished shells, and so do Undo and Redo" {
   set_time_limit(120s)
   tab = open_workshop()

@@ -26,7 +26,7 @@ test "any panel of a ball leaves a hole of its own shape, and can go back in" {
 }
 
 test "a tube opens into a strip, and a doughnut keeps its handle" {
-  expect census.of(without(samples.tube(5), each(0..5)))
+  expect census.of(without(samples.open_tube(5), each(0..5)))
     == Census { corners: 10, seams: 3, panels: 4, open_edges: 10 }
   expect census.of(without(samples.doughnut(), each(0..9)))
     == Census { corners: 9, seams: 14, panels: 8, open_edges: 4 }
@@ -34,7 +34,7 @@ test "a tube opens into a strip, and a doughnut keeps its handle" {
 
 test "a corner comes apart when the panel that held it together is cut out" {
   // At one corner, only the ring's first square links its last square to the flap.
-  var flapped = samples.tube(4)
+  var flapped = samples.open_tube(4)
   flapped.attach(1, Scrap { shape: :square })
   flapped.attach(5, Scrap { shape: :square })
   flapped.join(19, 21)

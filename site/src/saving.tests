@@ -1,7 +1,44 @@
+// What a reload finds on the bench, and how tabs follow each other.
 import test_tabs { css, wait }
-import ./player { click_each, open_workshop, sum }
+import ./player { click_each, open_three_squares, open_workshop, sum }
 
 with test_tabs
+
+test "the shell and its pattern outlast a reload" {
+  tab = open_workshop()
+  click_each(tab, ["New ball", "Lantern", "Stitch"])
+  tab.reload()
+  expect sum(tab) == "8 1 2 9" and tab.texts(css(".pattern")) == ["Lantern"]
+  tab.click("Stitch")
+  expect sum(tab) == "11 3 3 11"
+}
+
+test "a seam made by the needle outlasts a reload, and so does a cut" {
+  tab = open_three_squares()
+  click_each(tab, ["Needle", "Thread", "Turn left", "Turn left", "Turn left", "Stitch"])
+  tab.reload()
+  expect sum(tab) == "7 3 3 7"
+  click_each(tab, ["Scissors", "Cut out"])
+  tab.reload()
+  expect sum(tab) == "6 1 2 7"
+}
+
+test "the page starts afresh from a damaged save" {
+  tab = open_workshop()
+  tab.click("Stitch")
+  tab.store(:local, "bench", each("nonsense", `{"seams":[{"first":3,"second":99}]}`))
+  tab.reload()
+  expect sum(tab) == "18 7 5 16"
+}
+
+test "a save that the rules refuse is set aside before the page starts afresh" {
+  damaged = each("nonsense", `{"scraps":[{"shape":"square"}],"seams":[{"first":3,"second":99}]}`)
+  tab = open_workshop()
+  tab.store(:local, "bench", damaged)
+  tab.reload()
+  tab.click("Stitch")
+  expect tab.stored(:local, "bench.unread") == damaged
+}
 
 test "looking at a tab that was left in the background doesn't undo another tab's work" {
   set_time_limit(120s)
