@@ -12,7 +12,7 @@ import ./keys
 import ./pattern_book { PatternBook }
 import ./pump { Pump }
 import ./sharing { BrowserCopier, Copier, Share }
-import ./shelf { Shelf }
+import ./shelf_dialog { ShelfDialog }
 import ./sound { SoundButton }
 import ./street { Street }
 import ./tile
@@ -88,7 +88,7 @@ view Page() {
       <PatternBook on.begin={go_to_bench()} on.close={@popup = none}/>
     }
     if @popup == :shelf {
-      <Shelf on.take_down={go_to_bench()} on.close={@popup = none}/>
+      <ShelfDialog on.pick={go_to_bench()} on.close={@popup = none}/>
     }
     if @popup == :help { <Help on.close={@popup = none}/> }
     <tile.Cover/>

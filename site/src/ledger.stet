@@ -1,8 +1,8 @@
 // The notes beside the mat, which say how near the shell is to being a ball.
-import icons { Icon }
 import ./asking { Cobbler, Rounder }
 import ./bench
 import ./census
+import ./check { Check }
 import ./corners
 
 live counts = census.of(bench.shell)
@@ -57,14 +57,4 @@ pub view Ledger() {
       <Rounder/>
     }
   </aside>
-}
-
-pub view Check(is_met: Bool, children: view()) {
-  <li class.met={is_met}>
-    <Icon name={if is_met { icons.circle_check } else { icons.circle_dashed }}/>
-    <span class="sr-only">
-      if is_met { "Done: " } else { "Not yet: " }
-    </span>
-    children()
-  </li>
 }

@@ -1,6 +1,5 @@
 // The screen on which a ball is pumped up and rated.
 import browser
-import icons { Icon }
 import math
 import vectors { vec2, vec3 }
 import extra/gestures
@@ -12,9 +11,10 @@ import ./inflation { Inflated }
 import ./keys
 import ./lumps
 import ./paint_ball { Placing }
-import ./rating
-import ./shelf { Wishes }
+import ./rating_card { RatingCard }
+import ./shelf
 import ./sound
+import ./wish_list { WishList }
 import ./work { SavedWork }
 
 const strokes_needed = 4
@@ -103,8 +103,8 @@ pub view Pump(ball: Inflated, work: SavedWork, on.roll, on.back) {
       </div>
     </section>
     <aside class="ledger" aria-label="Rating">
-      <Rating roundness={@roundness} is_final={@is_full}/>
-      <Wishes/>
+      <RatingCard roundness={@roundness} is_final={@is_full}/>
+      <WishList/>
       <button class="quiet" on.click={on.back()}>"Back to the bench"</button>
     </aside>
   </main>
@@ -121,22 +121,6 @@ view LumpKey(roundness: Int) {
     </span>
     <span><b>"100%"</b>" highest bump"</span>
   </span>
-}
-
-pub view Rating(roundness: Int, is_final: Bool) {
-  live stars = rating.stars(roundness)
-
-  <h2>"Roundness"</h2>
-  <p class="figure roundness">"{roundness}%"</p>
-  <p class="note">
-    "That’s the shortest distance from the ball’s middle to its leather, against the longest."
-  </p>
-  if is_final {
-    <p class="stars" role="img" aria-label="{@stars} of {rating.most_stars} stars">
-      for star in 0..rating.most_stars { <Icon name={icons.star} class.earned={star < @stars}/> }
-    </p>
-    <p class="title">{rating.title(@stars)}</p>
-  }
 }
 
 // The drawing's unit is the ball's reach, and its origin is the ball's center.

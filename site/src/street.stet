@@ -5,7 +5,7 @@ import ./canvas
 import ./geometry
 import ./inflation { Inflated }
 import ./paint_street
-import ./pump { Rating }
+import ./rating_card { RatingCard }
 import ./rolling { Ending, Roll }
 import ./shelf
 import ./sound
@@ -84,7 +84,7 @@ pub view Street(ball: Inflated, work: SavedWork, on.back) {
       <p class="note">
         "That’s how far the ball’s middle rises and falls, against its radius. The yellow line traces it."
       </p>
-      <Rating roundness={@roundness} is_final={true}/>
+      <RatingCard roundness={@roundness} is_final={true}/>
       <button class="quiet" on.click={on.back()}>"Back to the bench"</button>
     </aside>
   </main>
