@@ -6,6 +6,8 @@ import ./geometry { Turn, V2, V3, forward, spun }
 // The eye's distance from the focus, as a multiple of `reach`.
 const eye_distance = 5.0
 
+const radians_a_pixel = 0.008
+
 // Everything within `reach` of `focus` is in view, until the player zooms in.
 pub data Camera {
   turn: Turn = geometry.no_turn,
@@ -33,8 +35,12 @@ pub fn Camera.light_on(self, normal: V3) -> F64 {
   0.5 + 0.5 * @turn.rotate(normal).dot(vec3(-0.42, 0.56, 0.71))
 }
 
-// Turns the view as if its near side were dragged by that many pixels.
-pub fn Camera.drag(edit self, dx: F64, dy: F64) { @turn = spun(@turn, vec3(dy, dx, 0.0) * 0.008) }
+// The turn of something whose near side has been dragged by that many pixels.
+pub fn dragged(turn: Turn, dx: F64, dy: F64) -> Turn {
+  spun(turn, vec3(dy, dx, 0.0) * radians_a_pixel)
+}
+
+pub fn Camera.drag(edit self, dx: F64, dy: F64) { @turn = dragged(@turn, dx, dy) }
 
 pub fn Camera.zoom_by(edit self, factor: F64) { @zoom = (@zoom * factor).clamp(0.6, 3.0) }
 

@@ -43,6 +43,11 @@ fn fit(canvas: HTMLCanvasElement, pen: Pen, seconds: F64) -> Frame {
 
 pub fn prefers_stillness() -> Bool { Window.matches_media("(prefers-reduced-motion: reduce)") }
 
+// The usual thread wouldn't show on cream.
+pub fn thread_for(dye: Dye) -> Literal {
+  if dye == :cream { "#a9825a" } else { thread }
+}
+
 // A dye at a brightness, where 1 leaves it as it is.
 pub fn shade(dye: Dye, brightness: F64) -> Text {
   // Even the darkest leather has a sheen.

@@ -8,8 +8,8 @@ pub const label_radius = 19.0
 // The places that are farthest from the ball's middle, and nearest to it.
 pub data Lumps { bump: V3, flat: V3, roundness: Int }
 
-// A label, and the spot on the ball that it points to.
-pub data Mark { percent: Int, height: F64, at: V2, points_to: V2, is_behind: Bool }
+// A percentage that's drawn at `at`, with a line to its spot on the ball.
+pub data Label { percent: Int, height: F64, at: V2, points_to: V2, is_behind: Bool }
 
 pub fn of(nodes: [V3]) -> Lumps {
   bump = nodes.max_by(node => node.length().ordered_bits()) else panic("a ball has nodes")
@@ -37,15 +37,15 @@ pub fn color(height: F64) -> (Int, Int, Int) {
 
 // `bump` and `flat` are where those are seen, with z toward the viewer. The upper one's label goes
 // above it and the lower one's below, so that neither covers the other.
-pub fn Lumps.marks(self, bump: V3, flat: V3, size: V2) -> List<Mark> {
+pub fn Lumps.labels(self, bump: V3, flat: V3, size: V2) -> List<Label> {
   rise = if bump.y < flat.y { -1.0 } else { 1.0 }
-  [mark(@roundness, 0.0, flat, -rise, size), mark(100, 1.0, bump, rise, size)]
+  [label(@roundness, 0.0, flat, -rise, size), label(100, 1.0, bump, rise, size)]
 }
 
-fn mark(percent: Int, height: F64, seen: V3, downward: F64, size: V2) -> Mark {
+fn label(percent: Int, height: F64, seen: V3, downward: F64, size: V2) -> Label {
   margin = vec2(label_radius + 2.0, label_radius + 2.0)
   at = (seen.xy() + vec2(0.0, downward * 2.4 * label_radius)).min(size - margin).max(margin)
 
   // At both spots the leather faces straight out from the middle.
-  Mark { percent, height, at, points_to: seen.xy(), is_behind: seen.z < 0.0 }
+  Label { percent, height, at, points_to: seen.xy(), is_behind: seen.z < 0.0 }
 }

@@ -25,8 +25,8 @@ test "a bumped football is highest at the tip of its five triangles, and flattes
   expect ball.nodes.all(node => 0.0 <= found.height(node.length()) <= 1.0)
 
   (bump, flat) = (vec3(100.0, 90.0, -5.0), vec3(200.0, 150.0, 5.0))
-  marks = found.marks(bump, flat, vec2(400.0, 300.0))
-  expect marks.map(it => (it.percent, it.points_to, it.is_behind))
+  labels = found.labels(bump, flat, vec2(400.0, 300.0))
+  expect labels.map(it => (it.percent, it.points_to, it.is_behind))
     == [(88, flat.xy(), false), (100, bump.xy(), true)]
 }
 
@@ -49,11 +49,11 @@ test "both labels are on the canvas and apart, wherever the ball has turned" {
         2,
         _ => vec3(size.x * (0.29 + 0.66 * rng.float()), size.y * (0.06 + 0.84 * rng.float()), 0.0),
       )
-      marks = found.marks(spots[0], spots[1], size)
-      expect (marks[0].at - marks[1].at).length() >= 2.0 * label_radius
-      for mark in marks {
-        expect label_radius <= mark.at.x <= size.x - label_radius
-        expect label_radius <= mark.at.y <= size.y - label_radius
+      labels = found.labels(spots[0], spots[1], size)
+      expect (labels[0].at - labels[1].at).length() >= 2.0 * label_radius
+      for label in labels {
+        expect label_radius <= label.at.x <= size.x - label_radius
+        expect label_radius <= label.at.y <= size.y - label_radius
       }
     }
   }

@@ -4,7 +4,7 @@ import vectors { vec2, vec3 }
 import ./canvas { Pen, shade }
 import ./geometry { Turn, V2, V3 }
 import ./inflation { Inflated }
-import ./lumps { Lumps, Mark }
+import ./lumps { Label, Lumps }
 import ./mesh { Facet, Patch }
 import ./paint_shell
 import ./shell { Panel }
@@ -65,32 +65,32 @@ fn color_at(height: F64) -> Text {
 }
 
 // A spot that's behind the ball is fainter, and has a dashed line.
-pub fn lump_mark(pen: Pen, mark: Mark) {
+pub fn lump_label(pen: Pen, label: Label) {
   pen.save()
-  if mark.is_behind {
+  if label.is_behind {
     pen.global_alpha = 0.6
     pen.set_line_dash([2, 6])
   }
 
-  canvas.line(pen, mark.at, mark.points_to, canvas.ink, 4.0)
-  canvas.line(pen, mark.at, mark.points_to, "white", 2.0)
-  canvas.disc(pen, mark.points_to, 5.5, canvas.ink)
-  canvas.disc(pen, mark.points_to, 4.0, "white")
+  canvas.line(pen, label.at, label.points_to, canvas.ink, 4.0)
+  canvas.line(pen, label.at, label.points_to, "white", 2.0)
+  canvas.disc(pen, label.points_to, 5.5, canvas.ink)
+  canvas.disc(pen, label.points_to, 4.0, "white")
   pen.restore()
 
   canvas.disc(
     pen,
-    mark.at,
+    label.at,
     lumps.label_radius + 1.5,
-    if mark.is_behind { "#8f9690" } else { "white" },
+    if label.is_behind { "#8f9690" } else { "white" },
   )
-  canvas.disc(pen, mark.at, lumps.label_radius - 0.5, color_at(mark.height))
+  canvas.disc(pen, label.at, lumps.label_radius - 0.5, color_at(label.height))
   canvas.write(
     pen,
-    "{mark.percent}%",
-    mark.at,
+    "{label.percent}%",
+    label.at,
     13.0,
-    if mark.height < 0.5 { "white" } else { canvas.ink },
+    if label.height < 0.5 { "white" } else { canvas.ink },
   )
 }
 
@@ -160,5 +160,5 @@ fn stitches(pen: Pen, panel: Panel, border: [Stretch], middle: V3, scale: F64) {
     canvas.add_line(pen, on_seam.xy(), (on_seam + inward * (scale * 0.06)).xy())
   }
 
-  canvas.stroke(pen, paint_shell.thread_for(panel.dye), max(scale * 0.018, 0.5))
+  canvas.stroke(pen, canvas.thread_for(panel.dye), max(scale * 0.018, 0.5))
 }

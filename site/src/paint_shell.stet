@@ -22,13 +22,9 @@ pub fn panels(pen: Pen, shell: Shell, scene: Scene) {
       add_stitches(pen, face, scene.lines[edge], scene.lines[mate])
     }
 
-    thread = if face.shows_outside { thread_for(face.dye) } else { "#8d7355" }
+    thread = if face.shows_outside { canvas.thread_for(face.dye) } else { "#8d7355" }
     canvas.stroke(pen, thread, max(scene.scale * 0.022, 0.8))
   }
-}
-
-pub fn thread_for(dye: Dye) -> Str {
-  if dye == :cream { "#a9825a" } else { canvas.thread }
 }
 
 fn shadow(pen: Pen, scene: Scene) {

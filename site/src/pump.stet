@@ -5,6 +5,7 @@ import vectors { vec2, vec3 }
 import extra/gestures
 import widgets/shortcuts
 import ./bench
+import ./camera
 import ./canvas { Pen }
 import ./geometry { V2, spun }
 import ./inflation { Inflated }
@@ -45,7 +46,7 @@ pub view Pump(ball: Inflated, work: SavedWork, on.roll, on.back) {
     sound.play(:puff)
   }
 
-  fn drag(by: V2) { @turn = spun(@turn, vec3(by.y, by.x, 0.0) * 0.008) }
+  fn drag(by: V2) { @turn = camera.dragged(@turn, by.x, by.y) }
 
   fn show_frame(frame: canvas.Frame) {
     @strokes_shown = min(@strokes_shown + 2.5 * frame.seconds, F64(@strokes))
@@ -59,8 +60,12 @@ pub view Pump(ball: Inflated, work: SavedWork, on.roll, on.back) {
     paint_pump(frame.pen, placing.center, radius * ball.reach(), @strokes_shown)
     paint_ball.ball(frame.pen, ball, @nodes, placing, shown: @shown_lumps)
     found = @shown_lumps else return
-    for mark in found.marks(placing.project(found.bump), placing.project(found.flat), frame.size) {
-      paint_ball.lump_mark(frame.pen, mark)
+    for label in found.labels(
+      placing.project(found.bump),
+      placing.project(found.flat),
+      frame.size,
+    ) {
+      paint_ball.lump_label(frame.pen, label)
     }
   }
 

@@ -8,7 +8,8 @@ import extra/space
 import ./geometry { Pose, Turn, V3, origin, shortened, spun }
 
 pub const pace = 3.0
-pub const goal_line: F64 = 15.0 * pace
+pub const paces_to_goal = 15
+pub const goal_line: F64 = F64(paces_to_goal) * pace
 pub const goal_half_width = 3.2
 pub const street_half_width = 6.0
 

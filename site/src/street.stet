@@ -58,7 +58,7 @@ pub view Street(ball: Inflated, work: SavedWork, on.back) {
     <section class="stage street" aria-label="Street">
       <p class="advice" role="status">
         match @phase {
-          :waiting => "The goal is between the cones, 15 paces away."
+          :waiting => "The goal is between the cones, {rolling.paces_to_goal} paces away."
           :rolling if not @has_scored => "There it goes…"
           else => "{verdict(@roll.ending())}"
         }

@@ -44,7 +44,7 @@ test "the ball is drawn leaving a trail as it rolls" {
   player.pump_up(tab)
   tab.click("Take it to the street")
   wait(1s)
-  expect not shows_trail(tab)
+  expect not shows_trail(tab) and advice(tab) == "The goal is between the cones, 15 paces away."
   tab.click("Kick")
   wait(1s)
   expect shows_trail(tab)

@@ -2,6 +2,7 @@
 import icons { Icon }
 import ./aiming { Tool }
 import ./bench
+import ./canvas
 import ./geometry
 import ./leather { Dye, Shape }
 
@@ -74,14 +75,14 @@ pub view ShapeIcon(shape: Shape, dye: Dye) {
     <polygon
       points={@outline}
       fill="rgb({dye.red} {dye.green} {dye.blue})"
-      stroke="#2b1d14"
+      stroke={canvas.ink}
       stroke-linejoin="round"
     />
     <polygon
       points={@outline}
       transform="scale(0.72)"
       fill="none"
-      stroke={if dye == :cream { "#a9825a" } else { "#fff3d6" }}
+      stroke={canvas.thread_for(dye)}
       stroke-width="1.5"
       stroke-dasharray="3 3"
     />
