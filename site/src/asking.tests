@@ -97,7 +97,7 @@ test "in a tab that missed another's change, he cuts nothing more" {
   if not has_begun { tab.click("Go ahead") }
   wait(3s)
   tab.reload()
-  expect saved_bench(tab).is_sewn_like(dyed)
+  expect saved_bench(tab).is_same_but_for_pattern(dyed)
   expect unfinished(tab).size == if has_begun { 1 } else { 0 }
 }
 

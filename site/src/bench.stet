@@ -103,15 +103,16 @@ task save_settled_poses {
   run while @is_still
 
   settled = current_work().saved()
-  @saved.change(it => if it.is_sewn_like(settled) { it.poses = settled.poses })
+  @saved.change(it => if it.is_same_but_for_pattern(settled) { it.poses = settled.poses })
 }
 
 fn is_saved() -> Bool {
-  is_same_work(@saved.value) and @saved.value.is_pumped == @is_pumped
+  is_saved_but_for_pumping() and @saved.value.is_pumped == @is_pumped
 }
 
-fn is_same_work(other: SavedWork) -> Bool {
-  other.id == @work_id and other.is_twin_of(current_work().saved())
+// The id has to match too. A swap for a shell that's just the same is still a step for Undo.
+fn is_saved_but_for_pumping() -> Bool {
+  @saved.value.id == @work_id and @saved.value.is_same_shell(current_work().saved())
 }
 
 // If a save is too old to say whether its ball was pumped, the shelf can tell.
@@ -124,7 +125,7 @@ fn saved_work() -> Work? {
 fn follow_other_tab() {
   if is_saved() { return }
   work = saved_work() else return
-  if is_same_work(@saved.value) {
+  if is_saved_but_for_pumping() {
     @is_pumped = work.is_pumped
   } else {
     @history.record(current_work())
@@ -172,7 +173,7 @@ fn swap_for(take work: Work) {
 
 // Another tab may have changed the bench while this ball was on the pump.
 pub fn note_pumped(ball: SavedWork) {
-  if ball.is_twin_of(current_work().saved()) { @is_pumped = true }
+  if ball.is_same_shell(current_work().saved()) { @is_pumped = true }
 }
 
 pub fn begin(first: Shape, chosen: Pattern?) {

@@ -47,7 +47,7 @@ pub Contents is Json
 
 spec fn are_all_different(shells: [KeptShell]) -> Bool {
   every i, a in shells {
-    every j, b in shells { i == j or not a.work.is_twin_of(b.work) }
+    every j, b in shells { i == j or not a.work.is_same_shell(b.work) }
   }
 }
 
@@ -72,7 +72,7 @@ fn Contents.forget_wild_kicks(edit self) {
 }
 
 pub fn Contents.has_ball(self, work: SavedWork) -> Bool {
-  @balls.any(ball => ball.work.is_twin_of(work))
+  @balls.any(ball => ball.work.is_same_shell(work))
 }
 
 pub fn Contents.has_granted(self, wish: Wish) -> Bool {
@@ -86,7 +86,7 @@ fn grants(ball: SavedWork, roundness: Int, wish: Wish) -> Bool {
 }
 
 fn Contents.holds(self, work: SavedWork) -> Bool {
-  @has_ball(work) or @unfinished.any(shell => shell.work.is_twin_of(work))
+  @has_ball(work) or @unfinished.any(shell => shell.work.is_same_shell(work))
 }
 
 // Keeps a shell as the newest of the unfinished ones, unless it's here as a ball.
@@ -107,10 +107,13 @@ pub fn Contents.put_back(edit self, shell: KeptShell) {
 
 // Takes away that unfinished shell, and nothing else.
 pub fn Contents.take_down(edit self, work: SavedWork) {
-  claim identical(@unfinished, (old @unfinished).filter(shell => not shell.work.is_twin_of(work)))
+  claim identical(
+    @unfinished,
+    (old @unfinished).filter(shell => not shell.work.is_same_shell(work)),
+  )
   claim identical(@balls, old @balls)
 
-  @unfinished.retain(shell => not shell.work.is_twin_of(work))
+  @unfinished.retain(shell => not shell.work.is_same_shell(work))
 }
 
 // Keeps a ball, and how far it has been kicked if that's its best.
@@ -121,7 +124,7 @@ pub fn Contents.keep(edit self, work: SavedWork, roundness: Int, paces: F64? = n
 
   // Every other ball stays as it was, with its own best kick.
   claim every place, ball in old @balls {
-    place < @balls.size and (ball.work.is_twin_of(work) or identical(@balls[place], ball))
+    place < @balls.size and (ball.work.is_same_shell(work) or identical(@balls[place], ball))
   }
 
   // A ball that's new here has a place of its own, and no kick until it's been kicked.
@@ -150,10 +153,10 @@ fn Contents.place_for(edit self, work: SavedWork, roundness: Int) -> Size {
   claim every place, ball in old @balls {
     place < @balls.size
       and identical(@balls[place].best_paces, ball.best_paces)
-      and (identical(@balls[place], ball) or (place == result and ball.work.is_twin_of(work)))
+      and (identical(@balls[place], ball) or (place == result and ball.work.is_same_shell(work)))
   }
 
-  if @balls.find_where(ball => ball.work.is_twin_of(work)) is some(place) {
+  if @balls.find_where(ball => ball.work.is_same_shell(work)) is some(place) {
     @remember_wishes()
     @balls[place] = KeptBall { ..@balls[place], work, roundness }
     return place

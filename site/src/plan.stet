@@ -31,7 +31,9 @@ spec fn is_route(shells: [Shell], steps: [Move]) -> Bool {
 
 // So he can tell from the shell whether his next move has been made.
 spec fn each_move_shows(shells: [Shell]) -> Bool {
-  every at in 1..shells.size { not are_sewn_alike(shells[at - 1], shells[at]) }
+  every at in 1..shells.size {
+    not are_same_but_for_dyes_and_seam_order(shells[at - 1], shells[at])
+  }
 }
 
 fn is_cut(move: Move) -> Bool { move is :unpick(_) }
@@ -54,7 +56,7 @@ pub fn checked(shell: Shell, take steps: List<Move>) -> Plan? {
     invariant is_route(shells, steps[..at]) and shells[0] == shell and each_move_shows(shells)
 
     next = try moves.try_apply(shells[at], move)
-    if are_sewn_alike(shells[at], next) { return none }
+    if are_same_but_for_dyes_and_seam_order(shells[at], next) { return none }
     shells.push(next)
   }
 
@@ -84,13 +86,15 @@ pub fn Plan.keep_up_with(edit self, shell: Shell) {
 
 // He looks ahead first, since only Undo goes back.
 fn Plan.place_of(self, shell: Shell) -> Size? {
-  ahead = @shells[@place..@moves.size].find_where(it => are_sewn_alike(it, shell))
+  ahead =
+    @shells[@place..@moves.size].find_where(it => are_same_but_for_dyes_and_seam_order(it, shell))
   if ahead is some(steps) { return @place + steps }
-  @shells[..@place].find_last_where(it => are_sewn_alike(it, shell))
+  @shells[..@place].find_last_where(it => are_same_but_for_dyes_and_seam_order(it, shell))
 }
 
-// Dyes make no difference, and nor do the corners' numbers, which depend on the order of the seams.
-fn are_sewn_alike(shell: Shell, other: Shell) -> Bool {
+// The same moves can be made on both, as their panels and edges have the same numbers. Their
+// corners may not, since those are numbered by the order of the seams.
+fn are_same_but_for_dyes_and_seam_order(shell: Shell, other: Shell) -> Bool {
   shell.panels.map(panel => panel.shape) == other.panels.map(panel => panel.shape)
     and shell.edges.map(edge => edge.mate) == other.edges.map(edge => edge.mate)
 }

@@ -96,7 +96,7 @@ fn rehearsed(shell: Shell, take found: List<Draft>) -> List<Candidate> {
     effort += draft.cuts() * shell.edges.size * shell.edges.size / 2
     var rehearsal = Rehearsal(shell, draft)
     ball = rehearsal.finish() else continue
-    if candidates.any(it => it.sharpness == draft.sharpness and are_alike(it.ball, ball)) {
+    if candidates.any(it => it.sharpness == draft.sharpness and are_same_solid(it.ball, ball)) {
       continue
     }
 
@@ -106,8 +106,9 @@ fn rehearsed(shell: Shell, take found: List<Draft>) -> List<Candidate> {
   candidates
 }
 
-// One ball can only be part of another if it's all of it.
-fn are_alike(ball: Ball, other: Ball) -> Bool {
+// Only the shapes and how they meet count, and not the dyes or the order of the panels or the
+// seams. Marks are found if one ball is part of the other, which it can only be if it's all of it.
+fn are_same_solid(ball: Ball, other: Ball) -> Bool {
   patterns.marks(ball.shell, other.shell) is not none
 }
 

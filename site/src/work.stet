@@ -9,6 +9,10 @@ import ./moves
 import ./patterns { Pattern }
 import ./shell { Seam, Shell, next_seam_is_allowed, no_panel_is_left_over }
 
+// A swap gives the new work a higher id than the last, so only the work of a first visit has this.
+// A save from before there were ids is read as having it too.
+const first_visit_id = 0
+
 pub data Work {
   shell: Shell,
   poses: List<Pose>,
@@ -40,7 +44,7 @@ pub fn head_start() -> Work {
       else panic("a football begins this way")
   }
 
-  Work { poses: drape.grown(shell, []).poses, shell, pattern: Pattern.football }
+  Work { poses: drape.grown(shell, []).poses, shell, pattern: Pattern.football, id: first_visit_id }
 }
 
 // How it hangs when it's put on the bench.
@@ -60,20 +64,23 @@ pub fn Work.saved(self) -> SavedWork {
   }
 }
 
-pub fn SavedWork.is_sewn_like(self, other: SavedWork) -> Bool {
-  @scraps == other.scraps and @seams == other.seams
-}
-
-// The shelf counts two such shells as one.
-pub fn SavedWork.is_twin_of(self, other: SavedWork) -> Bool {
+// The same panels, dyes, seams and pattern, sewn in the same order. The shelf counts two such
+// shells as one, however they hang.
+pub fn SavedWork.is_same_shell(self, other: SavedWork) -> Bool {
   claim result == (@scraps == other.scraps and @seams == other.seams and @pattern == other.pattern)
 
-  @is_sewn_like(other) and @pattern == other.pattern
+  @is_same_but_for_pattern(other) and @pattern == other.pattern
+}
+
+// Dyes still count, since a scrap is a shape and its dye.
+pub fn SavedWork.is_same_but_for_pattern(self, other: SavedWork) -> Bool {
+  @scraps == other.scraps and @seams == other.seams
 }
 
 // Whether it has sewing that belongs on the shelf while the bench is wanted for something else.
 pub fn SavedWork.is_unfinished(self) -> Bool {
-  is_untouched = @id == 0 and @is_twin_of(head_start().saved())
+  // The same five panels are worth keeping if the player sewed them, or a friend sent them.
+  is_untouched = @id == first_visit_id and @is_same_shell(head_start().saved())
   @scraps.size > 1 and not is_untouched and @is_pumped != true
 }
 

@@ -43,3 +43,20 @@ test "a save that puts a third edge in a seam, or has lost a pose, isn't restore
   expect crowded.restored() is none
   expect SavedWork { ..head_start().saved(), poses: [] }.restored() is none
 }
+
+test "two shells are the same however they hang, but not with another dye or pattern" {
+  first = head_start().saved()
+  expect first.is_same_shell(SavedWork { ..first, poses: [], id: 7, is_pumped: true })
+
+  freehand = SavedWork { ..first, pattern: none }
+  expect first.is_same_but_for_pattern(freehand) and not first.is_same_shell(freehand)
+
+  var dyed = copy first
+  dyed.scraps[0].dye = :sky
+  expect not first.is_same_but_for_pattern(dyed) and not first.is_same_shell(dyed)
+}
+
+test "a first visit's shell isn't worth keeping, but the same shell is if it came by a swap" {
+  expect not head_start().saved().is_unfinished()
+  expect Work { ..head_start(), id: 1 }.saved().is_unfinished()
+}
