@@ -46,7 +46,7 @@ pub var tool = Tool.scrap
 pub var shape = Shape.hexagon
 
 // Each shape keeps its own dye, so that a ball's pattern comes by itself.
-pub var dyes: List<Dye> = Shape.all.map(patterns.usual_dye)
+pub var dyes: List<Dye> = Shape.all.map(leather.usual_dye)
 var brush_dye = Dye.sky
 
 // A mouse only borrows the aim, so that a hint survives its trip across the mat to a button.

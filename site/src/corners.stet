@@ -75,6 +75,15 @@ pub fn after(shell: Shell, arriving: Size) -> Corner {
   Corner { id, missing: shell.missing_at(id), edges, gap }
 }
 
+// The corner on the rim that has the least room. Patterns and searches always sew there next.
+pub fn tightest(shell: Shell) -> Corner? {
+  on_rim(shell).min_by(corner => (corner.missing, corner.id))
+}
+
+// How much of a lump a corner makes, if it's closed with that angle missing. Every ball is missing
+// 720 degrees in all, so the sum of the squares is lowest where that's spread thinly.
+pub fn sharpness(missing: Int) -> Int { missing * missing }
+
 pub fn Corner.shapes(self, shell: Shell) -> List<Shape> {
   @edges.map(edge => shell.panel_at(edge).shape)
 }

@@ -45,7 +45,7 @@ test "every pattern curls up with no dent, however quickly it's sewn" {
   pattern = each(Pattern.all)
   pause = each(0.1, 1.0)
   finished = pattern.finished()
-  var shell = Shell(patterns.usual_scrap(pattern.corner()[0]))
+  var shell = Shell(leather.usual_scrap(pattern.corner()[0]))
   var drape = grown(shell, [])
   while patterns.next_move(shell, patterns.marks(shell, finished) else Map()) is some(move) {
     shell = moves.apply(shell, move)

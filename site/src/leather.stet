@@ -23,3 +23,12 @@ pub table Dye | label: Str | red: Int | green: Int | blue: Int {
 }
 
 pub data Scrap { shape: Shape, dye: Dye = :tan }
+
+pub table usual_dye(shape: Shape) -> Dye {
+  :triangle => :mustard
+  :square   => :brick
+  :pentagon => :coal
+  :hexagon  => :cream
+}
+
+pub fn usual_scrap(shape: Shape) -> Scrap { Scrap { shape, dye: usual_dye(shape) } }

@@ -29,6 +29,14 @@ pub fn try_apply(shell: Shell, move: Move) -> Shell? {
   some(apply(shell, move)) catch _ { none }
 }
 
+// The corner at the finish of that edge can be sewn shut, or be given one more panel. A search
+// breaks ties by this order.
+pub fn choices_at(edge: Size) -> List<Move> {
+  var choices = Shape.all.map(shape => Move.add(edge, leather.usual_scrap(shape)))
+  choices.push(:pinch(edge))
+  choices.reversed()
+}
+
 spec fn is_fair(shell: Shell, move: Move) -> Bool {
   match move {
     :add(edge, scrap) => shell.has_room_for(edge, scrap.shape)

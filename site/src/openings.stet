@@ -1,9 +1,10 @@
 // Looks for ways to close some of a shell's panels into a ball. It follows only their rim, which is
 // far quicker than sewing. So what it finds is a draft, which has yet to be tried by the real
 // rules.
+import ./corners
+import ./effort { Effort }
 import ./leather { Shape, full_turn }
 import ./moves { Move }
-import ./patterns
 import ./shell { Shell, max_panels }
 
 // How many rims the search keeps at each step, and how many more steps it takes than a rim has
@@ -11,9 +12,12 @@ import ./shell { Shell, max_panels }
 const beam_width = 24
 const spare_steps = 30
 
+// An open edge counts against a rim about as much as the sharpness of a corner that's missing 55
+// degrees. It does the job of the planner's weight, but here there's no credit for curl.
+const open_edge_cost = 3000
+
 // The stitches name edges as the whole shell does, and number those of new panels on from there.
-// `sharpness` adds up the square of what each corner is missing, so it's low if that's spread
-// thinly.
+// `sharpness` adds up that of every corner in the ball.
 pub data Draft { is_kept: List<Bool>, stitches: List<Move>, sharpness: Int }
 
 pub fn Draft.cuts(self) -> Size { @is_kept.count(is_kept => not is_kept) }
@@ -31,9 +35,9 @@ data Rim {
 }
 
 // Gives the smoothest first, and stops looking once it has enough. The kept panels have to be in
-// one piece. `effort` goes up with the time that's taken, and is the same on any device.
-pub fn drafts(shell: Shell, is_kept: [Bool], enough: Size, edit effort: Int) -> List<Draft> {
-  effort += 4 * shell.edges.size
+// one piece.
+pub fn drafts(shell: Shell, is_kept: [Bool], enough: Size, edit effort: Effort) -> List<Draft> {
+  effort.add_survey(shell.edges.size)
   openings = openings_of(shell, is_kept)
   closed = closed_corners(shell, is_kept)
   panel_count = is_kept.count(it => it)
@@ -103,22 +107,22 @@ fn openings_of(shell: Shell, is_kept: [Bool]) -> List<List<Post>> {
 }
 
 // A beam search like the planner's, which always works at the corner that has the least room.
-fn closings(take start: Rim, enough: Size, edit effort: Int) -> List<Rim> {
+fn closings(take start: Rim, enough: Size, edit effort: Effort) -> List<Rim> {
   steps = start.posts.size + spare_steps
   var beam: List<Rim> = [start], closed = List<Rim>()
   for _ in 0..steps {
     var next_beam = List<Rim>()
     for rim in beam {
-      effort += 5 * (20 + rim.posts.size)
+      effort.add_step(rim.posts.size)
       at = rim.tightest()
-      for move in patterns.choices_at(rim.posts[at].edge) {
+      for move in moves.choices_at(rim.posts[at].edge) {
         next = rim.after(move, at) else continue
         if next.posts.is_empty() { closed.push(next) } else { next_beam.push(next) }
       }
     }
 
     if closed.size >= enough or next_beam.is_empty() { break }
-    next_beam.sort_by(rim => rim.posts.size * 3000 + rim.sharpness)
+    next_beam.sort_by(rim => rim.cost())
     next_beam.truncate(beam_width)
     beam = next_beam
   }
@@ -126,6 +130,8 @@ fn closings(take start: Rim, enough: Size, edit effort: Int) -> List<Rim> {
   closed.sort_by(rim => rim.sharpness)
   closed
 }
+
+fn Rim.cost(self) -> Int { @posts.size * open_edge_cost + @sharpness }
 
 fn Rim.tightest(self) -> Size {
   var at: Size = 0
@@ -213,4 +219,4 @@ fn Post.with_panel(self, angle: Size, bit: i128) -> Post {
   Post { ..self, leather: @leather + angle, panel_count: @panel_count + 1, panels: @panels + bit }
 }
 
-fn sharpness_of(leather: Int) -> Int { (full_turn - leather) * (full_turn - leather) }
+fn sharpness_of(leather: Int) -> Int { corners.sharpness(full_turn - leather) }

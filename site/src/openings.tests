@@ -1,10 +1,9 @@
-import ./corners
 import ./patterns { Pattern }
 import ./rehearsal { Rehearsal }
 import ./samples { followed }
 
 fn drafts_of(shell: Shell, is_kept: [Bool]) -> List<Draft> {
-  var effort = 0
+  var effort = Effort()
   drafts(shell, is_kept, 10, edit effort)
 }
 

@@ -33,37 +33,17 @@ pub fn Pattern.corner(self) -> List<Shape> {
   }
 }
 
-pub table usual_dye(shape: Shape) -> Dye {
-  :triangle => :mustard
-  :square   => :brick
-  :pentagon => :coal
-  :hexagon  => :cream
-}
-
-pub fn usual_scrap(shape: Shape) -> Scrap { Scrap { shape, dye: usual_dye(shape) } }
-
 // Sews the whole ball, always at the corner that has the least room.
 pub fn Pattern.finished(self) -> Shell {
   recipe = @corner()
-  var shell = Shell(usual_scrap(recipe[0]))
+  var shell = Shell(leather.usual_scrap(recipe[0]))
   loop {
-    gap = tightest_corner(shell)?.gap else return shell
-    shell = choices_at(gap.arriving)
+    gap = corners.tightest(shell)?.gap else return shell
+    shell = moves.choices_at(gap.arriving)
         .filter_map(move => moves.try_apply(shell, move))
         .first_where(next => corners.all(next).all(corner => fits(next, corner, recipe)))
       else panic("a pattern in the book can't be sewn")
   }
-}
-
-pub fn tightest_corner(shell: Shell) -> Corner? {
-  corners.on_rim(shell).min_by(corner => (corner.missing, corner.id))
-}
-
-// A corner can be sewn shut, or be given one more panel.
-pub fn choices_at(edge: Size) -> List<Move> {
-  var choices = Shape.all.map(shape => Move.add(edge, usual_scrap(shape)))
-  choices.push(:pinch(edge))
-  choices.reversed()
 }
 
 fn fits(shell: Shell, corner: Corner, recipe: [Shape]) -> Bool {
@@ -99,9 +79,9 @@ pub fn marks(shell: Shell, finished: Shell) -> Map<Size, Mark>? {
 
 // The move that the marks call for at the tightest corner.
 pub fn next_move(shell: Shell, marks: Map<Size, Mark>) -> Move? {
-  gap = try tightest_corner(shell)?.gap
+  gap = try corners.tightest(shell)?.gap
   match try marks.get(gap.arriving) {
-    :panel(shape) => Move.add(gap.arriving, usual_scrap(shape))
+    :panel(shape) => Move.add(gap.arriving, leather.usual_scrap(shape))
     :seam(other) if other == gap.leaving => Move.pinch(gap.arriving)
     :seam(other) =>
       Move.sew(Eyelet { edge: gap.arriving, tip: :finish }, Eyelet { edge: other, tip: :start })

@@ -41,13 +41,13 @@ test "a shell that has left the pattern has no marks" {
 test "following the marks in any order finishes the ball" (pattern: Pattern, picks: List<u8>) {
   set_time_limit(120s)
   finished = pattern.finished()
-  var shell = Shell(usual_scrap(pattern.corner()[0]))
+  var shell = Shell(leather.usual_scrap(pattern.corner()[0]))
   for pick in picks {
     found = marks(shell, finished) else panic("a mark led off the pattern")
     if found.is_empty() { break }
     edge = found.keys()[pick % found.size]
     if found.get(edge) is some(:panel(shape)) {
-      shell = moves.apply(shell, :add(edge, usual_scrap(shape)))
+      shell = moves.apply(shell, :add(edge, leather.usual_scrap(shape)))
     }
   }
 

@@ -5,9 +5,17 @@ import ./moves { Move }
 import ./patterns
 import ./shell { Shell }
 
-// How many shells the search keeps at each step, and how many moves it tries before it gives up.
+// How many shells the search keeps at each step, and how many it tries before it gives up.
 const beam_width = 12
-const patience = 4000
+const most_shells_tried = 4000
+
+// An open edge counts against a shell about as much as the sharpness of a corner that's missing 63
+// degrees. A higher weight favors closing soon, and a lower one favors a smooth ball.
+const open_edge_cost = 4000
+
+// A ball needs curl, so this is taken off for each degree of it. A closed corner then counts in a
+// shell's favor if it's missing under 60 degrees, and against it if it's missing more.
+const credit_for_curl = 60
 
 data Attempt { shell: Shell, moves: List<Move>, cost: Int = 0 }
 
@@ -31,7 +39,7 @@ pub fn by_pattern(take shell: Shell, ball: Shell) -> List<Move>? {
 // A beam search, so a shell that it gives up on may still have a way to close.
 fn improvised(shell: Shell) -> List<Move>? {
   var beam: List<Attempt> = [Attempt { shell, moves: [] }], tried = 0
-  while not beam.is_empty() and tried < patience {
+  while not beam.is_empty() and tried < most_shells_tried {
     for attempt in beam {
       if census.is_ball(attempt.shell) { return attempt.moves }
     }
@@ -46,8 +54,8 @@ fn improvised(shell: Shell) -> List<Move>? {
 }
 
 fn continuations(attempt: Attempt) -> List<Attempt> {
-  gap = patterns.tightest_corner(attempt.shell)?.gap else return []
-  patterns.choices_at(gap.arriving).filter_map(move => {
+  gap = corners.tightest(attempt.shell)?.gap else return []
+  moves.choices_at(gap.arriving).filter_map(move => {
     shell = try moves.try_apply(attempt.shell, move)
     Attempt { cost: cost(shell), shell, moves: attempt.moves + [move] }
   })
@@ -55,6 +63,6 @@ fn continuations(attempt: Attempt) -> List<Attempt> {
 
 // A short rim is nearer to closing, and a sharp corner makes a lump.
 fn cost(shell: Shell) -> Int {
-  sharpness = corners.closed(shell).sum(corner => corner.missing * (corner.missing - 60))
-  census.of(shell).open_edges * 4000 + sharpness
+  census.of(shell).open_edges * open_edge_cost
+    + corners.closed(shell).sum(it => corners.sharpness(it.missing) - credit_for_curl * it.missing)
 }

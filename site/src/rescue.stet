@@ -1,5 +1,6 @@
 // Finds a way to make a ball of any shell, and keeps as much of it as it can.
 import random
+import ./effort { Effort }
 import ./moves { Move }
 import ./openings { Draft }
 import ./planner
@@ -8,7 +9,7 @@ import ./shell { Shell }
 
 // How often the search starts afresh, and the effort after which it starts no more.
 const most_tries = 12
-const patience = 60_000_000
+const most_effort = 60_000_000
 
 // How many edges in all the planner is given, as the cuts are made.
 const edges_to_replan = 1000
@@ -40,13 +41,13 @@ fn rehearsed(shell: Shell, draft: Draft, pattern_ball: Shell?) -> List<Move>? {
 }
 
 fn best_draft(shell: Shell) -> Draft? {
-  var effort = 0, found = List<Draft>()
+  var effort = Effort(), found = List<Draft>()
   whole = openings.drafts(shell, List.filled(shell.panels.size, true), 1, edit effort)
   if whole.first() is some(draft) { return draft }
 
   for seed in 0..most_tries {
     if grown(shell, seed, edit effort) is some(draft) { found.push(draft) }
-    if effort > patience or found.any(draft => draft.cuts() <= 1) { break }
+    if effort.spent > most_effort or found.any(draft => draft.cuts() <= 1) { break }
   }
 
   found.min_by(draft => (draft.cuts(), draft.sharpness))
@@ -54,7 +55,7 @@ fn best_draft(shell: Shell) -> Draft? {
 
 // Starts from one panel, and keeps each neighbor with which there's still a way to close. A compact
 // patch suits a sheet and a straggling one suits a tangle, so the seeds take turns.
-fn grown(shell: Shell, seed: Size, edit effort: Int) -> Draft? {
+fn grown(shell: Shell, seed: Size, edit effort: Effort) -> Draft? {
   var rng = random.new(u64(seed)), best: Draft? = none
   var is_kept = List.filled(shell.panels.size, false), kept_neighbors = List.filled(is_kept.size, 0)
   luck = List.filled_by(is_kept.size, _ => rng.below(1000))

@@ -2,6 +2,7 @@
 import ./census { Ball }
 import ./corners
 import ./drape { Drape }
+import ./effort { Effort }
 import ./geometry { Pose }
 import ./inflation
 import ./moves { Move }
@@ -17,7 +18,7 @@ const most_guessed = 120
 const most_pumped = 8
 
 // The effort after which a stage takes no more, which only a large ball comes to.
-const patience = 40_000_000
+const most_effort_a_stage = 40_000_000
 
 // `poses` say how the altered ball has to hang, since a lumpy one may pump up differently
 // otherwise.
@@ -62,7 +63,7 @@ fn Alteration.cuts(self) -> Size { @moves.count(move => move is :unpick(_)) }
 fn drafts(shell: Shell, hung: Drape) -> List<Draft> {
   points = hung.points(shell)
   middle = geometry.mean(points)
-  var patches = Set<List<Bool>>(), found = List<Draft>(), effort = 0
+  var patches = Set<List<Bool>>(), found = List<Draft>(), effort = Effort()
   for corner in corners.closed(shell)
       .sorted_by(it => (-(points[it.id] - middle).length()).ordered_bits()) {
     own = corner.edges.map(edge => shell.edges[edge].panel)
@@ -81,7 +82,7 @@ fn drafts(shell: Shell, hung: Drape) -> List<Draft> {
       if ways.min_by(way => way.stitches.size) is some(simplest) { found.push(simplest) }
     }
 
-    if effort > patience { break }
+    if effort.spent > most_effort_a_stage { break }
   }
 
   found
@@ -90,10 +91,10 @@ fn drafts(shell: Shell, hung: Drape) -> List<Draft> {
 // The smoothest of the drafts. Of those that make the same ball, it keeps the one with fewest cuts.
 fn rehearsed(shell: Shell, take found: List<Draft>) -> List<Candidate> {
   found.sort_by(draft => (draft.sharpness, draft.cuts()))
-  var candidates = List<Candidate>(), effort = 0
+  var candidates = List<Candidate>(), effort = Effort()
   for draft in found {
-    if effort > patience or candidates.size == most_guessed { break }
-    effort += draft.cuts() * shell.edges.size * shell.edges.size / 2
+    if effort.spent > most_effort_a_stage or candidates.size == most_guessed { break }
+    effort.add_cuts(draft.cuts(), shell.edges.size)
     var rehearsal = Rehearsal(shell, draft)
     ball = rehearsal.finish() else continue
     if candidates.any(it => it.sharpness == draft.sharpness and are_same_solid(it.ball, ball)) {

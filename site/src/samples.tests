@@ -68,7 +68,7 @@ pub fn doodle(seed: Size, tries: Size, is_careful: Bool = false) -> List<Move> {
   for _ in 0..tries {
     rim = corners.open_edges(shell)
     if rim.is_empty() { break }
-    move = patterns.choices_at(rim[rng.below(rim.size)])[rng.below(5)]
+    move = moves.choices_at(rim[rng.below(rim.size)])[rng.below(5)]
     next = moves.try_apply(shell, move) else continue
     if is_careful and planner.plan(next, none) is none { continue }
     shell = next
@@ -84,7 +84,7 @@ pub fn tangle(panels: Size, seed: Size) -> Shell {
   for _ in 0..20_000 {
     if shell.panels.size == panels { return shell }
     rim = corners.open_edges(shell)
-    move = patterns.choices_at(rim[rng.below(rim.size)])[rng.below(5)]
+    move = moves.choices_at(rim[rng.below(rim.size)])[rng.below(5)]
     next = moves.try_apply(shell, move) else continue
     if corners.open_edges(next).size > 8 or next.panels.size < 4 { shell = next }
   }
@@ -108,8 +108,8 @@ pub fn sheet(shape: Shape, panels: Size) -> Shell {
 pub fn with_bump(pattern: Pattern) -> Shell {
   var shell = moves.apply(pattern.finished(), :unpick(0))
   for _ in 0..5 {
-    gap = patterns.tightest_corner(shell)?.gap else panic("the hole has closed")
-    shell = moves.apply(shell, :add(gap.arriving, patterns.usual_scrap(:triangle)))
+    gap = corners.tightest(shell)?.gap else panic("the hole has closed")
+    shell = moves.apply(shell, :add(gap.arriving, leather.usual_scrap(:triangle)))
   }
 
   shell

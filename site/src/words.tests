@@ -15,7 +15,7 @@ test "the needle warns before it joins two edges that the pattern sews to others
 fn every_stitch(shell: Shell) -> List<Move> {
   rim = corners.open_edges(shell)
   rim.flat_map(edge => {
-    patterns.choices_at(edge) + rim.map(other => Move.sew(start(edge), finish(other)))
+    moves.choices_at(edge) + rim.map(other => Move.sew(start(edge), finish(other)))
   })
 }
 

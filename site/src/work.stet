@@ -38,9 +38,9 @@ pub SavedWork is Json
 
 // A first visit begins with a little of a football, which is already curling.
 pub fn head_start() -> Work {
-  var shell = Shell(patterns.usual_scrap(:pentagon))
+  var shell = Shell(leather.usual_scrap(:pentagon))
   for edge in 1..5 {
-    shell = moves.try_apply(shell, :add(edge, patterns.usual_scrap(:hexagon)))
+    shell = moves.try_apply(shell, :add(edge, leather.usual_scrap(:hexagon)))
       else panic("a football begins this way")
   }
 
