@@ -52,7 +52,7 @@ fn go_to_bench() {
 }
 
 fn go_to_pump() {
-  if bench.inflated() is some(ball) { @place = :at_pump(ball, bench.current_work().saved()) }
+  if bench.inflated() is some(ball) { @place = :at_pump(ball, bench.current.saved()) }
 }
 
 view Page() {

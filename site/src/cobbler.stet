@@ -2,9 +2,12 @@
 // asked.
 import worker
 import ./bench
+import ./hand
 import ./plan { Plan }
 import ./planner
 import ./rounding { Alteration }
+import ./saving
+import ./swapping
 import ./thinking
 
 pub type Errand = hint | finish
@@ -96,7 +99,7 @@ task think {
 
   // A worker that's stopped has to be started again, so he lets a run of stitches go by.
   await sleep(100ms)
-  (shell, saved) = (bench.shell, bench.current_work().saved())
+  (shell, saved) = (bench.shell, bench.current.saved())
   found = await worker.run(() => plan.checked(shell, try thinking.rescue_moves(saved)))
   @fresh = found else none
   @has_no_answer = @fresh is none
@@ -120,7 +123,7 @@ pub fn ask(asked: Errand) {
   match asked {
     :hint => {
       @is_hinted = true
-      bench.prepare(said.next)
+      hand.prepare(said.next)
     }
     :finish => if said.crosses.is_empty() { work() } else { offer() }
   }
@@ -134,7 +137,7 @@ pub fn make_it_rounder() {
 task think_about_lumps {
   run while @dealing == :thinking
 
-  (shell, saved) = (bench.shell, bench.current_work().saved())
+  (shell, saved) = (bench.shell, bench.current.saved())
   answer = await worker.run(() => {
     alteration = try thinking.alteration(saved)
     some(Promise { plan: try plan.checked(shell, alteration.moves), alteration })
@@ -150,15 +153,15 @@ task think_about_lumps {
 
 fn offer() {
   @dealing = :offered
-  bench.watch(@crosses)
+  hand.watch(@crosses)
 }
 
 pub fn go_ahead() {
   offered_at = bench.changes
-  bench.catch_up()
+  saving.catch_up()
   if @dealing != :offered or bench.changes != offered_at { return }
 
-  bench.hand_over()
+  swapping.swap_for_a_copy()
   @dealing = :at_work
   work()
 }
@@ -169,22 +172,22 @@ pub action work() {
   // All that he does is one step for Undo, which a swap has already begun.
   var has_begun = @dealing == :at_work
   while @followed_outlook is some(left) {
-    bench.prepare(left.next)
-    bench.use_tool(joins_last_step: has_begun)
+    hand.prepare(left.next)
+    hand.use_tool(joins_last_step: has_begun)
     has_begun = true
     @own_change = bench.changes
     if left.moves_left == 1 { break }
 
     // The view turns to each cut before it's made.
     if @followed_outlook?.next is some(:unpick(panel)) {
-      bench.prepare(:unpick(panel))
+      hand.prepare(:unpick(panel))
       await sleep(320ms)
     }
 
     await sleep(320ms)
 
     // If this tab has been asleep, he mustn't save over what was sewn in another.
-    bench.catch_up()
+    saving.catch_up()
     if bench.changes != @own_change { return }
   }
 

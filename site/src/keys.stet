@@ -2,11 +2,12 @@
 import vectors { vec2 }
 import widgets/shortcuts { Command }
 import ./aiming { Tool }
-import ./bench
 import ./cobbler
 import ./geometry { V2 }
+import ./hand
 import ./leather { Shape }
 import ./mat
+import ./swapping
 
 pub type Order =
   | pick_shape(Shape)
@@ -55,13 +56,13 @@ var listener = shortcuts.Listener()
 pub fn press(event: KeyEvent) {
   order = @listener.press(event, commands + [shifted_plus]) else return
   match order {
-    :pick_shape(shape) => bench.pick_shape(shape)
-    :pick_tool(tool) => bench.pick_tool(tool)
-    :turn(step) => bench.step_aim(step)
-    :use_tool => bench.use_tool()
+    :pick_shape(shape) => hand.pick_shape(shape)
+    :pick_tool(tool) => hand.pick_tool(tool)
+    :turn(step) => hand.step_aim(step)
+    :use_tool => hand.use_tool()
     :hint => cobbler.ask(:hint)
-    :undo => bench.step_back()
-    :redo => bench.step_forward()
+    :undo => swapping.undo()
+    :redo => swapping.redo()
     :zoom(factor) => mat.zoom_by(factor)
     :drag(by) => mat.drag(by)
   }

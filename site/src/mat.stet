@@ -10,6 +10,7 @@ import ./cobbler
 import ./corners
 import ./drape
 import ./geometry { Pose, V2 }
+import ./hand
 import ./moves { Move }
 import ./paint_shell
 import ./paint_tools
@@ -24,9 +25,9 @@ var pointers = gestures.Pointers.new()
 var held: Pose? = none
 var is_stale = true
 
-live aimed_corners = bench.aim?.corners(bench.shell) else []
+live aimed_corners = hand.aim?.corners(bench.shell) else []
 
-live needled: List<Eyelet> = match (bench.aim, bench.threaded) {
+live needled: List<Eyelet> = match (hand.aim, hand.threaded) {
   (some(:eyelet(aimed)), some(threaded)) => [aimed, threaded]
   (some(:eyelet(aimed)), none) => [aimed]
   else => []
@@ -46,9 +47,9 @@ live points = bench.hung.points(bench.shell)
 
 // An open shell needs room round it for the next panel.
 live margin = if corners.open_edges(bench.shell).is_empty() { 0.4 } else { 0.9 }
-live is_refused = bench.outcome is some(:refused(_))
+live is_refused = hand.outcome is some(:refused(_))
 
-live resting_place: Pose? = match (bench.move, bench.outcome) {
+live resting_place: Pose? = match (hand.move, hand.outcome) {
   (some(:add(_, _)), some(:allowed(sewn))) => drape.next_pose(sewn, bench.hung.poses)
   (some(:add(edge, scrap)), _) =>
     drape.hinged(bench.shell, bench.hung.poses, edge, scrap.shape, 0.0)
@@ -69,7 +70,7 @@ pub view Mat() {
     on.pointerdown={if event.button == 0 { @pointers.press(event) }}
     on.pointermove={follow_pointer(event)}
     on.pointerup={if @pointers.lift(event) { tap(event) }}
-    on.pointerleave={bench.hover_over(none)}
+    on.pointerleave={hand.hover_over(none)}
     on.pointercancel={@pointers.cancel(event)}
     on.wheel.prevent={zoom_by(gestures.wheel(event, always_zooms: true).scale)}
   ></canvas>
@@ -78,7 +79,7 @@ pub view Mat() {
 pub fn zoom_by(factor: F64) { @camera.zoom_by(factor) }
 
 pub fn drag(by: V2) {
-  bench.stop_watching()
+  hand.stop_watching()
   @camera.drag(by.x, by.y)
 }
 
@@ -87,37 +88,35 @@ fn follow_pointer(event: PointerEvent) {
     drag(vec2(motion.dx, motion.dy))
     zoom_by(motion.scale)
   } else if @pointers.count() == 0 and target_of(event) is some(target) {
-    bench.hover_over(target)
+    hand.hover_over(target)
   }
 }
 
 // Nothing is sewn that wasn't shown first. A finger can't hover, so its first tap only aims.
 fn tap(event: PointerEvent) {
   target = target_of(event) else return
-  if bench.aim == target { use_tool_once() } else { bench.aim_at(target) }
+  if hand.aim == target { use_tool_once() } else { hand.aim_at(target) }
 }
 
 // The second half of a double click would land on whatever the first had left under the pointer.
 action use_tool_once() {
   skip if running
 
-  bench.use_tool()
+  hand.use_tool()
   await sleep(300ms)
 }
 
 fn target_of(event: PointerEvent) -> Aim? {
   pointer = vec2(event.x, event.y)
-  if aiming.under_pointer(bench.shell, @seen, bench.tool, pointer) is some(target) { return target }
-  if held_face() is some(face) and face.covers(pointer) { bench.aim } else { none }
+  if aiming.under_pointer(bench.shell, @seen, hand.tool, pointer) is some(target) { return target }
+  if held_face() is some(face) and face.covers(pointer) { hand.aim } else { none }
 }
 
 fn held_face() -> scene.Face? {
   pose = try @held
-  corners = List.filled_by(
-    bench.shape.sides,
-    i => pose.transform_point(geometry.flat_corner(bench.shape, i)),
-  )
-  scene.face(corners, pose, bench.scrap.dye, @camera, @size)
+  corners =
+    List.filled_by(hand.shape.sides, i => pose.transform_point(geometry.flat_corner(hand.shape, i)))
+  scene.face(corners, pose, hand.scrap.dye, @camera, @size)
 }
 
 fn show_frame(frame: canvas.Frame) {
@@ -130,7 +129,7 @@ fn show_frame(frame: canvas.Frame) {
 }
 
 task notice_changes {
-  restart on @seen, @held, bench.aim, bench.move, bench.marks, bench.threaded, cobbler.crosses
+  restart on @seen, @held, hand.aim, hand.move, bench.marks, hand.threaded, cobbler.crosses
 
   @is_stale = true
 }
@@ -146,7 +145,7 @@ fn move_hand(fraction: F64) {
 
 fn move_camera(fraction: F64) {
   var goal = @camera.framing(@points, @margin)
-  goal.turn = match bench.watched {
+  goal.turn = match hand.watched {
     some(:edge(edge)) => @camera.turn_toward(bench.hung.best_view_of(bench.shell, edge), 0.55)
     some(:panels(panels)) => {
       facing = geometry.mean(panels.map(panel => bench.hung.normal(panel)))
@@ -167,10 +166,10 @@ fn paint(pen: Pen) {
     paint_tools.chalk_cross(pen, strokes, @seen.scale)
   }
 
-  if bench.move is some(move) { paint_move(pen, move) }
+  if hand.move is some(move) { paint_move(pen, move) }
   paint_shell.tags(pen, @seen, bench.pinchable)
-  if bench.aim is some(:eyelet(aimed)) {
-    paint_tools.eyelets(pen, bench.shell, @seen, aimed, bench.threaded)
+  if hand.aim is some(:eyelet(aimed)) {
+    paint_tools.eyelets(pen, bench.shell, @seen, aimed, hand.threaded)
   }
 }
 

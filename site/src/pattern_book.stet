@@ -1,16 +1,17 @@
 // The dialog in which a new ball is begun.
 import widgets/dialog
-import ./bench
 import ./drape
+import ./hand
 import ./leather { Shape }
 import ./patterns { Pattern }
+import ./swapping
 import ./thumbnail { Thumbnail }
 import ./tile { Tile }
 import ./toolbox { ShapeIcon }
 
 pub view PatternBook(on.begin, on.close) {
   fn begin(shape: Shape, pattern: Pattern?) {
-    bench.begin(shape, pattern)
+    swapping.begin_ball(shape, pattern)
     on.begin()
   }
 
@@ -19,7 +20,7 @@ pub view PatternBook(on.begin, on.close) {
     <div class="scraps first-scraps">
       for shape in Shape.all {
         <Tile on.pick={begin(shape, none)}>
-          <ShapeIcon shape={shape} dye={bench.dyes[Int(shape)]}/>
+          <ShapeIcon shape={shape} dye={hand.dyes[Int(shape)]}/>
           "Begin with a {shape.name}"
         </Tile>
       }

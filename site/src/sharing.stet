@@ -5,6 +5,7 @@ import widgets/dialog
 import widgets/toasts
 import ./bench
 import ./link
+import ./swapping
 
 // A test's browser never refuses to copy, so a test that needs it to puts a fake behind this.
 pub port Copier {
@@ -38,7 +39,7 @@ pub fn receive() -> Bool {
   }
 
   complain.stop()
-  bench.take_up(work)
+  swapping.swap_for(work)
   @arrival = bench.changes
   true
 }

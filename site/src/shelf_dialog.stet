@@ -2,11 +2,11 @@
 import icons
 import widgets/dialog
 import widgets/toasts
-import ./bench
 import ./drape { Drape }
 import ./icon_button { IconButton }
 import ./keeping { KeptBall, KeptShell }
 import ./shelf
+import ./swapping
 import ./thumbnail { Thumbnail }
 import ./tile { Tile }
 import ./wish_list { WishList }
@@ -92,7 +92,7 @@ view KeptTile(kept: Kept, on.pick) {
   <div class={if kept is :ball(_) { "kept" } else { "unfinished" }}>
     <Tile
       on.pick={
-        bench.take_up(work)
+        swapping.swap_for(work)
         on.pick()
       }
     >

@@ -1,9 +1,9 @@
 // The scraps, dyes and tools to pick from.
 import icons { Icon }
 import ./aiming { Tool }
-import ./bench
 import ./canvas
 import ./geometry
+import ./hand
 import ./leather { Dye, Shape }
 
 pub view Toolbox() {
@@ -14,10 +14,10 @@ pub view Toolbox() {
         <button
           class="plain tile"
           aria-label={shape.label}
-          aria-pressed={bench.tool == :scrap and bench.shape == shape}
-          on.click={bench.pick_shape(shape)}
+          aria-pressed={hand.tool == :scrap and hand.shape == shape}
+          on.click={hand.pick_shape(shape)}
         >
-          <ShapeIcon shape={shape} dye={bench.dyes[Int(shape)]}/>
+          <ShapeIcon shape={shape} dye={hand.dyes[Int(shape)]}/>
           <span>{shape.label}</span>
           <small>"{shape.angle}°"</small>
         </button>
@@ -30,8 +30,8 @@ pub view Toolbox() {
           class="plain"
           aria-label={dye.label}
           data-tip={dye.label}
-          aria-pressed={bench.dye == dye}
-          on.click={bench.pick_dye(dye)}
+          aria-pressed={hand.dye == dye}
+          on.click={hand.pick_dye(dye)}
           style.background-color="rgb({dye.red} {dye.green} {dye.blue})"
         ></button>
       }
@@ -54,8 +54,8 @@ view ToolButton(tool: Tool, icon: icons.Drawing, label: Str, purpose: Str) {
   <button
     class="plain tile"
     aria-label={label}
-    aria-pressed={bench.tool == tool}
-    on.click={bench.pick_tool(tool)}
+    aria-pressed={hand.tool == tool}
+    on.click={hand.pick_tool(tool)}
   >
     <Icon name={icon}/>
     <span>{label}</span>

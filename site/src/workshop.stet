@@ -3,30 +3,33 @@ import icons
 import ./asking { Offer }
 import ./bench
 import ./cobbler
+import ./hand
+import ./history
 import ./icon_button { IconButton }
 import ./ledger { Ledger }
 import ./mat { Mat }
 import ./sharing
+import ./swapping
 import ./toolbox { Toolbox }
 import ./words
 
-live advice = match (bench.move, bench.outcome) {
+live advice = match (hand.move, hand.outcome) {
   (some(move), some(:allowed(sewn))) => words.for_move(move, bench.shell, sewn)
     + words.for_straying(move, bench.shell, bench.marks else Map())
   (_, some(:refused(refusal))) => words.for_refusal(refusal)
-  _ if bench.threaded is not none =>
+  _ if hand.threaded is not none =>
     "Pick the eyelet that should meet this one. Pick this edge again to pull the thread out."
-  _ if bench.aim is not none =>
+  _ if hand.aim is not none =>
     "The needle joins any two open edges. Thread it through an eyelet on the first."
   _ if bench.is_ball => "It’s a ball! Dye it with the brush if you like, then pump it up."
   else => "It’s closed, but its sum isn’t 2. You’ve sewn a doughnut, and that’s no ball."
 }
 
-live verb = match bench.aim {
+live verb = match hand.aim {
   some(:corner(_)) => "Pinch"
-  some(:eyelet(_)) if bench.threaded is none => "Thread"
-  some(:eyelet(_)) if bench.move is none => "Pull out"
-  some(:panel(_)) => if bench.tool == :scissors { "Cut out" } else { "Dye it" }
+  some(:eyelet(_)) if hand.threaded is none => "Thread"
+  some(:eyelet(_)) if hand.move is none => "Pull out"
+  some(:panel(_)) => if hand.tool == :scissors { "Cut out" } else { "Dye it" }
   else => "Stitch"
 }
 
@@ -36,14 +39,14 @@ pub view Workshop(on.pump) {
     <section class="stage" aria-label="Cutting mat">
       <p
         class="advice"
-        class.refused={bench.outcome is some(:refused(_))}
-        class.shaking={bench.refuse.running}
+        class.refused={hand.outcome is some(:refused(_))}
+        class.shaking={hand.refuse.running}
         role="status"
       >
         {@advice}
       </p>
       <Mat/>
-      if not bench.history.can_undo() and bench.tool == :scrap and not bench.is_ball {
+      if not history.can_undo and hand.tool == :scrap and not bench.is_ball {
         <p class="first-tip">"Pick a scrap, then click an open edge. Drag to look round."</p>
       }
       <div role="status">
@@ -61,14 +64,14 @@ view Controls(on.pump) {
     <IconButton
       label="Undo"
       icon={icons.undo_2}
-      disabled={not bench.history.can_undo()}
-      on.click={bench.step_back()}
+      disabled={not history.can_undo}
+      on.click={swapping.undo()}
     />
     <div class="row">
-      if bench.aim is not none {
-        <IconButton label="Turn left" icon={icons.chevron_left} on.click={bench.step_aim(1)}/>
-        <button class="act" on.click={bench.use_tool()}>{@verb}</button>
-        <IconButton label="Turn right" icon={icons.chevron_right} on.click={bench.step_aim(-1)}/>
+      if hand.aim is not none {
+        <IconButton label="Turn left" icon={icons.chevron_left} on.click={hand.step_aim(1)}/>
+        <button class="act" on.click={hand.use_tool()}>{@verb}</button>
+        <IconButton label="Turn right" icon={icons.chevron_right} on.click={hand.step_aim(-1)}/>
       }
       if bench.is_ball {
         <button class="act" autofocus on.click={on.pump()}>"Pump it up"</button>
@@ -77,8 +80,8 @@ view Controls(on.pump) {
     <IconButton
       label="Redo"
       icon={icons.redo_2}
-      disabled={not bench.history.can_redo()}
-      on.click={bench.step_forward()}
+      disabled={not history.can_redo}
+      on.click={swapping.redo()}
     />
   </div>
 }
