@@ -1,25 +1,28 @@
 // What the cobbler says, and the buttons for asking him.
-import ./cobbler { Dealing }
+import ./bench
+import ./cobbler
+import ./rounding { Alteration }
 import ./words
 
-live is_finishing = cobbler.work.running and cobbler.dealing is none
+const thinking = "He’s thinking…"
+const no_answer = "He hasn’t got back to you. Ask him again."
 
 pub view Cobbler() {
   <h2>"Ask the cobbler"</h2>
   <p class="note plan" role="status">
     if cobbler.outlook is some(said) {
       "He would {words.for_counts(said)}."
-    } else if cobbler.has_no_answer {
-      "He hasn’t got back to you. Ask him again."
+    } else if cobbler.stage is :no_answer {
+      {no_answer}
     } else {
-      "He’s thinking…"
+      {thinking}
     }
   </p>
 
   // On a phone these buttons are below the mat, and his work should be seen.
   <div class="pair">
     <button
-      disabled={cobbler.work.running}
+      disabled={cobbler.is_at_work}
       on.click={
         Window.scroll_into_view("top")
         cobbler.ask(:hint)
@@ -28,13 +31,13 @@ pub view Cobbler() {
       "Hint"
     </button>
     <button
-      disabled={cobbler.dealing is not none}
+      disabled={cobbler.stage is :offering(_) | :going_ahead(_)}
       on.click={
         Window.scroll_into_view("top")
-        if @is_finishing { cobbler.stand_back() } else { cobbler.ask(:finish) }
+        if cobbler.stage is :finishing { cobbler.stand_back() } else { cobbler.ask(:finish) }
       }
     >
-      if @is_finishing { "Stop" } else { "Finish it" }
+      if cobbler.stage is :finishing { "Stop" } else { "Finish it" }
     </button>
   </div>
 }
@@ -44,7 +47,7 @@ pub view Rounder() {
   <p class="note">"He can cut out a lump and sew in something better. He’ll ask before he cuts."</p>
   <button
     class="rounder"
-    disabled={cobbler.dealing is some(:thinking | :offered)}
+    disabled={cobbler.stage is :seeking_rounder | :offering(_)}
     on.click={
       Window.scroll_into_view("top")
       cobbler.make_it_rounder()
@@ -54,22 +57,30 @@ pub view Rounder() {
   </button>
 }
 
-live terms = match (cobbler.outlook, cobbler.gain) {
-  (some(said), some((before, after))) =>
-    "He would {words.for_counts(said)}, to take it from {before}% to {after}% round."
-  (some(said), none) => "To finish it, he would {words.for_counts(said)}."
-  else => ""
+// What he says under the mat, and the label of the button that puts an end to it.
+live remark: (Text, Text)? = match cobbler.stage {
+  :offering(alteration) => ("{terms(alteration)} The crosses show what would go.", "Leave it")
+  :going_ahead(_) => ("He’s at work. One Undo will take it all back.", "Stop")
+  :seeking_rounder => (thinking, "Stop")
+  :no_better => ("He says that he can’t better it.", "All right")
+  // Any other shell has the line for his plan to say this in.
+  :no_answer if bench.is_ball => (no_answer, "All right")
+  :no_answer | :idle | :asked(_) | :finishing => none
 }
 
-table way_out(dealing: Dealing) -> Str {
-  :offered                  => "Leave it"
-  :at_work or :thinking     => "Stop"
-  :no_better or :unanswered => "All right"
+fn terms(alteration: Alteration?) -> Text {
+  counts = words.for_counts(cobbler.outlook else return "")
+  match alteration {
+    some(it) => "He would {counts}, to take it from {it.before}% to {it.after}% round."
+    none => "To finish it, he would {counts}."
+  }
 }
 
 // This goes under the mat, so that a phone shows it together with his crosses. It takes the focus
 // itself, or a second press of Enter would say yes.
-pub view Offer(dealing: Dealing) {
+pub view Offer() {
+  (said, way_out) = @remark else return
+
   <div
     class="offer"
     role="group"
@@ -79,20 +90,10 @@ pub view Offer(dealing: Dealing) {
     autofocus
     on.keydown.escape={cobbler.stand_back()}
   >
-    <p id="offer-words" role="status">
-      match dealing {
-        :offered => "{@terms} The crosses show what would go."
-        :at_work => "He’s at work. One Undo will take it all back."
-        :thinking => "He’s thinking…"
-        :no_better => "He says that he can’t better it."
-        :unanswered => "He hasn’t got back to you. Ask him again."
-      }
-    </p>
-    if dealing == :offered {
+    <p id="offer-words" role="status">{said}</p>
+    if cobbler.stage is :offering(_) {
       <button class="act" on.click={cobbler.go_ahead()}>"Go ahead"</button>
     }
-    <button autofocus={dealing == :at_work} on.click={cobbler.stand_back()}>
-      {way_out(dealing)}
-    </button>
+    <button autofocus={cobbler.is_at_work} on.click={cobbler.stand_back()}>{way_out}</button>
   </div>
 }

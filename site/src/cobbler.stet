@@ -3,107 +3,131 @@
 import worker
 import ./bench
 import ./hand
-import ./plan { Plan }
+import ./plan { Outlook, Plan }
 import ./planner
 import ./rounding { Alteration }
 import ./saving
+import ./shell { Shell }
 import ./swapping
 import ./thinking
 
 pub type Errand = hint | finish
 
-// Where things stand with a plan that has cuts. Only Make it rounder has the last three.
-pub type Dealing = offered | at_work | thinking | no_better | unanswered
+// What he's doing. An offer has an alteration if it's to make a ball rounder.
+pub type Stage =
+  | idle
+  | asked(Errand)             // He'll do this once he has a plan.
+  | finishing                 // He's carrying out a plan that has no cuts, so it needed no offer.
+  | seeking_rounder           // He's looking for an alteration.
+  | no_better                 // He found none.
+  | offering(Alteration?)     // He has chalked his cuts, and waits for an answer.
+  | going_ahead(Alteration?)  // He's carrying out what he offered.
+  | no_answer                 // His worker couldn't be loaded, or had no plan.
 
-data Promise { plan: Plan, alteration: Alteration }
+// Why he holds a plan. Of those that the shell is on the way of, the first here is in force.
+type Footing =
+  | promised  // It makes the alteration, and is forgotten if he's interrupted.
+  | followed  // He was asked for it, and keeps to it. Planning afresh might never close the shell.
+  | proposed  // He thought of it unasked, and thinks again after each change.
 
-// He keeps to one plan once he's been asked for it. Planning afresh might never close the shell.
-var followed: Plan? = none
+pub var stage = Stage.idle
+var plans = Map<Footing, Plan>()
 
-// His plan for the shell as it is, if that's not on the way of the one that he's following.
-var fresh: Plan? = none
-
-// The alteration that he has offered or is making. It's forgotten if he's interrupted.
-var promise: Promise? = none
-
-// What he was asked while he was thinking.
-var errand: Errand? = none
+// A hint chalks the crosses, whatever else he's doing.
 var is_hinted = false
-pub var dealing: Dealing? = none
 
 // The count of the bench's changes after his own last move.
 var own_change = 0
 
-// His worker couldn't be loaded, or had no plan.
-pub var has_no_answer = false
+live in_force = first_on_the_way(@plans, bench.shell)
 
-live followed_outlook = if @promise is some(promise) {
-  promise.plan.outlook(bench.shell)
-} else {
-  @followed?.outlook(bench.shell)
-}
+// What he would do from here.
+pub live outlook = @in_force.map(((_, said)) => said)
 
-pub live outlook = if @followed_outlook is none {
-  @fresh?.outlook(bench.shell)
-} else {
-  @followed_outlook
-}
+// The same, unless he has only proposed it.
+live commitment = if @in_force is some((:proposed, _)) { none } else { @outlook }
 
-pub live crosses: List<Size> = if @is_hinted or @dealing is not none {
-  @followed_outlook?.crosses else []
+pub live is_at_work = @stage is :finishing | :going_ahead(_)
+
+pub live crosses: List<Size> = if @is_hinted or @stage is :offering(_) | :going_ahead(_) {
+  @commitment?.crosses else []
 } else {
   []
 }
 
-// The ball's roundness before and after the alteration.
-pub live gain = @promise.map(it => (it.alteration.before, it.alteration.after))
-
 // Dyes make no difference to a plan.
 live edges = bench.shell.edges
 
-task forget_plan {
+fn first_on_the_way(plans: Map<Footing, Plan>, shell: Shell) -> (Footing, Outlook)? {
+  for footing in Footing.all {
+    if plans.get(footing)?.outlook(shell) is some(said) { return (footing, said) }
+  }
+
+  none
+}
+
+fn forget(footing: Footing) { _ = @plans.swap_remove(footing) }
+
+task forget_followed_plan {
   restart on bench.pattern
 
-  @followed = none
+  forget(:followed)
+}
+
+task forget_proposed_plan {
+  restart on @edges, bench.pattern
+
+  forget(:proposed)
 }
 
 task notice_changes {
   restart on bench.changes
 
-  if edit @followed is some(plan) { plan.keep_up_with(bench.shell) }
-  if edit @promise is some(promise) { promise.plan.keep_up_with(bench.shell) }
+  for _, edit plan in @plans { plan.keep_up_with(bench.shell) }
   if bench.changes == @own_change { return }
-  is_hint_followed = @dealing != :at_work and bench.was_just_cut and @followed_outlook is not none
-  keeps_chalk = @is_hinted and is_hint_followed
-  stand_back()
-  @is_hinted = keeps_chalk
+
+  is_hint_followed =
+    bench.was_just_cut and @commitment is not none and @stage is not :going_ahead(_)
+  if not is_hint_followed { @is_hinted = false }
+  leave_off()
 }
 
 // Withdraws any offer, and leaves any work where he has got to.
+fn leave_off() {
+  @stage = :idle
+  forget(:promised)
+}
+
+// He leaves off, and wipes a hint's crosses too.
 pub fn stand_back() {
-  work.stop()
-  @errand = none
-  @dealing = none
-  @promise = none
+  leave_off()
   @is_hinted = false
-  @has_no_answer = false
 }
 
 task think {
-  run while not bench.is_ball and @followed_outlook is none and not @has_no_answer
+  run while not bench.is_ball and @commitment is none and @stage is not :no_answer
   restart on @edges, bench.pattern
 
   // A pattern needs no search.
-  @fresh = by_pattern()
-  if @fresh is not none { return }
+  if by_pattern() is some(found) {
+    @plans[:proposed] = found
+    return
+  }
 
   // A worker that's stopped has to be started again, so he lets a run of stitches go by.
   await sleep(100ms)
   (shell, saved) = (bench.shell, bench.current.saved())
-  found = await worker.run(() => plan.checked(shell, try thinking.rescue_moves(saved)))
-  @fresh = found else none
-  @has_no_answer = @fresh is none
-  if @errand.take() is some(asked) and not @has_no_answer { ask(asked) }
+  answer = await worker.run(() => plan.checked(shell, try thinking.rescue_moves(saved)))
+  some(some(found)) = answer else {
+    @stage = :no_answer
+    return
+  }
+
+  @plans[:proposed] = found
+  if @stage is :asked(errand) {
+    @stage = :idle
+    ask(errand)
+  }
 }
 
 fn by_pattern() -> Plan? {
@@ -111,67 +135,68 @@ fn by_pattern() -> Plan? {
   plan.checked(bench.shell, try planner.by_pattern(bench.shell, try bench.pattern_ball))
 }
 
-pub fn ask(asked: Errand) {
+pub fn ask(errand: Errand) {
   if bench.is_ball { return }
-  said = @outlook else {
-    @errand = asked
-    @has_no_answer = false
+  (footing, said) = @in_force else {
+    @stage = :asked(errand)
     return
   }
 
-  if @followed_outlook is none { @followed = @fresh.take() }
-  match asked {
+  if footing == :proposed and @plans.swap_remove(footing) is some(plan) { @plans[:followed] = plan }
+  match errand {
     :hint => {
       @is_hinted = true
       hand.prepare(said.next)
     }
-    :finish => if said.crosses.is_empty() { work() } else { offer() }
+    :finish => if said.crosses.is_empty() { @stage = :finishing } else { offer(none) }
   }
 }
 
 pub fn make_it_rounder() {
   stand_back()
-  @dealing = :thinking
+  @stage = :seeking_rounder
 }
 
-task think_about_lumps {
-  run while @dealing == :thinking
+task seek_rounder {
+  run while @stage is :seeking_rounder
 
   (shell, saved) = (bench.shell, bench.current.saved())
   answer = await worker.run(() => {
     alteration = try thinking.alteration(saved)
-    some(Promise { plan: try plan.checked(shell, alteration.moves), alteration })
+    some((try plan.checked(shell, alteration.moves), alteration))
   })
 
-  @promise = answer else {
-    @dealing = :unanswered
-    return
+  match answer {
+    none => @stage = :no_answer
+    some(none) => @stage = :no_better
+    some(some((promised, alteration))) => {
+      @plans[:promised] = promised
+      offer(alteration)
+    }
   }
-
-  if @promise is none { @dealing = :no_better } else { offer() }
 }
 
-fn offer() {
-  @dealing = :offered
+fn offer(take alteration: Alteration?) {
+  @stage = :offering(alteration)
   hand.watch(@crosses)
 }
 
 pub fn go_ahead() {
   offered_at = bench.changes
   saving.catch_up()
-  if @dealing != :offered or bench.changes != offered_at { return }
+  if bench.changes != offered_at { return }
+  :offering(alteration) = @stage else return
 
   swapping.swap_for_a_copy()
-  @dealing = :at_work
-  work()
+  @stage = :going_ahead(alteration)
 }
 
-pub action work() {
-  skip if running
+task carry_out_plan {
+  run while @is_at_work
 
   // All that he does is one step for Undo, which a swap has already begun.
-  var has_begun = @dealing == :at_work
-  while @followed_outlook is some(left) {
+  var has_begun = @stage is :going_ahead(_)
+  while @commitment is some(left) {
     hand.prepare(left.next)
     hand.use_tool(joins_last_step: has_begun)
     has_begun = true
@@ -179,7 +204,7 @@ pub action work() {
     if left.moves_left == 1 { break }
 
     // The view turns to each cut before it's made.
-    if @followed_outlook?.next is some(:unpick(panel)) {
+    if @commitment?.next is some(:unpick(panel)) {
       hand.prepare(:unpick(panel))
       await sleep(320ms)
     }
@@ -191,7 +216,6 @@ pub action work() {
     if bench.changes != @own_change { return }
   }
 
-  if @promise.take() is some(kept) { bench.hang(kept.alteration.poses) }
-  @dealing = none
-  @is_hinted = false
+  if @stage is :going_ahead(some(alteration)) { bench.hang(alteration.poses) }
+  stand_back()
 }

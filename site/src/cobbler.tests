@@ -1,4 +1,5 @@
 import test_tabs { css, wait }
+import ./leather { Scrap }
 import ./player { click_each, counts, crosses, open_workshop, sum, unfinished }
 import ./samples { grown_work }
 
@@ -120,4 +121,27 @@ test "a hint's crosses are wiped by any change but his next cut" {
   for key in keys { tab.press(key) }
   wait(1s)
   expect crosses(tab) == 0
+}
+
+// Pentagons on every edge that has room, with none of the seams that a move would then force. Only
+// a forged save can hold that, and whichever panel is cut, a gap is left that can't be closed.
+fn uncuttable() -> Shell {
+  var shell = Shell(Scrap { shape: :pentagon })
+  for edge in 0..30 {
+    shell.attach(edge, Scrap { shape: :pentagon }) catch _ { continue }
+  }
+
+  shell
+}
+
+test "he says when he has no plan, thinks again if he's asked, and has one for the next shell" {
+  set_time_limit(120s)
+  no_answer = "He hasn’t got back to you. Ask him again."
+  tab = open_workshop(bench: grown_work(uncuttable()))
+  expect player.plan(tab) == no_answer and tab.count(css(".offer")) == 0
+  tab.click(each("Hint", "Finish it"))
+  expect tab.texts(css(".plan")) == ["He’s thinking…"]
+  expect player.plan(tab) == no_answer
+  click_each(tab, ["New ball", "Dice"])
+  expect counts(tab) == (0, 5)
 }

@@ -2,7 +2,6 @@
 import icons
 import ./asking { Offer }
 import ./bench
-import ./cobbler
 import ./hand
 import ./history
 import ./icon_button { IconButton }
@@ -52,7 +51,7 @@ pub view Workshop(on.pump) {
       <div role="status">
         if sharing.is_from_friend { <p class="greeting">"A friend sent you this shell."</p> }
       </div>
-      if cobbler.dealing is some(dealing) { <Offer dealing={dealing}/> }
+      <Offer/>
       <Controls on.pump={on.pump()}/>
     </section>
     <Ledger/>
