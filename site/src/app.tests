@@ -1,7 +1,22 @@
 import test_tabs { css, wait }
-import ./player { open_workshop, sum }
+import ./player { advice, click_each, open_workshop, sum }
 
 with test_tabs
+
+test "README.md's first ball goes as it says" {
+  set_time_limit(120s)
+  tab = open_workshop()
+  click_each(tab, ["New ball", "Samosa", "Stitch", "Stitch"])
+  expect sum(tab) == "5 2 3 6"
+  click_each(tab, ["Turn left", "Pinch", "Stitch"])
+  expect sum(tab) == "4 6 4 2" and advice(tab).starts_with("It’s a ball!")
+  player.pump_up(tab)
+  expect tab.texts(css(".roundness, .title")) == ["71%", "A handsome potato"]
+  expect tab.count(css(".earned")) == 2
+  click_each(tab, ["Take it to the street", "Kick"])
+  wait(12s)
+  expect advice(tab) == "It wobbled to a stop short of the goal. A rounder ball rolls farther."
+}
 
 test "the sound stays off once it's turned off" {
   tab = open_workshop()
