@@ -1,6 +1,6 @@
 // What's in hand, and where it's aimed, when a shell comes from a link or the shelf.
-import test_tabs { BrowserTab, css, wait }
-import ./leather { Scrap, Shape }
+import test_tabs { BrowserTab, css }
+import ./leather { Scrap }
 import ./link
 import ./patterns { Pattern }
 import ./planner

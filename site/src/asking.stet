@@ -4,8 +4,8 @@ import ./cobbler
 import ./rounding { Alteration }
 import ./words
 
-const thinking = "He’s thinking…"
-const no_answer = "He hasn’t got back to you. Ask him again."
+const thinking_words = "He’s thinking…"
+const no_answer_words = "He hasn’t got back to you. Ask him again."
 
 pub view Cobbler() {
   <h2>"Ask the cobbler"</h2>
@@ -13,9 +13,9 @@ pub view Cobbler() {
     if cobbler.outlook is some(said) {
       "He would {words.for_counts(said)}."
     } else if cobbler.stage is :no_answer {
-      {no_answer}
+      {no_answer_words}
     } else {
-      {thinking}
+      {thinking_words}
     }
   </p>
 
@@ -61,10 +61,10 @@ pub view Rounder() {
 live remark: (Text, Text)? = match cobbler.stage {
   :offering(alteration) => ("{terms(alteration)} The crosses show what would go.", "Leave it")
   :going_ahead(_) => ("He’s at work. One Undo will take it all back.", "Stop")
-  :seeking_rounder => (thinking, "Stop")
+  :seeking_rounder => (thinking_words, "Stop")
   :no_better => ("He says that he can’t better it.", "All right")
-  // Any other shell has the line for his plan to say this in.
-  :no_answer if bench.is_ball => (no_answer, "All right")
+  // For a shell that isn't a ball, the ledger says this in place of his plan.
+  :no_answer if bench.is_ball => (no_answer_words, "All right")
   :no_answer | :idle | :asked(_) | :finishing => none
 }
 

@@ -1,6 +1,6 @@
 // The pattern book: balls whose corners are all alike, and how to get from a shell to one of them.
 import ./corners { Corner }
-import ./leather { Dye, Scrap, Shape }
+import ./leather { Shape }
 import ./moves { Move }
 import ./shell { Eyelet, Shell }
 
